@@ -1,0 +1,134 @@
+// A goblin's census record: its fields, its order, its bytes on tape, and how one is made up.
+import splitmix
+
+pub table Clan | title: Str {
+  bogwater     | "Bogwater"
+  cinderfoot   | "Cinderfoot"
+  dripstone    | "Dripstone"
+  gnawbone     | "Gnawbone"
+  mouldwarp    | "Mouldwarp"
+  ratchet      | "Ratchet"
+  toadspit     | "Toadspit"
+  underbridge  | "Underbridge"
+}
+
+pub table Trade | title: Str {
+  lurker        | "lurker"
+  mushroomer    | "mushroom herder"
+  rat_catcher   | "rat catcher"
+  sock_thief    | "sock thief"
+  soup_taster   | "soup taster"
+  tinker        | "trap tinker"
+  tunneller     | "tunneller"
+  clerk         | "census clerk"
+}
+
+// The name is up to 16 bytes, padded with zeros and kept as two big-endian words, so that comparing
+// the words compares the names. No two goblins of a census have the same number.
+pub data Goblin {
+  name_start: u64,
+  name_end: u64,
+  number: u64,
+  clan: Clan,
+  trade: Trade,
+  age: u8,
+  teeth: u8,
+  shinies: u32,
+}
+
+pub const record_size = 32
+
+// The order of the census is by name, and then by number.
+pub inline fn Goblin.precedes(self, other: Goblin) -> Bool {
+  if @name_start != other.name_start { return @name_start < other.name_start }
+  if @name_end != other.name_end { return @name_end < other.name_end }
+  @number < other.number
+}
+
+pub fn Goblin.name(self) -> Text {
+  padded = concat([@name_start.be_bytes(), @name_end.be_bytes()])
+  padded[..padded.find_or_end(0)].utf8_lossy()
+}
+
+pub const heading = "name\tnumber\tclan\ttrade\tage\tteeth\tshinies\n"
+
+// One line of a listing, under `heading`.
+pub fn Goblin.line(self) -> Text {
+  "{@name()}\t{@number}\t{@clan.title}\t{@trade.title}\t{@age}\t{@teeth}\t{@shinies}\n"
+}
+
+pub inline fn Goblin.store(self, edit record: [u8]) {
+  require record.size == record_size
+
+  record.store_be64(0, @name_start)
+  record.store_be64(8, @name_end)
+  record.store_le64(16, @number)
+  record[24] = u8(Int(@clan))
+  record[25] = u8(Int(@trade))
+  record[26] = @age
+  record[27] = @teeth
+  record.store_le32(28, @shinies)
+}
+
+// Returns none if the record names a clan or a trade that doesn't exist.
+pub inline fn load(record: [u8]) -> Goblin? {
+  require record.size == record_size
+
+  Goblin {
+    name_start: record.load_be64(0),
+    name_end: record.load_be64(8),
+    number: record.load_le64(16),
+    clan: try Clan.all.get(record[24]),
+    trade: try Trade.all.get(record[25]),
+    age: record[26],
+    teeth: record[27],
+    shinies: record.load_le32(28),
+  }
+}
+
+// There are two openings for each letter, so that names are spread evenly over the alphabet.
+const openings = """
+  Ag Azz Blix Bog Crag Cruk Dreg Durb Eek Erg Fizz Frum Gob Grim Hob Hurk Ick Izz Jank Jib Klat Krik
+  Lob Lurk Mog Muck Nib Nog Og Ooz Pib Pox Quib Quog Rat Ruk Skab Snag Tik Trog Ug Urk Vex Vrak Wart
+  Wug Xab Xog Yag Yik Zib Zog
+  """.words()
+  .map(word => copy word)
+
+const middles = ["", "", "", "a", "i", "o", "u", "er", "le", "el", "en", "ity", "ul", "ar"]
+
+const endings = """
+  bag belly bit chop dink fang foot gob grub gut jaw kin lick lug mold muck nail nob nose pick rot
+  shank snik snout spit tack toe tooth wart wick wort zle
+  """.words()
+  .map(word => copy word)
+
+// Makes up the goblin with this number. It depends on nothing but the arguments, so a census that
+// was interrupted can carry on from any goblin.
+pub fn made_up(seed: u64, number: u64) -> Goblin {
+  var state = splitmix.mix(seed) ^ splitmix.mix(number +% splitmix.increment)
+  var name = [u8(0); 16], size = 0
+  append(edit name, edit size, openings[roll(edit state, openings.size)])
+  append(edit name, edit size, middles[roll(edit state, middles.size)])
+  append(edit name, edit size, endings[roll(edit state, endings.size)])
+
+  Goblin {
+    name_start: name.load_be64(0),
+    name_end: name.load_be64(8),
+    number,
+    clan: Clan.all[roll(edit state, Clan.all.size)],
+    trade: Trade.all[roll(edit state, Trade.all.size)],
+    age: u8(1 + roll(edit state, 120)),
+    teeth: u8(roll(edit state, 48)),
+    shinies: u32(roll(edit state, 100) * roll(edit state, 100)),
+  }
+}
+
+// Returns a number from 0 up to, but not including, `sides`.
+inline fn roll(edit state: u64, sides: Size) -> Int {
+  Int(splitmix.next(edit state).mul_high(u64(sides)))
+}
+
+inline fn append(edit name: [u8; 16], edit size: Int, syllable: [u8]) {
+  name[size..size + syllable.size].copy_from(syllable)
+  size += syllable.size
+}
