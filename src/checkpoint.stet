@@ -1,0 +1,48 @@
+// A checkpoint is punched on one of two cards, in turn, so the one before it is always left whole.
+//
+//   4 bytes   the CRC-32C of the contents
+//   8 bytes   the size of the contents
+//   the rest  the contents, which are an encoded Checkpoint
+import bytes { Bytes }
+import crc
+import ./ledger { Ledger }
+
+const header_size = 12
+
+pub type Slot = Int where 0 <= it < 2
+
+// Each checkpoint's serial number is one more than the last one's.
+pub data Checkpoint { serial: Size, ledger: Ledger }
+
+pub Checkpoint is Bytes { is_saved = true }
+
+pub fn Checkpoint.slot(self) -> Slot { @serial % 2 }
+
+// The checkpoint that comes after `previous`, or else the first.
+pub fn following(previous: Checkpoint?, ledger: Ledger) -> Checkpoint {
+  claim result.ledger == ledger
+  claim if previous is some(kept) { result.serial > kept.serial and result.slot() != kept.slot() }
+
+  Checkpoint { serial: (previous?.serial else 0) + 1, ledger }
+}
+
+pub fn Checkpoint.card(self) -> List<u8> {
+  contents = bytes.encode(self)
+  concat([crc.crc32c(0, contents).le_bytes(), u64(contents.size).le_bytes(), contents])
+}
+
+// Returns none if the card is blank, torn or damaged.
+pub fn from_card(card: [u8]) -> Checkpoint? {
+  if card.size < header_size { return none }
+  contents = card[header_size..]
+  if card.load_le64(4) != u64(contents.size) { return none }
+  if card.load_le32(0) != crc.crc32c(0, contents) { return none }
+  bytes.try_decode<Checkpoint>(contents)
+}
+
+// Returns the newest checkpoint that's whole.
+pub fn latest(first_card: [u8], second_card: [u8]) -> Checkpoint? {
+  first = from_card(first_card) else return from_card(second_card)
+  second = from_card(second_card) else return first
+  if first.serial > second.serial { first } else { second }
+}

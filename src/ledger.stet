@@ -1,0 +1,86 @@
+// Where a sort has got to: its tape positions and run counts. This is what a checkpoint saves.
+import ./block { Capacity, Label }
+import ./polyphase { Drive, Tally }
+
+// How many goblins working memory holds. That's four blocks: a run while runs are being dealt, and
+// then a block for each drive.
+pub type Memory = Int
+  where 4 <= it <= 4096 and it % 4 == 0, "must be a multiple of 4, from 4 to 4096"
+
+pub data Job { goblins: Size, memory: Memory, seed: u64 }
+
+pub fn Job.capacity(self) -> Capacity { @memory / 4 }
+
+// How many blocks the whole census fills.
+pub fn Job.blocks(self) -> Size { @goblins.ceil_div(@capacity()) }
+
+pub const census_drive: Drive = 3
+
+// The sort still needs the blocks from `start` up to `end`. It reads at `start`, and writes at
+// `end`.
+pub data Reel {
+  pass: Size = 0,
+  start: Size = 0,
+  end: Size = 0,
+  taken: Size = 0,          // how many goblins of the block at `start` have been merged
+  is_in_run: Bool = false,  // whether the run that's being merged has more to come from this tape
+}
+
+pub fn Reel.is_spent(self) -> Bool { @start >= @end }
+
+// Whether a write at this block would destroy something that's needed. As on a real tape, a write
+// also makes everything after it unreadable.
+pub fn Reel.is_harmed_by_write(self, index: Size) -> Bool { not @is_spent() and index < @end }
+
+pub type Stage = counting | dealing | merging | finished
+
+// `phase` is the number of merge phases that have begun.
+pub data Ledger { job: Job, stage: Stage, phase: Size, tally: Tally, reels: [Reel; 4] }
+
+pub fn Ledger.new(job: Job) -> Ledger {
+  Ledger { job, stage: :counting, phase: 0, tally: Tally.new(), reels: [Reel {}; 4] }
+}
+
+pub fn Ledger.label(self, drive: Drive, index: Size) -> Label {
+  Label { drive, pass: @reels[drive].pass, index }
+}
+
+pub fn Ledger.is_mid_run(self) -> Bool { @reels.any(reel => reel.is_in_run) }
+
+// The drive that has the sorted census, once the sort has finished.
+pub fn Ledger.final_drive(self) -> Drive { @tally.input_drive(0) }
+
+// Whether this stage, or this phase of the merge, has no more to read.
+pub fn Ledger.is_stage_over(self) -> Bool {
+  match @stage {
+    :counting => @reels[census_drive].end == @job.blocks()
+    :dealing => @reels[census_drive].is_spent()
+    :merging => not @tally.can_merge() and not @is_mid_run()
+    :finished => true
+  }
+}
+
+// Goes on to the next stage or phase. A new phase takes the emptied tape as its output.
+pub fn Ledger.advance(edit self) {
+  // It only gives up a tape that has been read to its end.
+  claim every drive: Drive {
+    @reels[drive] == (old @reels)[drive] or (old @reels)[drive].is_spent()
+  }
+
+  if @stage is :counting {
+    @stage = :dealing
+    return
+  }
+
+  if @stage is :merging { @tally.end_phase() }
+  if @tally.level == 0 {
+    @stage = :finished
+    return
+  }
+
+  emptied = @tally.output_drive
+  if not @reels[emptied].is_spent() { panic("a tape with no runs left has no blocks left") }
+  @stage = :merging
+  @phase += 1
+  @reels[emptied] = Reel { pass: @phase }
+}

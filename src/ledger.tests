@@ -1,0 +1,38 @@
+const job = Job { goblins: 9, memory: 8, seed: 1 }
+
+// The ledger once the census has been dealt as this many runs, of a block each.
+fn dealt(runs: Int) -> Ledger {
+  var ledger = Ledger { ..Ledger.new(job), stage: :dealing }
+  ledger.reels[census_drive] = Reel { start: runs, end: runs }
+  for _ in 0..runs {
+    drive = ledger.tally.deal()
+    ledger.reels[drive].end += 1
+  }
+
+  ledger
+}
+
+test "the last block of a census may be short" {
+  expect job.capacity() == 2 and job.blocks() == 5
+  expect Job { ..job, goblins: 0 }.blocks() == 0
+}
+
+test "a single run needs no merging" {
+  var ledger = dealt(1)
+  expect ledger.is_stage_over()
+  ledger.advance()
+  expect ledger.stage == :finished and ledger.final_drive() == 0
+}
+
+test "the first phase reuses the census tape, under a new label" {
+  var ledger = dealt(3)
+  ledger.advance()
+  expect ledger.stage == :merging and not ledger.is_stage_over()
+  expect ledger.reels == [Reel { end: 1 }, Reel { end: 1 }, Reel { end: 1 }, Reel { pass: 1 }]
+}
+
+test "a write harms a tape if it's at or before a block that's needed" {
+  reel = Reel { start: 2, end: 4 }
+  expect [0, 3, 4].map(index => reel.is_harmed_by_write(index)) == [true, true, false]
+  expect not Reel { start: 4, end: 4 }.is_harmed_by_write(0)
+}
