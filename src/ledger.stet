@@ -32,6 +32,13 @@ pub fn Reel.is_spent(self) -> Bool { @start >= @end }
 // also makes everything after it unreadable.
 pub fn Reel.is_harmed_by_write(self, index: Size) -> Bool { not @is_spent() and index < @end }
 
+// Moves on from a block whose goblins have all been merged.
+pub fn Reel.pass_block(edit self, ends_run: Bool) {
+  @start += 1
+  @taken = 0
+  @is_in_run = not ends_run
+}
+
 pub type Stage = counting | dealing | merging | finished
 
 // `phase` is the number of merge phases that have begun.
@@ -46,6 +53,12 @@ pub fn Ledger.label(self, drive: Drive, index: Size) -> Label {
 }
 
 pub fn Ledger.is_mid_run(self) -> Bool { @reels.any(reel => reel.is_in_run) }
+
+// Begins to merge the next run of each input. One whose run is a dummy has no part in it.
+pub fn Ledger.begin_run(edit self) {
+  is_real = @tally.merge()
+  for rank in 0..3 { @reels[@tally.input_drive(rank)].is_in_run = is_real[rank] }
+}
 
 // The drive that has the sorted census, once the sort has finished.
 pub fn Ledger.final_drive(self) -> Drive { @tally.input_drive(0) }

@@ -64,6 +64,10 @@ pub fn Tally.input_drive(self, rank: Rank) -> Drive {
   (@output_drive + 1 + rank) % 4
 }
 
+pub fn Tally.input_drives(self) -> [Drive; 3] {
+  [@input_drive(0), @input_drive(1), @input_drive(2)]
+}
+
 pub fn Tally.pile_on(self, drive: Drive) -> Pile {
   if drive == @output_drive { @output } else { @inputs[(drive + 3 - @output_drive) % 4] }
 }

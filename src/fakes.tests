@@ -1,0 +1,58 @@
+// Hardware in memory, which holds the machine to the rules of a tape drive, and a plain sort.
+import ./checkpoint { Slot }
+import ./goblin { Goblin }
+import ./hardware { Hardware, Synced }
+import ./ledger { Job, Ledger }
+import ./polyphase { Drive }
+import ./tape
+
+// `heads` has the block that each drive would read next. It's none after a power-up or a write,
+// which are the only times that a tape may be wound to another place.
+pub shared type FakeHardware {
+  pub tapes: [List<List<u8>>; 4] = [[], [], [], []],
+  pub cards: [List<u8>; 2] = [[], []],
+  pub heads: [Int?; 4] = [none; 4],
+}
+
+pub FakeHardware is Hardware {
+  fn is_blank(self, drive: Drive) -> Bool { @tapes[drive].is_empty() }
+
+  fn read_block(edit self, drive: Drive, index: Size, _size: Size) -> List<u8>? {
+    if @heads[drive] is some(head) and head != index { panic("a tape was read out of sequence") }
+    @heads[drive] = index + 1
+    @tapes[drive].get(index)
+  }
+
+  fn write_block(edit self, drive: Drive, index: Size, bytes: [u8]) {
+    if index > @tapes[drive].size { panic("a write left a gap on a tape") }
+    @tapes[drive].truncate(index)
+    @tapes[drive].push(copy bytes)
+    @heads[drive] = none
+  }
+
+  fn sync_tapes(self) -> Hardware.sync_tapes { :ok(:synced) }
+
+  fn read_card(self, slot: Slot) -> List<u8> { @cards[slot] }
+
+  fn punch_card(edit self, slot: Slot, at: Size, bytes: [u8]) {
+    @cards[slot].truncate(at)
+    @cards[slot].extend(bytes)
+  }
+
+  fn sync_card(self, _slot: Slot) -> Hardware.sync_card { :ok(:synced) }
+}
+
+pub fn plainly_sorted(job: Job) -> List<Goblin> {
+  census = List.filled_by(job.goblins, i => goblin.made_up(job.seed, u64(i + 1)))
+  census.sorted_by(one => (one.name(), one.number))
+}
+
+pub fn final_tape(ledger: Ledger) -> List<Goblin> {
+  drive = ledger.final_drive()
+  var goblins = List<Goblin>()
+  for index in 0..ledger.reels[drive].end {
+    goblins.extend(tape.read(ledger, drive, index).goblins)
+  }
+
+  goblins
+}

@@ -1,0 +1,139 @@
+// The sorting machine. A Machine is all that the room loses when the power is cut, so cutting it is
+// just dropping one. It works in steps of at most one block, and may be dropped after any of them.
+import ./block { Block }
+import ./goblin { Goblin }
+import ./ledger { Job, Ledger, census_drive }
+import ./merge
+import ./polyphase { Drive }
+import ./tape
+
+// What a step did.
+pub type Event =
+  | read(Drive)
+  | wrote(drive: Drive, index: Size, first: Goblin)
+  | sorted_run
+  | merged
+  | merged_dummies
+  | advanced
+
+// `pending` has the goblins that are on their way to a tape: a run that's being dealt, or the next
+// block of a merge. `dealing_to` is set once a run has been sorted. In a merge, `buffers` has the
+// block at the start of each input, if it has been read.
+pub type Machine {
+  pub readonly ledger: Ledger,
+  pub readonly pending: List<Goblin> = [],
+  pub readonly dealing_to: Drive? = none,
+  buffers: [Block?; 4] = [none; 4],
+}
+
+pub fn power_up(job: Job) -> Machine { Machine { ledger: Ledger.new(job) } }
+
+pub fn Machine.is_finished(self) -> Bool { @ledger.stage is :finished }
+
+// The goblins that have been read from this drive, and are waiting to be merged.
+pub fn Machine.waiting(self, drive: Drive) -> [Goblin] {
+  if @buffers[drive] is some(buffer) { buffer.goblins[@ledger.reels[drive].taken..] } else { [] }
+}
+
+// After a failure, drop the machine.
+pub fn Machine.step(edit self) -> Event {
+  require not @is_finished()
+
+  if @pending.is_empty() and @ledger.is_stage_over() {
+    @ledger.advance()
+    return :advanced
+  }
+
+  match @ledger.stage {
+    :counting => @count_step()
+    :dealing => @deal_step()
+    :merging => @merge_step()
+    :finished => panic("a finished sort has no work left")
+  }
+}
+
+// Writes the next block of the census.
+fn Machine.count_step(edit self) -> Event {
+  job = @ledger.job
+  counted = @ledger.reels[census_drive].end * job.capacity()
+  for number in counted + 1..=min(counted + job.capacity(), job.goblins) {
+    @pending.push(goblin.made_up(job.seed, u64(number)))
+  }
+
+  @write_pending(census_drive, ends_run: false)
+}
+
+// Fills working memory from the census, sorts it, and writes it out as a run.
+fn Machine.deal_step(edit self) -> Event {
+  if @dealing_to is some(drive) {
+    ends_run = @pending.size <= @ledger.job.capacity()
+    if ends_run { @dealing_to = none }
+    return @write_pending(drive, ends_run)
+  }
+
+  census = @ledger.reels[census_drive]
+  if @pending.size < @ledger.job.memory and not census.is_spent() {
+    @pending.extend(tape.read(@ledger, census_drive, census.start).goblins)
+    @ledger.reels[census_drive].start += 1
+    return :read(census_drive)
+  }
+
+  @pending.sort_with((one, other) => one.precedes(other))
+  @dealing_to = @ledger.tally.deal()
+  :sorted_run
+}
+
+// Does the first of these that's needed: write a block, begin a run, read a block, or merge.
+fn Machine.merge_step(edit self) -> Event {
+  is_mid_run = @ledger.is_mid_run()
+  if @pending.size == @ledger.job.capacity() or (@pending.size > 0 and not is_mid_run) {
+    return @write_pending(@ledger.tally.output_drive, ends_run: not is_mid_run)
+  }
+
+  if not is_mid_run {
+    @ledger.begin_run()
+    if not @ledger.is_mid_run() { return :merged_dummies }
+  }
+
+  for drive in 0..4 {
+    reel = @ledger.reels[drive]
+    if reel.is_in_run and @buffers[drive] is none {
+      @buffers[drive] = tape.read(@ledger, drive, reel.start)
+      return :read(drive)
+    }
+  }
+
+  @merge_waiting()
+  :merged
+}
+
+fn Machine.merge_waiting(edit self) {
+  drives = @ledger.tally.input_drives()
+  var output = replace(edit @pending, [])
+  taken = merge.merge_buffers(
+    @waiting(drives[0]),
+    @waiting(drives[1]),
+    @waiting(drives[2]),
+    @ledger.job.capacity(),
+    edit output,
+  )
+  @pending = output
+
+  for rank, drive in drives {
+    edit reel = @ledger.reels[drive]
+    reel.taken += taken[rank]
+    if @buffers[drive] is some(buffer) and reel.taken == buffer.goblins.size {
+      reel.pass_block(buffer.ends_run)
+      @buffers[drive] = none
+    }
+  }
+}
+
+// Writes up to a block of the pending goblins.
+fn Machine.write_pending(edit self, drive: Drive, ends_run: Bool) -> Event {
+  count = min(@pending.size, @ledger.job.capacity())
+  index = tape.append(edit @ledger, drive, @pending[..count], ends_run)
+  event = Event.wrote(drive, index, @pending[0])
+  @pending.remove_range(0, count)
+  event
+}
