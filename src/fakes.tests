@@ -1,4 +1,5 @@
-// Hardware in memory, which holds the machine to the rules of a tape drive, and a plain sort.
+// Hardware in memory, and a plain sort. The hardware panics if a tape is read out of sequence, or
+// if anything that either card relies on is overwritten.
 import ./checkpoint { Slot }
 import ./goblin { Goblin }
 import ./hardware { Hardware, Synced }
@@ -25,6 +26,14 @@ pub FakeHardware is Hardware {
 
   fn write_block(edit self, drive: Drive, index: Size, bytes: [u8]) {
     if index > @tapes[drive].size { panic("a write left a gap on a tape") }
+    for card in @cards {
+      saved = checkpoint.from_card(card) else continue
+      reel = saved.ledger.reels[drive]
+      if max(reel.start, index) < reel.end {
+        panic("a block that a card relies on was overwritten")
+      }
+    }
+
     @tapes[drive].truncate(index)
     @tapes[drive].push(copy bytes)
     @heads[drive] = none
@@ -32,7 +41,10 @@ pub FakeHardware is Hardware {
 
   fn sync_tapes(self) -> Hardware.sync_tapes { :ok(:synced) }
 
-  fn read_card(self, slot: Slot) -> List<u8> { @cards[slot] }
+  fn read_card(edit self, slot: Slot) -> List<u8> {
+    @heads = [none; 4]
+    @cards[slot]
+  }
 
   fn punch_card(edit self, slot: Slot, at: Size, bytes: [u8]) {
     @cards[slot].truncate(at)

@@ -13,7 +13,7 @@ pub port Hardware {
   write_block(drive: Drive, index: Size, bytes: [u8]) keeps fails io.Error
   sync_tapes() keeps within forever -> Synced
 
-  read_card(slot: Slot) readonly -> List<u8> fails io.Error
+  read_card(slot: Slot) -> List<u8> fails io.Error
   punch_card(slot: Slot, at: Size, bytes: [u8]) keeps fails io.Error
   sync_card(slot: Slot) keeps within forever -> Synced
 }

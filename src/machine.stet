@@ -1,11 +1,16 @@
 // The sorting machine. A Machine is all that the room loses when the power is cut, so cutting it is
 // just dropping one. It works in steps of at most one block, and may be dropped after any of them.
 import ./block { Block }
+import ./checkpoint { Checkpoint }
 import ./goblin { Goblin }
+import ./hardware { Hardware }
 import ./ledger { Job, Ledger, census_drive }
 import ./merge
 import ./polyphase { Drive }
 import ./tape
+
+// About how many checkpoints are saved while the whole census is written once.
+const checkpoints_per_pass = 6
 
 // What a step did.
 pub type Event =
@@ -15,20 +20,62 @@ pub type Event =
   | merged
   | merged_dummies
   | advanced
+  | began_checkpoint
+  | saved_checkpoint
 
+// `saved` is the latest checkpoint, and `half_punched` the next while it's being written.
+//
 // `pending` has the goblins that are on their way to a tape: a run that's being dealt, or the next
 // block of a merge. `dealing_to` is set once a run has been sorted. In a merge, `buffers` has the
 // block at the start of each input, if it has been read.
 pub type Machine {
   pub readonly ledger: Ledger,
+  pub readonly saved: Checkpoint? = none,
+  pub readonly half_punched: Checkpoint? = none,
   pub readonly pending: List<Goblin> = [],
   pub readonly dealing_to: Drive? = none,
   buffers: [Block?; 4] = [none; 4],
+  blocks_until_checkpoint: Int = 0,
 }
 
-pub fn power_up(job: Job) -> Machine { Machine { ledger: Ledger.new(job) } }
+pub data NoCheckpoint {}
 
-pub fn Machine.is_finished(self) -> Bool { @ledger.stage is :finished }
+pub NoCheckpoint is Shown {
+  fn text(self) -> Text {
+    "the tapes have been written, but neither checkpoint can be read"
+  }
+}
+
+// Returns none if no sort has begun.
+pub fn latest_checkpoint() -> Checkpoint? {
+  latest = checkpoint.latest(Hardware.read_card(0), Hardware.read_card(1))
+
+  // The first checkpoint is saved before any tape is written, so no power cut leads to this.
+  if latest is none and [0, 1, 2, 3].any(drive => not Hardware.is_blank(drive)) {
+    fail NoCheckpoint {}
+  }
+
+  latest
+}
+
+// Resumes from the latest checkpoint, or begins `job` if there's none.
+pub fn power_up(job: Job) -> Machine {
+  saved = latest_checkpoint() else return Machine { ledger: Ledger.new(job) }
+
+  // A program that was killed may have punched this card without syncing it.
+  hardware.sync_card(saved.slot())
+  Machine {
+    ledger: saved.ledger,
+    saved,
+    blocks_until_checkpoint: checkpoint_interval(saved.ledger.job),
+  }
+}
+
+fn checkpoint_interval(job: Job) -> Int { max(job.blocks() / checkpoints_per_pass, 1) }
+
+fn Machine.is_saved(self) -> Bool { @saved is some(saved) and saved.ledger == @ledger }
+
+pub fn Machine.is_finished(self) -> Bool { @ledger.stage is :finished and @is_saved() }
 
 // The goblins that have been read from this drive, and are waiting to be merged.
 pub fn Machine.waiting(self, drive: Drive) -> [Goblin] {
@@ -39,9 +86,19 @@ pub fn Machine.waiting(self, drive: Drive) -> [Goblin] {
 pub fn Machine.step(edit self) -> Event {
   require not @is_finished()
 
-  if @pending.is_empty() and @ledger.is_stage_over() {
-    @ledger.advance()
-    return :advanced
+  if @half_punched is some(next) { return @finish_checkpoint(next) }
+
+  // The ledger accounts for every goblin only while none is pending.
+  if @pending.is_empty() {
+    if @blocks_until_checkpoint <= 0 { return @begin_checkpoint() }
+    if @ledger.is_stage_over() {
+      // There's a checkpoint on each side of this, so by the time the emptied tape is written
+      // again, neither card relies on it.
+      if not @is_saved() { return @begin_checkpoint() }
+      @ledger.advance()
+      @blocks_until_checkpoint = 0
+      return :advanced
+    }
   }
 
   match @ledger.stage {
@@ -50,6 +107,32 @@ pub fn Machine.step(edit self) -> Event {
     :merging => @merge_step()
     :finished => panic("a finished sort has no work left")
   }
+}
+
+// A card is punched in two steps, so that the power can fail halfway.
+fn Machine.begin_checkpoint(edit self) -> Event {
+  hardware.sync_tapes()
+  next = checkpoint.following(@saved, @ledger)
+  card = next.card()
+  Hardware.punch_card(next.slot(), 0, card[..card.size / 2])
+  @half_punched = next
+  :began_checkpoint
+}
+
+fn Machine.finish_checkpoint(edit self, take next: Checkpoint) -> Event {
+  card = next.card()
+  Hardware.punch_card(next.slot(), card.size / 2, card[card.size / 2..])
+  hardware.sync_card(next.slot()) catch e {
+    // The card would read back as whole, though the disk may never have it, so wipe it. If that
+    // fails too, the first failure is still the one to report.
+    Hardware.punch_card(next.slot(), 0, []) catch _ {}
+    fail e
+  }
+
+  @saved = next
+  @half_punched = none
+  @blocks_until_checkpoint = checkpoint_interval(@ledger.job)
+  :saved_checkpoint
 }
 
 // Writes the next block of the census.
@@ -135,5 +218,6 @@ fn Machine.write_pending(edit self, drive: Drive, ends_run: Bool) -> Event {
   index = tape.append(edit @ledger, drive, @pending[..count], ends_run)
   event = Event.wrote(drive, index, @pending[0])
   @pending.remove_range(0, count)
+  @blocks_until_checkpoint -= 1
   event
 }
