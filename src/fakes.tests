@@ -52,6 +52,8 @@ pub FakeHardware is Hardware {
   }
 
   fn sync_card(self, _slot: Slot) -> Hardware.sync_card { :ok(:synced) }
+
+  fn wipe_card(edit self, slot: Slot) { @cards[slot].clear() }
 }
 
 pub fn plainly_sorted(job: Job) -> List<Goblin> {

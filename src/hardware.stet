@@ -16,6 +16,9 @@ pub port Hardware {
   read_card(slot: Slot) -> List<u8> fails io.Error
   punch_card(slot: Slot, at: Size, bytes: [u8]) keeps fails io.Error
   sync_card(slot: Slot) keeps within forever -> Synced
+
+  // Unlike a punch, this still works after a sync has failed.
+  wipe_card(slot: Slot) keeps fails io.Error
 }
 
 pub type Synced = synced | failed(io.Error)

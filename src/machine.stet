@@ -41,7 +41,7 @@ pub type Machine {
 pub data NoCheckpoint {}
 
 pub NoCheckpoint is Shown {
-  fn text(self) -> Text {
+  fn text(self) -> LogLine {
     "the tapes have been written, but neither checkpoint can be read"
   }
 }
@@ -125,7 +125,7 @@ fn Machine.finish_checkpoint(edit self, take next: Checkpoint) -> Event {
   hardware.sync_card(next.slot()) catch e {
     // The card would read back as whole, though the disk may never have it, so wipe it. If that
     // fails too, the first failure is still the one to report.
-    Hardware.punch_card(next.slot(), 0, []) catch _ {}
+    Hardware.wipe_card(next.slot()) catch _ {}
     fail e
   }
 

@@ -1,11 +1,26 @@
 // The command line of the Goblin Census Tape Room.
 import cli
 import io
+import ./batch
+import ./folder
 import ./goblin
+import ./hardware { Hardware }
+import ./ledger { Job, Memory }
+import ./machine
+import ./roll_call
 
-// Sorts a goblin census on four tape drives.
+// Sorts a goblin census on four tape drives. ROOM is a folder for the tapes and checkpoints.
 type Command =
-  | census(CensusOptions)  // print a census, unsorted
+  | sort(room: cli.File, SortOptions)  // begin a sort, or resume the one in ROOM
+  | list(room: cli.File)               // print the sorted census
+  | census(CensusOptions)              // print a census, unsorted
+
+// An option that's left out is taken from the room's checkpoint, if it has one.
+data SortOptions {
+  goblins: Size?,   // how many goblins to make up (default 1000000)
+  memory: Memory?,  // how many fit in working memory (default 2000)
+  seed: u64?,       // which census to make up (default 1)
+}
 
 data CensusOptions {
   goblins: Size = 240,  // how many goblins to make up
@@ -13,7 +28,58 @@ data CensusOptions {
 }
 
 Command is cli.Cli
+
+SortOptions is cli.Cli {
+  goblins as "-n --goblins N", memory as "--memory N", seed as "--seed N"
+}
+
 CensusOptions is cli.Cli { goblins as "-n --goblins N", seed as "--seed N" }
+
+const full_size_job = Job { goblins: 1_000_000, memory: 2000, seed: 1 }
+
+type Refusal = other_job(Job) | unfinished
+
+Refusal is Shown {
+  fn text(self) -> LogLine {
+    match self {
+      :other_job(job) => {
+        "this room has another sort: --goblins {job.goblins} --memory {job.memory} --seed {job.seed}"
+      }
+      :unfinished => "there's no finished sort in this room"
+    }
+  }
+}
+
+// A room that has begun one job is never given another, which would overwrite its tapes.
+fn choose_job(options: SortOptions, begun: Job?) -> Job {
+  usual = begun else full_size_job
+  job = Job {
+    goblins: options.goblins else usual.goblins,
+    memory: options.memory else usual.memory,
+    seed: options.seed else usual.seed,
+  }
+
+  if begun is some(other) and other != job { fail Refusal.other_job(other) }
+  job
+}
+
+fn sort(room: Path, options: SortOptions) {
+  with Hardware = folder.open_to_sort(room) {
+    batch.sort(choose_job(options, machine.latest_checkpoint()?.ledger.job))
+  }
+}
+
+fn print_sorted(room: Path) {
+  opened = folder.open_to_read(room) else fail Refusal.unfinished
+  with Hardware = opened {
+    saved = machine.latest_checkpoint() else fail Refusal.unfinished
+    if saved.ledger.stage is not :finished { fail Refusal.unfinished }
+    io.with_stdout(add => {
+      add(goblin.heading)
+      roll_call.read_final_tape(saved.ledger, next => add(next.line()))
+    })
+  }
+}
 
 fn print_census(options: CensusOptions) {
   io.with_stdout(add => {
@@ -24,6 +90,8 @@ fn print_census(options: CensusOptions) {
 
 fn run(command: Command) {
   match command {
+    :sort(room, options) => sort(room.path(), options)
+    :list(room) => print_sorted(room.path())
     :census(options) => print_census(options)
   }
 }

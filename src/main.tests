@@ -1,7 +1,15 @@
 // These tests run the real main on a simulated machine.
-import server/scenarios { run_command }
+import server/scenarios {
+  CommandResult, check_all_or_nothing, check_concurrent, read_file_bytes, run_command, write_file,
+}
 
 fn with_tool(scene: fn()) { scenarios.run(main, autostart: false, scene) }
+
+fn refused(message: Str) -> CommandResult {
+  CommandResult { exit_code: 1, stderr: "tape-room: {message}\n" }
+}
+
+const small_sort = "sort room -n 9 --memory 4"
 
 test "a census has a line for each goblin, and depends on its seed" with scenarios {
   with_tool(() => {
@@ -9,5 +17,90 @@ test "a census has a line for each goblin, and depends on its seed" with scenari
     expect census.lines().map(line => line.split('\t').get(1) else "") == ["number", "1", "2", "3"]
     expect run_command("census -n 3").stdout == census
     expect run_command("census -n 3 --seed 2").stdout != census
+  })
+}
+
+test "a sort reports each phase" with scenarios {
+  with_tool(() => {
+    expect run_command("sort room -n 16 --memory 4").stdout.lines() == [
+      "Power on: 16 goblins to sort, with room in memory for 4.",
+      "Dealing sorted runs onto A, B and C.",
+      "Phase 1 of 2: merging A, B and C onto D (2 + 2 + 1 runs, with 1 dummy).",
+      "Phase 2 of 2: merging D, A and B onto C (1 + 1 + 1 runs).",
+      "The sorted census is on C.",
+      "Roll call: 16 goblins, in order, and each exactly once.",
+    ]
+  })
+}
+
+test "the list is the census's lines, sorted" with scenarios {
+  options = "-n {each(0, 1, 50)} --seed 9"
+  with_tool(() => {
+    expect run_command("sort room --memory 8 {options}").exit_code == 0
+    census = run_command("census {options}").stdout.lines().map(line => "{line}\n")
+    expect run_command("list room")
+      == CommandResult { stdout: census[0] + census[1..].sorted().join("") }
+  })
+}
+
+test "a room keeps the sort that it has begun" with scenarios {
+  with_tool(() => {
+    _ = run_command(small_sort)
+    sorted = run_command("list room")
+    expect run_command("sort room {each("-n 10", "--memory 8", "--seed 2")}")
+      == refused("this room has another sort: --goblins 9 --memory 4 --seed 1")
+    expect run_command("sort room").stdout.contains("resuming from checkpoint")
+    expect run_command("list room") == sorted
+  })
+}
+
+test "there's no list until a sort has finished" with scenarios {
+  with_tool(() => {
+    expect run_command("list room") == refused("there's no finished sort in this room")
+    _ = run_command(small_sort)
+
+    // Losing the last checkpoint goes back to the end of the last phase.
+    is_refused = ["room/checkpoint-1", "room/checkpoint-2"].map(card => {
+      whole = read_file_bytes(card) else panic("a finished room has both cards")
+      write_file(card, whole[..20])
+      listed = run_command("list room")
+      write_file(card, whole)
+      listed == refused("there's no finished sort in this room")
+    })
+
+    expect is_refused.count(it_was => it_was) == 1
+  })
+}
+
+test "damage is reported" with scenarios {
+  with_tool(() => {
+    _ = run_command(small_sort)
+    write_file("room/tape-d", "moth holes")
+    expect run_command("list room").stderr == "tape-room: tape D is damaged at block 0\n"
+    expect run_command(small_sort).exit_code == 1
+
+    for card in ["room/checkpoint-1", "room/checkpoint-2"] { write_file(card, "soup stain") }
+    expect run_command(small_sort)
+      == refused("the tapes have been written, but neither checkpoint can be read")
+  })
+}
+
+test "options out of range are refused" with scenarios {
+  with_tool(() => {
+    options = each("-n -1", "--memory 0", "--memory 6", "--memory 4100")
+    expect run_command("sort room {options}").exit_code == 2
+  })
+}
+
+test "a kill, a power loss or a failing disk at any file operation loses nothing" with scenarios {
+  with_tool(() => check_all_or_nothing(small_sort, reads: ["list room"]))
+}
+
+test "two commands at once don't share a room" with scenarios {
+  other = each(small_sort, "sort room -n 5 --memory 4", "list room")
+  with_tool(() => {
+    check_concurrent(small_sort, other, reads: ["list room"], busy: [
+      "someone else is in this room",
+    ])
   })
 }

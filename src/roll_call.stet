@@ -6,11 +6,11 @@ import ./tape
 pub type Discrepancy = stranger(number: u64) | out_of_order(number: u64) | missing(count: Int)
 
 pub Discrepancy is Shown {
-  fn text(self) -> Text {
+  fn text(self) -> LogLine {
     match self {
       :stranger(number) => "goblin {number} on the final tape isn't in the census"
       :out_of_order(number) => "goblin {number} on the final tape is repeated or out of order"
-      :missing(count) => "the final tape is short of {count.with_noun("goblin", "goblins")}"
+      :missing(count) => "the final tape is {count} short of the census"
     }
   }
 }

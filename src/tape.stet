@@ -8,7 +8,7 @@ import ./polyphase { Drive, letter }
 pub data Damaged { drive: Drive, index: Size }
 
 pub Damaged is Shown {
-  fn text(self) -> Text { "tape {letter(@drive)} is damaged at block {@index}" }
+  fn text(self) -> LogLine { "tape {letter(@drive)} is damaged at block {@index}" }
 }
 
 pub fn read(ledger: Ledger, drive: Drive, index: Size) -> Block {

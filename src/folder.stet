@@ -1,0 +1,79 @@
+// Keeps a room's hardware in a folder, with a file for each tape and each card.
+import io
+import ./checkpoint { Slot }
+import ./hardware { Hardware }
+import ./polyphase { Drive }
+
+const tape_names = ["tape-a", "tape-b", "tape-c", "tape-d"]
+const card_names = ["checkpoint-1", "checkpoint-2"]
+
+pub type Folder { room: io.Folder, tapes: List<io.File>, cards: List<io.File>, lock: io.Lock }
+
+pub data InUse {}
+
+pub InUse is Shown {
+  fn text(self) -> LogLine { "someone else is in this room" }
+}
+
+// Creates whatever is missing, and keeps everyone else out until the result is dropped.
+pub fn open_to_sort(path: Path) -> Folder {
+  room = io.Folder.open_or_create(path)
+  lock = room.lock(wait: 0s) catch io.Error { reason: :busy, .. } { fail InUse {} }
+  tapes = tape_names.map(name => room.open_to_write(name))
+  cards = card_names.map(name => room.open_to_write(name))
+  Folder { room, tapes, cards, lock }
+}
+
+// Returns none if the room hasn't been set up. Its cards are the last files to be created.
+pub fn open_to_read(path: Path) -> Folder? {
+  room = io.Folder.open_to_read(path) catch io.Error { reason: :missing, .. } { return none }
+  lock = room.lock(wait: 0s, shared: true) catch io.Error { reason: :busy, .. } { fail InUse {} }
+  cards = card_names.map(name => room.open(name)) catch io.Error { reason: :missing, .. } {
+    return none
+  }
+
+  tapes = tape_names.map(name => room.open(name))
+  Folder { room, tapes, cards, lock }
+}
+
+pub Folder is Hardware {
+  fn is_blank(self, drive: Drive) -> Bool { @tapes[drive].size() == 0 }
+
+  fn read_block(self, drive: Drive, index: Size, size: Size) -> List<u8>? {
+    @tapes[drive].read_exact(index * size, size)
+  }
+
+  fn write_block(self, drive: Drive, index: Size, bytes: [u8]) {
+    write_last(@tapes[drive], index * bytes.size, bytes)
+  }
+
+  fn sync_tapes(self) -> Hardware.sync_tapes {
+    for tape in @tapes {
+      tape.sync() catch e { return :ok(:failed(e)) }
+    }
+
+    :ok(:synced)
+  }
+
+  fn read_card(self, slot: Slot) -> List<u8> {
+    @cards[slot].read_exact(0, @cards[slot].size()) else fail @cards[slot].error(:changed)
+  }
+
+  fn punch_card(self, slot: Slot, at: Size, bytes: [u8]) { write_last(@cards[slot], at, bytes) }
+
+  fn sync_card(self, slot: Slot) -> Hardware.sync_card {
+    @cards[slot].sync() catch e { return :ok(:failed(e)) }
+    :ok(:synced)
+  }
+
+  // A handle whose sync has failed refuses every change, so this opens another.
+  fn wipe_card(self, slot: Slot) {
+    @room.open_to_write(card_names[slot], create: false, durable: false).resize(0)
+  }
+}
+
+// Writes the bytes in place of everything from `at` on.
+fn write_last(file: io.File, at: Size, bytes: [u8]) {
+  if file.size() > at { file.resize(at) }
+  file.write_at(at, bytes)
+}

@@ -1,0 +1,42 @@
+#!/usr/bin/env python3
+"""Sorts a million goblins with the built program, $PROGRAM, and checks them against Python's sort."""
+import os
+import resource
+import subprocess
+import time
+
+program = os.environ["PROGRAM"]
+sort = [program, "sort", "--goblins", "1000000"]
+
+# The census is 32 MB on tape. This is measured first, as a child starts out as large as its parent.
+start = time.monotonic()
+subprocess.run(sort + ["steady"], check=True, stdout=subprocess.DEVNULL)
+duration = time.monotonic() - start
+peak_kb = resource.getrusage(resource.RUSAGE_CHILDREN).ru_maxrss
+assert duration < 60, duration
+assert peak_kb < 24_000, peak_kb
+
+# Kill the program over and over. Each run gets a little longer, so even a slow machine finishes.
+kills = 0
+while True:
+    try:
+        timeout = duration / 40 * (1 + kills / 10)
+        subprocess.run(sort + ["killed"], check=True, stdout=subprocess.DEVNULL, timeout=timeout)
+        break
+    except subprocess.TimeoutExpired:
+        kills += 1
+assert kills > 0
+
+
+def key(line):
+    name, number, _ = line.split(b"\t", 2)
+    return name, int(number)
+
+
+heading, *census = subprocess.check_output([program, "census", "-n", "1000000"]).splitlines()
+assert len(census) == 1_000_000
+expected = [heading] + sorted(census, key=key)
+for room in ["steady", "killed"]:
+    assert subprocess.check_output([program, "list", room]).splitlines() == expected, room
+
+print(f"sorted in {duration:.1f} s and {peak_kb} KB, and again with {kills} kills")
