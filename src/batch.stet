@@ -1,16 +1,33 @@
 // Sorts at full speed, with no animation.
-import ./ledger { Job }
+import ./gremlin { Gremlin }
+import ./ledger { Job, Ledger }
 import ./machine
 import ./report
 import ./roll_call
 
-pub fn sort(job: Job) {
+pub fn sort(job: Job, power_cuts: Size) {
+  var gremlin = Gremlin.new(job, power_cuts)
+  loop {
+    if run_until_cut(job, edit gremlin) is some(finished) {
+      roll_call.read_final_tape(finished, _ => {})
+      Console.print(report.roll_called(job))
+      return
+    }
+  }
+}
+
+// Returns the last ledger, or none if the power was cut. The machine is gone either way.
+fn run_until_cut(job: Job, edit gremlin: Gremlin) -> Ledger? {
   var running = machine.power_up(job)
-  Console.print(report.powered_up(running))
+  Console.print(report.powered_up(running, machine.cards()))
   while not running.is_finished() {
-    if running.step() is :advanced { Console.print(report.stage(running.ledger)) }
+    event = running.step()
+    if event is :advanced { Console.print(report.stage(running.ledger)) }
+    if gremlin.strikes_after(event) {
+      Console.print(report.power_cut(running))
+      return none
+    }
   }
 
-  roll_call.read_final_tape(running.ledger, _ => {})
-  Console.print(report.roll_called(job))
+  running.ledger
 }

@@ -40,6 +40,19 @@ pub fn from_card(card: [u8]) -> Checkpoint? {
   bytes.try_decode<Checkpoint>(contents)
 }
 
+// What someone who looks at a card sees.
+pub type CardState = blank | torn | whole(Checkpoint)
+
+pub fn state_of(card: [u8]) -> CardState {
+  if from_card(card) is some(saved) {
+    :whole(saved)
+  } else if card.is_empty() {
+    :blank
+  } else {
+    :torn
+  }
+}
+
 // Returns the newest checkpoint that's whole.
 pub fn latest(first_card: [u8], second_card: [u8]) -> Checkpoint? {
   first = from_card(first_card) else return from_card(second_card)

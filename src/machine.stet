@@ -1,7 +1,7 @@
 // The sorting machine. A Machine is all that the room loses when the power is cut, so cutting it is
 // just dropping one. It works in steps of at most one block, and may be dropped after any of them.
 import ./block { Block }
-import ./checkpoint { Checkpoint }
+import ./checkpoint { CardState, Checkpoint }
 import ./goblin { Goblin }
 import ./hardware { Hardware }
 import ./ledger { Job, Ledger, census_drive }
@@ -46,6 +46,10 @@ pub NoCheckpoint is Shown {
   }
 }
 
+pub fn cards() -> [CardState; 2] {
+  [checkpoint.state_of(Hardware.read_card(0)), checkpoint.state_of(Hardware.read_card(1))]
+}
+
 // Returns none if no sort has begun.
 pub fn latest_checkpoint() -> Checkpoint? {
   latest = checkpoint.latest(Hardware.read_card(0), Hardware.read_card(1))
@@ -80,6 +84,10 @@ pub fn Machine.is_finished(self) -> Bool { @ledger.stage is :finished and @is_sa
 // The goblins that have been read from this drive, and are waiting to be merged.
 pub fn Machine.waiting(self, drive: Drive) -> [Goblin] {
   if @buffers[drive] is some(buffer) { buffer.goblins[@ledger.reels[drive].taken..] } else { [] }
+}
+
+pub fn Machine.goblins_held(self) -> Int {
+  @pending.size + [0, 1, 2, 3].sum(drive => @waiting(drive).size)
 }
 
 // After a failure, drop the machine.

@@ -3,14 +3,15 @@ import ./hardware { Hardware }
 
 with Hardware = FakeHardware {}
 
-fn Machine.goblins_held(self) -> Int {
+// Unlike `goblins_held`, this counts those in a buffer that have been merged already.
+fn Machine.goblins_stored(self) -> Int {
   @pending.size + @buffers.sum(buffer => buffer?.goblins.size else 0)
 }
 
 fn run_to_end(edit machine: Machine) {
   while not machine.is_finished() {
     _ = machine.step()
-    expect machine.goblins_held() <= machine.ledger.job.memory
+    expect machine.goblins_stored() <= machine.ledger.job.memory
   }
 }
 

@@ -17,9 +17,10 @@ type Command =
 
 // An option that's left out is taken from the room's checkpoint, if it has one.
 data SortOptions {
-  goblins: Size?,   // how many goblins to make up (default 1000000)
-  memory: Memory?,  // how many fit in working memory (default 2000)
-  seed: u64?,       // which census to make up (default 1)
+  goblins: Size?,        // how many goblins to make up (default 1000000)
+  memory: Memory?,       // how many fit in working memory (default 2000)
+  seed: u64?,            // which census to make up (default 1)
+  power_cuts: Size = 0,  // let a gremlin throw the switch up to N times
 }
 
 data CensusOptions {
@@ -30,7 +31,10 @@ data CensusOptions {
 Command is cli.Cli
 
 SortOptions is cli.Cli {
-  goblins as "-n --goblins N", memory as "--memory N", seed as "--seed N"
+  goblins as "-n --goblins N",
+  memory as "--memory N",
+  seed as "--seed N",
+  power_cuts as "--power-cuts N"
 }
 
 CensusOptions is cli.Cli { goblins as "-n --goblins N", seed as "--seed N" }
@@ -65,7 +69,7 @@ fn choose_job(options: SortOptions, begun: Job?) -> Job {
 
 fn sort(room: Path, options: SortOptions) {
   with Hardware = folder.open_to_sort(room) {
-    batch.sort(choose_job(options, machine.latest_checkpoint()?.ledger.job))
+    batch.sort(choose_job(options, machine.latest_checkpoint()?.ledger.job), options.power_cuts)
   }
 }
 

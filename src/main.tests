@@ -43,6 +43,17 @@ test "the list is the census's lines, sorted" with scenarios {
   })
 }
 
+test "a gremlin's power cuts are spread out, tear checkpoints, and change nothing" with scenarios {
+  with_tool(() => {
+    _ = run_command("sort steady -n 60 --memory 8")
+    report = run_command("sort room -n 60 --memory 8 --power-cuts 60").stdout
+    expect report.count("Power cut") == 60
+    expect report.count("halfway through") == report.count("a torn checkpoint is rejected") > 0
+    expect report.cut_text("Phase 1 of 3").1?.contains("Power cut") == true
+    expect run_command("list room") == run_command("list steady")
+  })
+}
+
 test "a room keeps the sort that it has begun" with scenarios {
   with_tool(() => {
     _ = run_command(small_sort)

@@ -1,17 +1,29 @@
 // What the room tells its operator. Each report is one line.
 import arrays
+import ./checkpoint { CardState }
 import ./ledger { Job, Ledger, census_drive }
 import ./machine { Machine }
 import ./polyphase { letter }
 
-fn counted(count: Int, noun: Str) -> Text { count.with_noun(noun, "{noun}s") }
+fn goblins(count: Int) -> Text { count.with_noun("goblin", "goblins") }
 
-pub fn powered_up(machine: Machine) -> Text {
+pub fn powered_up(machine: Machine, cards: [CardState]) -> Text {
+  rejection = if cards.has(:torn) { "a torn checkpoint is rejected; " } else { "" }
+  if machine.saved is some(saved) {
+    return "Power on: {rejection}resuming from checkpoint {saved.serial}."
+  }
+
   job = machine.ledger.job
-  saved = machine.saved
-    else return "Power on: {counted(job.goblins, "goblin")} to sort, with room in memory for {job.memory.with_commas()}."
+  memory = job.memory.with_commas()
+  "Power on: {rejection}{goblins(job.goblins)} to sort, with room in memory for {memory}."
+}
 
-  "Power on: resuming from checkpoint {saved.serial}."
+pub fn power_cut(lost: Machine) -> Text {
+  if lost.half_punched is some(torn) {
+    return "Power cut, halfway through checkpoint {torn.serial}!"
+  }
+
+  "Power cut! Working memory is wiped, with {goblins(lost.goblins_held())} in it."
 }
 
 // Describes a stage or a phase that has just begun.
@@ -43,5 +55,5 @@ pub fn activity(ledger: Ledger) -> Text {
 }
 
 pub fn roll_called(job: Job) -> Text {
-  "Roll call: {counted(job.goblins, "goblin")}, in order, and each exactly once."
+  "Roll call: {goblins(job.goblins)}, in order, and each exactly once."
 }

@@ -27,6 +27,9 @@ while True:
         kills += 1
 assert kills > 0
 
+report = subprocess.check_output(sort + ["cut", "--power-cuts", "100"])
+assert report.count(b"Power cut") == 100
+
 
 def key(line):
     name, number, _ = line.split(b"\t", 2)
@@ -36,7 +39,7 @@ def key(line):
 heading, *census = subprocess.check_output([program, "census", "-n", "1000000"]).splitlines()
 assert len(census) == 1_000_000
 expected = [heading] + sorted(census, key=key)
-for room in ["steady", "killed"]:
+for room in ["steady", "killed", "cut"]:
     assert subprocess.check_output([program, "list", room]).splitlines() == expected, room
 
 print(f"sorted in {duration:.1f} s and {peak_kb} KB, and again with {kills} kills")
