@@ -52,6 +52,26 @@ pub fn Ledger.label(self, drive: Drive, index: Size) -> Label {
   Label { drive, pass: @reels[drive].pass, index }
 }
 
+// Whether this stage or phase writes on the drive.
+pub fn Ledger.is_output(self, drive: Drive) -> Bool {
+  match @stage {
+    :counting => drive == census_drive
+    :dealing => drive != census_drive
+    :merging => drive == @tally.output_drive
+    :finished => false
+  }
+}
+
+// The block that each tape has to be wound to, for the sort to carry on from here.
+pub fn Ledger.heads(self) -> [Size; 4] {
+  var heads: [Size; 4] = [0; 4]
+  for drive, reel in @reels {
+    heads[drive] = if @is_output(drive) { reel.end } else { reel.start }
+  }
+
+  heads
+}
+
 pub fn Ledger.is_mid_run(self) -> Bool { @reels.any(reel => reel.is_in_run) }
 
 // Begins to merge the next run of each input. One whose run is a dummy has no part in it.

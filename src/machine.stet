@@ -14,7 +14,7 @@ const checkpoints_per_pass = 6
 
 // What a step did.
 pub type Event =
-  | read(Drive)
+  | read(drive: Drive, index: Size)
   | wrote(drive: Drive, index: Size, first: Goblin)
   | sorted_run
   | merged
@@ -166,7 +166,7 @@ fn Machine.deal_step(edit self) -> Event {
   if @pending.size < @ledger.job.memory and not census.is_spent() {
     @pending.extend(tape.read(@ledger, census_drive, census.start).goblins)
     @ledger.reels[census_drive].start += 1
-    return :read(census_drive)
+    return :read(census_drive, census.start)
   }
 
   @pending.sort_with((one, other) => one.precedes(other))
@@ -190,7 +190,7 @@ fn Machine.merge_step(edit self) -> Event {
     reel = @ledger.reels[drive]
     if reel.is_in_run and @buffers[drive] is none {
       @buffers[drive] = tape.read(@ledger, drive, reel.start)
-      return :read(drive)
+      return :read(drive, reel.start)
     }
   }
 

@@ -1,6 +1,7 @@
 // What the room tells its operator. Each report is one line.
 import arrays
 import ./checkpoint { CardState }
+import ./goblin { Goblin }
 import ./ledger { Job, Ledger, census_drive }
 import ./machine { Machine }
 import ./polyphase { letter }
@@ -56,4 +57,9 @@ pub fn activity(ledger: Ledger) -> Text {
 
 pub fn roll_called(job: Job) -> Text {
   "Roll call: {goblins(job.goblins)}, in order, and each exactly once."
+}
+
+pub fn portrait(goblin: Goblin) -> Text {
+  teeth = Int(goblin.teeth).with_noun("tooth", "teeth")
+  "{goblin.name()} of {goblin.clan.title}, {goblin.trade.title}, aged {goblin.age}, with {teeth}."
 }
