@@ -28,6 +28,8 @@ pub data Reel {
 
 pub fn Reel.is_spent(self) -> Bool { @start >= @end }
 
+pub fn Reel.has(self, index: Size) -> Bool { @start <= index < @end }
+
 // Whether a write at this block would destroy something that's needed. As on a real tape, a write
 // also makes everything after it unreadable.
 pub fn Reel.is_harmed_by_write(self, index: Size) -> Bool { not @is_spent() and index < @end }

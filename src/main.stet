@@ -1,6 +1,7 @@
 // The command line of the Goblin Census Tape Room.
 import cli
 import io
+import ./animation
 import ./batch
 import ./folder
 import ./goblin
@@ -17,10 +18,11 @@ type Command =
 
 // An option that's left out is taken from the room's checkpoint, if it has one.
 data SortOptions {
-  goblins: Size?,        // how many goblins to make up (default 1000000)
-  memory: Memory?,       // how many fit in working memory (default 2000)
-  seed: u64?,            // which census to make up (default 1)
+  goblins: Size?,  // how many goblins to make up (default 240, or a million with no animation)
+  memory: Memory?,  // how many fit in working memory (default 16, or 2000 with no animation)
+  seed: u64?,  // which census to make up (default 1)
   power_cuts: Size = 0,  // let a gremlin throw the switch up to N times
+  no_animation: Bool,  // sort at full speed, and print a line for each phase
 }
 
 data CensusOptions {
@@ -39,6 +41,7 @@ SortOptions is cli.Cli {
 
 CensusOptions is cli.Cli { goblins as "-n --goblins N", seed as "--seed N" }
 
+const watchable_job = Job { goblins: 240, memory: 16, seed: 1 }
 const full_size_job = Job { goblins: 1_000_000, memory: 2000, seed: 1 }
 
 type Refusal = other_job(Job) | unfinished
@@ -56,7 +59,7 @@ Refusal is Shown {
 
 // A room that has begun one job is never given another, which would overwrite its tapes.
 fn choose_job(options: SortOptions, begun: Job?) -> Job {
-  usual = begun else full_size_job
+  usual = begun else (if options.no_animation { full_size_job } else { watchable_job })
   job = Job {
     goblins: options.goblins else usual.goblins,
     memory: options.memory else usual.memory,
@@ -69,7 +72,12 @@ fn choose_job(options: SortOptions, begun: Job?) -> Job {
 
 fn sort(room: Path, options: SortOptions) {
   with Hardware = folder.open_to_sort(room) {
-    batch.sort(choose_job(options, machine.latest_checkpoint()?.ledger.job), options.power_cuts)
+    job = choose_job(options, machine.latest_checkpoint()?.ledger.job)
+    if options.no_animation {
+      batch.sort(job, options.power_cuts)
+    } else {
+      animation.sort(job, options.power_cuts)
+    }
   }
 }
 

@@ -1,6 +1,8 @@
 // These tests run the real main on a simulated machine.
+import extra/tui
 import server/scenarios {
-  CommandResult, check_all_or_nothing, check_concurrent, read_file_bytes, run_command, write_file,
+  HostProcess, main_host, start_command, CommandResult, check_all_or_nothing, check_concurrent,
+  read_file_bytes, run_command, write_file,
 }
 
 fn with_tool(scene: fn()) { scenarios.run(main, autostart: false, scene) }
@@ -9,7 +11,7 @@ fn refused(message: Str) -> CommandResult {
   CommandResult { exit_code: 1, stderr: "tape-room: {message}\n" }
 }
 
-const small_sort = "sort room -n 9 --memory 4"
+const small_sort = "sort room --no-animation -n 9 --memory 4"
 
 test "a census has a line for each goblin, and depends on its seed" with scenarios {
   with_tool(() => {
@@ -22,10 +24,10 @@ test "a census has a line for each goblin, and depends on its seed" with scenari
 
 test "a sort reports each phase" with scenarios {
   with_tool(() => {
-    expect run_command("sort room -n 16 --memory 4").stdout.lines() == [
+    expect run_command("sort room --no-animation -n 16 --memory 4").stdout.lines() == [
       "Power on: 16 goblins to sort, with room in memory for 4.",
       "Dealing sorted runs onto A, B and C.",
-      "Phase 1 of 2: merging A, B and C onto D (2 + 2 + 1 runs, with 1 dummy).",
+      "Phase 1 of 2: merging A, B and C onto D (2 + 2 + 1 runs, 1 dummy).",
       "Phase 2 of 2: merging D, A and B onto C (1 + 1 + 1 runs).",
       "The sorted census is on C.",
       "Roll call: 16 goblins, in order, and each exactly once.",
@@ -36,7 +38,7 @@ test "a sort reports each phase" with scenarios {
 test "the list is the census's lines, sorted" with scenarios {
   options = "-n {each(0, 1, 50)} --seed 9"
   with_tool(() => {
-    expect run_command("sort room --memory 8 {options}").exit_code == 0
+    expect run_command("sort room --no-animation --memory 8 {options}").exit_code == 0
     census = run_command("census {options}").stdout.lines().map(line => "{line}\n")
     expect run_command("list room")
       == CommandResult { stdout: census[0] + census[1..].sorted().join("") }
@@ -45,8 +47,8 @@ test "the list is the census's lines, sorted" with scenarios {
 
 test "a gremlin's power cuts are spread out, tear checkpoints, and change nothing" with scenarios {
   with_tool(() => {
-    _ = run_command("sort steady -n 60 --memory 8")
-    report = run_command("sort room -n 60 --memory 8 --power-cuts 60").stdout
+    _ = run_command("sort steady --no-animation -n 60 --memory 8")
+    report = run_command("sort room --no-animation -n 60 --memory 8 --power-cuts 60").stdout
     expect report.count("Power cut") == 60
     expect report.count("halfway through") == report.count("a torn checkpoint is rejected") > 0
     expect report.cut_text("Phase 1 of 3").1?.contains("Power cut") == true
@@ -58,9 +60,9 @@ test "a room keeps the sort that it has begun" with scenarios {
   with_tool(() => {
     _ = run_command(small_sort)
     sorted = run_command("list room")
-    expect run_command("sort room {each("-n 10", "--memory 8", "--seed 2")}")
+    expect run_command("sort room --no-animation {each("-n 10", "--memory 8", "--seed 2")}")
       == refused("this room has another sort: --goblins 9 --memory 4 --seed 1")
-    expect run_command("sort room").stdout.contains("resuming from checkpoint")
+    expect run_command("sort room --no-animation").stdout.contains("resuming from checkpoint")
     expect run_command("list room") == sorted
   })
 }
@@ -99,7 +101,7 @@ test "damage is reported" with scenarios {
 test "options out of range are refused" with scenarios {
   with_tool(() => {
     options = each("-n -1", "--memory 0", "--memory 6", "--memory 4100")
-    expect run_command("sort room {options}").exit_code == 2
+    expect run_command("sort room --no-animation {options}").exit_code == 2
   })
 }
 
@@ -108,10 +110,65 @@ test "a kill, a power loss or a failing disk at any file operation loses nothing
 }
 
 test "two commands at once don't share a room" with scenarios {
-  other = each(small_sort, "sort room -n 5 --memory 4", "list room")
+  other = each(small_sort, "sort room --no-animation -n 5 --memory 4", "list room")
   with_tool(() => {
     check_concurrent(small_sort, other, reads: ["list room"], busy: [
       "someone else is in this room",
     ])
+  })
+}
+
+fn screen(visit: HostProcess) -> Text {
+  var pane = tui.Pane.new(80, 24, 0)
+  _ = pane.push(visit.terminal_output().bytes)
+  pane.frame(0).text()
+}
+
+// Types the keys, and waits for the screen to show the text.
+fn press(visit: HostProcess, keys: Str, expected: Str) {
+  visit.type_text(keys)
+  for _ in 0..20 {
+    scenarios.wait(500ms)
+    if screen(visit).contains(expected) { return }
+  }
+
+  expect screen(visit).contains(expected)
+}
+
+test "a visitor throws the switch, tears a checkpoint, leaves and comes back" with scenarios {
+  with_tool(() => {
+    visit = start_command("sort room -n 12 --memory 4", has_terminal: true)
+    press(visit, "", "No. 1 latest")
+    press(visit, " ", "The power is off")
+    press(visit, " ", "resuming from checkpoint 1.")
+    press(visit, "t", "TORN")
+    press(visit, " ", "a torn checkpoint is rejected")
+    expect run_command("list room") == refused("someone else is in this room")
+    visit.type_text("q")
+    expect visit.wait_for_exit(1s) == 0
+
+    return_visit = start_command("sort room", has_terminal: true)
+    press(return_visit, "++++", "Roll call: 12 goblins")
+    return_visit.type_text("q")
+    expect return_visit.wait_for_exit(1s) == 0
+    expect run_command("list room").stdout.lines().size == 13
+  })
+}
+
+test "a breakdown ends the animation, and is reported" with scenarios {
+  with_tool(() => {
+    visit = start_command("sort room -n 12 --memory 4", has_terminal: true)
+    press(visit, "", "No. 2 latest")
+    main_host().edit_disk(disk => disk.files["room/tape-d"][9] ^= 1)
+    visit.type_text("++++")
+    expect visit.wait_for_exit(10s) == 1
+    expect (visit.terminal_output() + visit.stderr()).contains("tape D is damaged at block 0")
+  })
+}
+
+test "the animation says so if there's no terminal" with scenarios {
+  with_tool(() => {
+    expect run_command("sort room")
+      == refused("the animation needs a terminal, so try --no-animation")
   })
 }

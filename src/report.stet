@@ -14,9 +14,10 @@ pub fn powered_up(machine: Machine, cards: [CardState]) -> Text {
     return "Power on: {rejection}resuming from checkpoint {saved.serial}."
   }
 
+  if cards.has(:torn) { return "Power on: {rejection}starting from the beginning." }
   job = machine.ledger.job
   memory = job.memory.with_commas()
-  "Power on: {rejection}{goblins(job.goblins)} to sort, with room in memory for {memory}."
+  "Power on: {goblins(job.goblins)} to sort, with room in memory for {memory}."
 }
 
 pub fn power_cut(lost: Machine) -> Text {
@@ -35,7 +36,7 @@ pub fn stage(ledger: Ledger) -> Text {
     :merging => {
       runs = tally.inputs.map(pile => "{pile.total()}").join(" + ")
       dummies = tally.inputs.sum(pile => pile.dummies)
-      padding = if dummies > 0 { ", with {dummies.with_noun("dummy", "dummies")}" } else { "" }
+      padding = if dummies > 0 { ", {dummies} dummy" } else { "" }
       "{activity(ledger)} ({runs} runs{padding})."
     }
   }
@@ -63,3 +64,6 @@ pub fn portrait(goblin: Goblin) -> Text {
   teeth = Int(goblin.teeth).with_noun("tooth", "teeth")
   "{goblin.name()} of {goblin.clan.title}, {goblin.trade.title}, aged {goblin.age}, with {teeth}."
 }
+
+pub const left_early =
+  "The power is off. Run the same command to resume from the latest checkpoint."

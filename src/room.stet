@@ -1,5 +1,5 @@
 // The animated room: the machine, its switch, and all that a visitor sees of them.
-import ./checkpoint { CardState }
+import ./checkpoint { CardState, Checkpoint }
 import ./goblin { Goblin }
 import ./gremlin { Gremlin }
 import ./ledger { Job, Ledger }
@@ -46,6 +46,12 @@ pub fn enter(job: Job, power_cuts: Size) -> Room {
 
   room.power_up()
   room
+}
+
+// This is there to be seen even while the power is off.
+pub fn Room.latest_card(self) -> Checkpoint? {
+  whole = @cards.filter_map(card => if card is :whole(saved) { saved } else { none })
+  whole.max_by(saved => saved.serial)
 }
 
 pub fn Room.speed(self) -> Int { speeds[@speed_index] }

@@ -6,7 +6,7 @@ import subprocess
 import time
 
 program = os.environ["PROGRAM"]
-sort = [program, "sort", "--goblins", "1000000"]
+sort = [program, "sort", "--no-animation", "--goblins", "1000000"]
 
 # The census is 32 MB on tape. This is measured first, as a child starts out as large as its parent.
 start = time.monotonic()

@@ -1,0 +1,55 @@
+// Shows the room on the terminal, and passes it the keys and the time.
+import screen_io { ScreenIo }
+import terminal
+import extra/term_ui as ui
+import ./ledger { Job }
+import ./report
+import ./room { Room }
+import ./view
+
+const frame_time = 33ms
+
+// A failure of the machine's, which is reported once the terminal has been put back.
+pub data Breakdown { message: LogLine }
+
+pub Breakdown is Shown {
+  fn text(self) -> LogLine { @message }
+}
+
+pub fn sort(job: Job, power_cuts: Size) {
+  var visited = room.enter(job, power_cuts), breakdown: Breakdown? = none
+  options = ui.Options { uses_mouse: false }
+  (_, received) = terminal.full_screen(5s, screen => with ScreenIo = screen.io() {
+    ui.run_without_undo(options, (edit provider) => with ui.View = edit provider {
+      if breakdown is none {
+        operate(edit visited) catch e {
+          breakdown = Breakdown { message: "{e}" }
+          ui.quit()
+        }
+      }
+
+      ui.canvas((edit frame) => view.draw(visited, edit frame))
+    })
+  }) catch terminal.NoTerminal(_) {
+    fail Breakdown { message: "the animation needs a terminal, so try --no-animation" }
+  }
+
+  // This takes effect when main returns.
+  if received is some(signal) {
+    Signals.exit_with_signal(signal)
+    return
+  }
+
+  if breakdown is some(failure) { fail failure }
+  Console.print(if visited.is_roll_called { report.roll_called(job) } else { report.left_early })
+}
+
+fn operate(edit visited: Room) {
+  if ui.is_pressed(:char(' ')) { visited.throw_switch() }
+  if ui.is_pressed(:char('t')) { visited.toggle_tear() }
+  if ui.is_pressed(:char('p')) { visited.toggle_pause() }
+  if ui.is_pressed(:char('+')) or ui.is_pressed(:char('=')) { visited.speed_up() }
+  if ui.is_pressed(:char('-')) { visited.slow_down() }
+  if ui.is_pressed(:char('q')) { ui.quit() }
+  if ui.every("frame", frame_time) { visited.run_for(frame_time) }
+}

@@ -1,0 +1,48 @@
+import ./fakes { FakeHardware }
+import ./hardware { Hardware }
+import ./ledger { Job }
+
+with Hardware = FakeHardware {}
+
+const job = Job { goblins: 240, memory: 16, seed: 1 }
+
+fn picture(shown: Room, size: (Int, Int) = (80, 24)) -> Text {
+  var frame = Frame.new(size)
+  draw(shown, edit frame)
+  frame.text()
+}
+
+test "the first phase shows its drives, runs and dummies" {
+  var shown = room.enter(job, 0)
+  while shown.machine?.ledger.stage != :merging { shown.run_for(100ms) }
+  lines = picture(shown).lines().map(line => copy line)
+  expect lines[0].ends_with("Phase 1 of 4: merging A, B and C onto D")
+  expect lines[1].count("REWIND") == 4
+  expect lines[7].starts_with("╰─── 7 runs ────╯╰─ 5 + 1 dummy ─╯╰─ 3 + 1 dummy ─╯")
+}
+
+test "the goblins in working memory vanish with the power" {
+  var shown = room.enter(job, 0)
+  while shown.machine?.dealing_to is none { shown.run_for(100ms) }
+  names = (shown.machine?.pending else []).map(goblin => goblin.name())
+  expect names.size == 16 and names.all(name => picture(shown).contains(name))
+  shown.throw_switch()
+  expect not names.any(name => picture(shown).contains(name))
+}
+
+test "a sort can be drawn at any point, however large its census and its memory" {
+  (goblins, memory) = each((0, 4), (1, 4096), (30, 8), (3000, 400))
+  var shown = room.enter(Job { goblins, memory, seed: 1 }, 3)
+  while not shown.is_roll_called {
+    shown.run_for(700ms)
+    expect picture(shown).lines().size == 24
+  }
+
+  expect picture(shown).contains("SORTED")
+}
+
+test "the room is centered on a large screen, and a small one says what it needs" {
+  shown = room.enter(job, 0)
+  expect picture(shown, (100, 30)).lines()[3].starts_with("{" ".repeat(11)}GOBLIN")
+  expect picture(shown, each((79, 24), (80, 23))).starts_with("The room needs 80 by 24.")
+}
