@@ -40,6 +40,27 @@ pub fn from_card(card: [u8]) -> Checkpoint? {
   bytes.try_decode<Checkpoint>(contents)
 }
 
+pub proof fn a_whole_card_reads_back(saved: Checkpoint) { claim from_card(saved.card()) == saved }
+
+pub proof fn a_torn_card_is_rejected(saved: Checkpoint, punched: Size) {
+  claim if punched < saved.card().size { from_card(saved.card()[..punched]) is none }
+}
+
+// Whichever slot it's in, a torn card gives way to the previous one, and a whole one takes over.
+pub proof fn power_up_chooses(previous: Checkpoint, next: Checkpoint, punched: Size) {
+  require previous.serial < next.serial
+  claim latest(previous.card(), next.card()) == next
+    and latest(next.card(), previous.card()) == next
+  claim if punched < next.card().size {
+    latest(previous.card(), next.card()[..punched]) == previous
+      and latest(next.card()[..punched], previous.card()) == previous
+  }
+
+  a_whole_card_reads_back(previous)
+  a_whole_card_reads_back(next)
+  a_torn_card_is_rejected(next, punched)
+}
+
 // What someone who looks at a card sees.
 pub type CardState = blank | torn | whole(Checkpoint)
 

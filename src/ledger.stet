@@ -30,10 +30,6 @@ pub fn Reel.is_spent(self) -> Bool { @start >= @end }
 
 pub fn Reel.has(self, index: Size) -> Bool { @start <= index < @end }
 
-// Whether a write at this block would destroy something that's needed. As on a real tape, a write
-// also makes everything after it unreadable.
-pub fn Reel.is_harmed_by_write(self, index: Size) -> Bool { not @is_spent() and index < @end }
-
 // Moves on from a block whose goblins have all been merged.
 pub fn Reel.pass_block(edit self, ends_run: Bool) {
   @start += 1

@@ -30,9 +30,3 @@ test "the first phase reuses the census tape, under a new label" {
   expect ledger.stage == :merging and not ledger.is_stage_over()
   expect ledger.reels == [Reel { end: 1 }, Reel { end: 1 }, Reel { end: 1 }, Reel { pass: 1 }]
 }
-
-test "a write harms a tape if it's at or before a block that's needed" {
-  reel = Reel { start: 2, end: 4 }
-  expect [0, 3, 4].map(index => reel.is_harmed_by_write(index)) == [true, true, false]
-  expect not Reel { start: 4, end: 4 }.is_harmed_by_write(0)
-}

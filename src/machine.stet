@@ -1,7 +1,7 @@
 // The sorting machine. A Machine is all that the room loses when the power is cut, so cutting it is
 // just dropping one. It works in steps of at most one block, and may be dropped after any of them.
 import ./block { Block }
-import ./checkpoint { CardState, Checkpoint }
+import ./checkpoint { CardState, Checkpoint, Slot }
 import ./goblin { Goblin }
 import ./hardware { Hardware }
 import ./ledger { Job, Ledger, census_drive }
@@ -36,6 +36,27 @@ pub type Machine {
   pub readonly dealing_to: Drive? = none,
   buffers: [Block?; 4] = [none; 4],
   blocks_until_checkpoint: Int = 0,
+}
+  // A tape is only written at its end, which is past all that the latest checkpoint needs.
+  claim if @saved is some(saved) {
+    every drive: Drive {
+      saved.ledger.reels[drive].is_spent()
+        or saved.ledger.reels[drive].end <= @ledger.reels[drive].end
+    }
+  }
+
+  // The sort stands still while a checkpoint is punched, on the card that isn't the latest.
+  claim if @half_punched is some(next) { next.ledger == @ledger and is_spare(next.slot(), @saved) }
+
+spec fn is_spare(slot: Slot, latest: Checkpoint?) -> Bool {
+  latest is not some(saved) or slot != saved.slot()
+}
+
+// A write destroys the block at `index`, and all that come after it.
+spec fn spares_blocks(drive: Drive, index: Size, latest: Checkpoint?) -> Bool {
+  saved = latest else return true
+  reel = saved.ledger.reels[drive]
+  every needed in reel.start..reel.end { needed < index }
 }
 
 pub data NoCheckpoint {}
@@ -94,7 +115,17 @@ pub fn Machine.goblins_held(self) -> Int {
 pub fn Machine.step(edit self) -> Event {
   require not @is_finished()
 
-  if @half_punched is some(next) { return @finish_checkpoint(next) }
+  // Nothing that the latest checkpoint relies on is overwritten, and nor is its own card.
+  claim before Hardware.write_block(drive, index, _) { spares_blocks(drive, index, old @saved) }
+  claim before Hardware.punch_card(slot, _, _) { is_spare(slot, old @saved) }
+  claim before Hardware.wipe_card(slot) { is_spare(slot, old @saved) }
+
+  // A checkpoint isn't begun until the tapes are synced, and isn't relied on until it's synced too.
+  claim before Hardware.punch_card(_, at, _) { at > 0 or Hardware.sync_tapes returned :ok(:synced) }
+  claim @saved
+    == if Hardware.sync_card returned :ok(:synced) { old @half_punched } else { old @saved }
+
+  if @half_punched is not none { return @finish_checkpoint() }
 
   // The ledger accounts for every goblin only while none is pending.
   if @pending.is_empty() {
@@ -127,7 +158,8 @@ fn Machine.begin_checkpoint(edit self) -> Event {
   :began_checkpoint
 }
 
-fn Machine.finish_checkpoint(edit self, take next: Checkpoint) -> Event {
+fn Machine.finish_checkpoint(edit self) -> Event {
+  next = @half_punched else panic("a checkpoint has been begun")
   card = next.card()
   Hardware.punch_card(next.slot(), card.size / 2, card[card.size / 2..])
   hardware.sync_card(next.slot()) catch e {
@@ -145,6 +177,8 @@ fn Machine.finish_checkpoint(edit self, take next: Checkpoint) -> Event {
 
 // Writes the next block of the census.
 fn Machine.count_step(edit self) -> Event {
+  proved require @half_punched is none
+
   job = @ledger.job
   counted = @ledger.reels[census_drive].end * job.capacity()
   for number in counted + 1..=min(counted + job.capacity(), job.goblins) {
@@ -156,6 +190,8 @@ fn Machine.count_step(edit self) -> Event {
 
 // Fills working memory from the census, sorts it, and writes it out as a run.
 fn Machine.deal_step(edit self) -> Event {
+  proved require @half_punched is none
+
   if @dealing_to is some(drive) {
     ends_run = @pending.size <= @ledger.job.capacity()
     if ends_run { @dealing_to = none }
@@ -176,6 +212,8 @@ fn Machine.deal_step(edit self) -> Event {
 
 // Does the first of these that's needed: write a block, begin a run, read a block, or merge.
 fn Machine.merge_step(edit self) -> Event {
+  proved require @half_punched is none
+
   is_mid_run = @ledger.is_mid_run()
   if @pending.size == @ledger.job.capacity() or (@pending.size > 0 and not is_mid_run) {
     return @write_pending(@ledger.tally.output_drive, ends_run: not is_mid_run)
@@ -199,6 +237,8 @@ fn Machine.merge_step(edit self) -> Event {
 }
 
 fn Machine.merge_waiting(edit self) {
+  proved require @half_punched is none
+
   drives = @ledger.tally.input_drives()
   var output = replace(edit @pending, [])
   taken = merge.merge_buffers(
@@ -222,6 +262,8 @@ fn Machine.merge_waiting(edit self) {
 
 // Writes up to a block of the pending goblins.
 fn Machine.write_pending(edit self, drive: Drive, ends_run: Bool) -> Event {
+  proved require @half_punched is none
+
   count = min(@pending.size, @ledger.job.capacity())
   index = tape.append(edit @ledger, drive, @pending[..count], ends_run)
   event = Event.wrote(drive, index, @pending[0])

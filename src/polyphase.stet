@@ -119,6 +119,7 @@ pub fn Tally.merge(edit self) -> [Bool; 3] {
     @inputs[rank].real == (old @inputs)[rank].real - Int(result[rank])
   }
 
+  claim @output.total() == (old @output).total() + 1
   claim @output.real == old @output.real + Int(result[0] or result[1] or result[2])
 
   is_real = [take_run(edit @inputs[0]), take_run(edit @inputs[1]), take_run(edit @inputs[2])]
