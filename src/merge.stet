@@ -13,8 +13,31 @@ pub fn merge_buffers(
 ) -> [Size; 3] {
   require a.size + b.size + c.size > 0, output.size < capacity
 
+  // Each goblin that it takes is added to the output once, and it always takes at least one.
+  claim result[0] <= a.size and result[1] <= b.size and result[2] <= c.size
+  claim is_permutation(output, old output + a[..result[0]] + b[..result[1]] + c[..result[2]])
+  claim (old output).size < output.size <= capacity
+
+  // An output that was in order stays so, and nothing that's left should have gone before it.
+  claim if can_follow(old output, a, 0)
+      and can_follow(old output, b, 0)
+      and can_follow(old output, c, 0) {
+    can_follow(output, a, result[0])
+      and can_follow(output, b, result[1])
+      and can_follow(output, c, result[2])
+  }
+
+  spec was_in_order =
+    can_follow(output, a, 0) and can_follow(output, b, 0) and can_follow(output, c, 0)
   var i: Size = 0, j: Size = 0, k: Size = 0
   while output.size < capacity {
+    invariant (i < a.size or i == 0) and (j < b.size or j == 0) and (k < c.size or k == 0)
+    invariant output.size == (old output).size + i + j + k <= capacity
+    invariant is_permutation(output, old output + a[..i] + b[..j] + c[..k])
+    invariant if was_in_order {
+      can_follow(output, a, i) and can_follow(output, b, j) and can_follow(output, c, k)
+    }
+
     if i < a.size and leads(a[i], b, j) and leads(a[i], c, k) {
       output.push(a[i])
       i += 1
@@ -31,6 +54,24 @@ pub fn merge_buffers(
   }
 
   [i, j, k]
+}
+
+// Whether the output, followed by the buffer from `at` on, is in order.
+spec fn can_follow(output: [Goblin], buffer: [Goblin], at: Int) -> Bool {
+  is_in_order(output)
+    and is_in_order(buffer)
+    and (output.size == 0
+      or at >= buffer.size
+      or at < 0
+      or may_precede(output[output.size - 1], buffer[at]))
+}
+
+spec fn is_in_order(goblins: [Goblin]) -> Bool {
+  every at in 1..goblins.size { may_precede(goblins[at - 1], goblins[at]) }
+}
+
+spec fn may_precede(one: Goblin, other: Goblin) -> Bool {
+  (one.name_start, one.name_end, one.number) <= (other.name_start, other.name_end, other.number)
 }
 
 // Whether the goblin may go before what's left of the buffer.
