@@ -57,8 +57,7 @@ pub proof fn power_up_chooses(previous: Checkpoint, next: Checkpoint, punched: S
   }
 
   a_whole_card_reads_back(previous)
-  a_whole_card_reads_back(next)
-  a_torn_card_is_rejected(next, punched)
+  a_torn_card_is_rejected(next, punched)  // So only the previous card is left to choose.
 }
 
 // What someone who looks at a card sees.
