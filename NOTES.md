@@ -15,3 +15,20 @@
    empties an input and the last one leaves a single run.
 5. Working memory holds a few thousand goblins at most, and tapes are only read in sequence.
 6. A damaged tape is reported. It's never passed off as a sorted census.
+
+## Other rules
+- Goblins are sorted by name, and namesakes by their census number.
+- Working memory is four blocks, so `--memory` is a multiple of 4, and at most 4,096. It doesn't count
+  the block that's passing a head, or the scratch space for sorting one run.
+- A checkpoint is saved about six times for each census's worth of blocks written, even in the middle
+  of a run. There's also one on each side of a change of phase, so neither card relies on a tape by
+  the time it's reused.
+- A room keeps the job that it began. Options that are left out come from its checkpoint, and options
+  that disagree with it are refused.
+- A room whose tapes have been written, but which has no readable checkpoint, is refused and left as
+  it is.
+- A sort keeps every other command out of its room.
+- `list` checks the tape as it prints, so a damaged one gives part of a list and then an error.
+- The animation needs a terminal. Its bar charts read the tapes once, on entering, apart from the
+  machine and its memory.
+- The exit code is 2 for a wrong command line, and 1 for any other failure.
