@@ -1,5 +1,4 @@
 // What the room tells its operator. Each report is one line.
-import arrays
 import ./checkpoint { CardState }
 import ./goblin { Goblin }
 import ./ledger { Job, Ledger, census_drive }
@@ -48,9 +47,10 @@ pub fn activity(ledger: Ledger) -> Text {
     :counting => "Taking the census onto {letter(census_drive)}"
     :dealing => "Dealing sorted runs onto A, B and C"
     :merging => {
-      [a, b, c] = arrays.map(tally.input_drives(), drive => letter(drive))
+      [a, b, c] = tally.input_drives()
       phases = ledger.phase + tally.level - 1
-      "Phase {ledger.phase} of {phases}: merging {a}, {b} and {c} onto {letter(tally.output_drive)}"
+      inputs = "{letter(a)}, {letter(b)} and {letter(c)}"
+      "Phase {ledger.phase} of {phases}: merging {inputs} onto {letter(tally.output_drive)}"
     }
     :finished => "The sorted census is on {letter(ledger.final_drive())}"
   }
