@@ -106,6 +106,7 @@ test "options out of range are refused" with scenarios {
 }
 
 test "a kill, a power loss or a failing disk at any file operation loses nothing" with scenarios {
+  set_time_limit(120s)
   with_tool(() => check_all_or_nothing(small_sort, reads: ["list room"]))
 }
 
