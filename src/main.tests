@@ -173,3 +173,17 @@ test "the animation says so if there's no terminal" with scenarios {
       == refused("the animation needs a terminal, so try --no-animation")
   })
 }
+
+// The first release made these rooms, and was killed at a different stage in all but one.
+const old_rooms = embed "old-rooms/"
+
+test "a room from the first release is resumed and listed" with scenarios {
+  stage = each("counting", "dealing", "merging", "mid-run", "finished")
+  with_tool(() => {
+    for (path, bytes) in old_rooms { write_file(path, bytes) }
+    _ = run_command("sort new --no-animation -n 40 --memory 8 --seed 5")
+    report = run_command("sort {stage} --no-animation --power-cuts {each(0, 9)}").stdout
+    expect report.starts_with("Power on: resuming") and report.contains("Roll call: 40 goblins")
+    expect run_command("list {stage}") == run_command("list new")
+  })
+}
