@@ -1,5 +1,6 @@
 // A goblin's census record: its fields, its order, its bytes on tape, and how one is made up.
 import splitmix
+import ./names { endings, middles, openings }
 
 pub table Clan | title: Str {
   bogwater     | "Bogwater"
@@ -87,22 +88,6 @@ pub inline fn load(record: [u8]) -> Goblin? {
     shinies: record.load_le32(28),
   }
 }
-
-// There are two openings for each letter, so that names are spread evenly over the alphabet.
-const openings = """
-  Ag Azz Blix Bog Crag Cruk Dreg Durb Eek Erg Fizz Frum Gob Grim Hob Hurk Ick Izz Jank Jib Klat Krik
-  Lob Lurk Mog Muck Nib Nog Og Ooz Pib Pox Quib Quog Rat Ruk Skab Snag Tik Trog Ug Urk Vex Vrak Wart
-  Wug Xab Xog Yag Yik Zib Zog
-  """.words()
-  .map(word => copy word)
-
-const middles = ["", "", "", "a", "i", "o", "u", "er", "le", "el", "en", "ity", "ul", "ar"]
-
-const endings = """
-  bag belly bit chop dink fang foot gob grub gut jaw kin lick lug mold muck nail nob nose pick rot
-  shank snik snout spit tack toe tooth wart wick wort zle
-  """.words()
-  .map(word => copy word)
 
 // Makes up the goblin with this number. It depends on nothing but the arguments, so a census that
 // was interrupted can carry on from any goblin.

@@ -1,0 +1,97 @@
+// A goblin packed small, as it's kept on tape and in working memory. All parts are little-endian.
+//
+//   4 bytes        the details: from the lowest bit, 3 of trade, 3 of clan, 7 of age, and then
+//                  10,000 times the teeth plus the shinies
+//   3 to 8 bytes   the number, in as few as the whole census allows
+//   2 bytes        the name's code
+//
+// So records sort as one long number would.
+import ./goblin { Clan, Goblin, Trade }
+import ./names
+
+// How many bytes each record of a census has.
+pub type Width = Int where 9 <= it <= 14
+
+pub fn width_for(goblins: Size) -> Width { 6 + max(u64(goblins).bit_width().ceil_div(8), 3) }
+
+pub data Record { name: u16, number: u64, details: u32 }
+
+// The order of the census is by name, and then by number.
+pub inline fn Record.precedes(self, other: Record) -> Bool {
+  if @name != other.name { return @name < other.name }
+  @number < other.number
+}
+
+const shinies_limit = 10_000
+
+// Returns none if the goblin has a name or details that no made-up one has.
+pub fn pack(goblin: Goblin) -> Record? {
+  if goblin.age >= 128 or goblin.teeth >= 48 or goblin.shinies >= shinies_limit { return none }
+  var name = [u8(0); 16]
+  name.store_be64(0, goblin.name_start)
+  name.store_be64(8, goblin.name_end)
+  details = details_of(
+    u64(Int(goblin.clan)),
+    u64(Int(goblin.trade)),
+    goblin.age,
+    goblin.teeth,
+    goblin.shinies,
+  )
+
+  Record { name: try names.code_of(name), number: goblin.number, details: u32(details) }
+}
+
+pub inline fn details_of(clan: u64, trade: u64, age: u64, teeth: u64, shinies: u64) -> u64 {
+  trade | (clan << 3) | (age << 6) | ((teeth * shinies_limit + shinies) << 13)
+}
+
+pub inline fn Record.goblin(self) -> Goblin {
+  name = names.spell(@name)
+  Goblin {
+    name_start: name.load_be64(0),
+    name_end: name.load_be64(8),
+    number: @number,
+    clan: Clan.all[(@details >> 3) % 8],
+    trade: Trade.all[@details % 8],
+    age: u8((@details >> 6) % 128),
+    teeth: u8((@details >> 13) / shinies_limit),
+    shinies: (@details >> 13) % shinies_limit,
+  }
+}
+
+// Whether the number fits in a record of this width.
+pub fn Record.fits(self, width: Width) -> Bool { @number.bit_width() <= 8 * (width - 6) }
+
+// Reads the record at this place among others.
+pub inline fn load(records: [u8], width: Width, place: Int) -> Record {
+  bytes = records[place * width..][..width]
+  number = match width {
+    9 => u64(bytes.load_le32(3) >> 8)
+    else => bytes.load_le64(width - 10) >> (8 * (14 - width))
+  }
+
+  Record { name: bytes.load_le16(width - 2), number, details: bytes.load_le32(0) }
+}
+
+pub inline fn Record.store(self, edit records: [u8], width: Width, place: Int) {
+  edit bytes = records[place * width..][..width]
+
+  // The number is shifted up to where it ends, and the details then cover the zeros below it.
+  match width {
+    9 => bytes.store_le32(3, u32(@number) << 8)
+    else => bytes.store_le64(width - 10, @number << (8 * (14 - width)))
+  }
+
+  bytes.store_le32(0, @details)
+  bytes.store_le16(width - 2, @name)
+}
+
+pub fn load_all(records: [u8], width: Width) -> List<Record> {
+  List.filled_by(records.size / width, place => load(records, width, place))
+}
+
+pub fn store_all(records: [Record], width: Width) -> List<u8> {
+  var bytes = List.filled(records.size * width, u8(0))
+  for place, record in records { record.store(edit bytes, width, place) }
+  bytes
+}
