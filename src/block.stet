@@ -9,54 +9,54 @@
 // The label isn't stored. A reader says which block it expects, so one that's left over from an
 // earlier pass, or is on the wrong tape or in the wrong place, fails its checksum.
 import crc
-import ./goblin { Goblin, record_size }
 import ./polyphase { Drive }
 
-const header_size = 8
+pub const header_size = 8
 
 // How many goblins fit in a block. Working memory holds four blocks, and a few thousand goblins.
 pub type Capacity = Int where 1 <= it <= 1024
 
+type RecordSize = Int where 1 <= it <= 32
+
+// What all of a tape's blocks have in common.
+pub data Shape { capacity: Capacity, record_size: RecordSize }
+
+pub fn Shape.size(self) -> Size { header_size + @capacity * @record_size }
+
 // `pass` counts the times that a tape was rewound to be written again, on any drive.
 pub data Label { drive: Drive, pass: Size, index: Size }
 
-pub data Block { goblins: List<Goblin> = [], ends_run: Bool = false }
+pub data Header { count: Capacity, ends_run: Bool }
 
-pub fn size(capacity: Capacity) -> Size { header_size + capacity * record_size }
+pub fn encode(label: Label, shape: Shape, records: [u8], ends_run: Bool) -> List<u8> {
+  require shape.record_size <= records.size <= shape.capacity * shape.record_size
 
-pub fn encode(label: Label, capacity: Capacity, goblins: [Goblin], ends_run: Bool) -> List<u8> {
-  require 1 <= goblins.size <= capacity
-
-  var bytes = List.filled(size(capacity), u8(0))
-  bytes.store_le16(4, u16(goblins.size))
-  bytes[6] = u8(Int(ends_run))
-  for i, goblin in goblins {
-    at = header_size + i * record_size
-    goblin.store(edit bytes[at..at + record_size])
-  }
-
+  var bytes = List<u8>()
+  bytes.reserve(shape.size())
+  bytes.put_le32(0)
+  bytes.put_le16(u16(records.size / shape.record_size))
+  bytes.put_le16(u16(Int(ends_run)))
+  bytes.extend(records)
+  bytes.grow_to(shape.size(), 0)
   bytes.store_le32(0, checksum(label, bytes[4..]))
   bytes
 }
 
 // Returns none if the bytes are damaged, or aren't the block with this label.
-pub fn decode(label: Label, capacity: Capacity, bytes: [u8]) -> Block? {
+pub fn decode(label: Label, shape: Shape, bytes: [u8]) -> Header? {
   claim never panics
-  claim if result is some(block) { 1 <= block.goblins.size <= capacity }
+  claim if result is some(header) { 1 <= header.count <= shape.capacity }
 
-  if bytes.size != size(capacity) { return none }
+  if bytes.size != shape.size() { return none }
   if bytes.load_le32(0) != checksum(label, bytes[4..]) { return none }
   count = Int(bytes.load_le16(4))
-  if count < 1 or count > capacity { return none }
+  if count < 1 or count > shape.capacity { return none }
+  Header { count, ends_run: bytes[6] == 1 }
+}
 
-  var goblins = List<Goblin>()
-  goblins.reserve(count)
-  for i in 0..count {
-    at = header_size + i * record_size
-    goblins.push(try goblin.load(bytes[at..at + record_size]))
-  }
-
-  Block { goblins, ends_run: bytes[6] == 1 }
+// The records in the bytes of a block that has this header.
+pub fn Header.records(self, bytes: [u8], record_size: RecordSize) -> [u8] {
+  bytes[header_size..][..@count * record_size]
 }
 
 fn checksum(label: Label, contents: [u8]) -> u32 {

@@ -5,6 +5,7 @@ import ./goblin { Goblin }
 import ./hardware { Hardware, Synced }
 import ./ledger { Job, Ledger }
 import ./polyphase { Drive }
+import ./record { Record }
 import ./tape
 
 // `heads` has the block that each drive would read next. It's none after a power-up or a write,
@@ -18,10 +19,11 @@ pub shared type FakeHardware {
 pub FakeHardware is Hardware {
   fn is_blank(self, drive: Drive) -> Bool { @tapes[drive].is_empty() }
 
-  fn read_block(edit self, drive: Drive, index: Size, _size: Size) -> List<u8>? {
+  fn read_block(edit self, drive: Drive, index: Size, edit bytes: [u8]) -> Bool {
     if @heads[drive] is some(head) and head != index { panic("a tape was read out of sequence") }
     @heads[drive] = index + 1
-    @tapes[drive].get(index)
+    bytes.copy_from(@tapes[drive].get(index) else return false)
+    true
   }
 
   fn write_block(edit self, drive: Drive, index: Size, bytes: [u8]) {
@@ -56,6 +58,8 @@ pub FakeHardware is Hardware {
   fn wipe_card(edit self, slot: Slot) { @cards[slot].clear() }
 }
 
+pub fn packed(one: Goblin) -> Record { record.pack(one) else panic("the goblin can be packed") }
+
 pub fn plainly_sorted(job: Job) -> List<Goblin> {
   census = List.filled_by(job.goblins, i => goblin.made_up(job.seed, u64(i + 1)))
   census.sorted_by(one => (one.name(), one.number))
@@ -65,7 +69,7 @@ pub fn final_tape(ledger: Ledger) -> List<Goblin> {
   drive = ledger.final_drive()
   var goblins = List<Goblin>()
   for index in 0..ledger.reels[drive].end {
-    goblins.extend(tape.read(ledger, drive, index).goblins)
+    goblins.extend(tape.read_records(ledger, drive, index).map(one => one.goblin()))
   }
 
   goblins

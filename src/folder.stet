@@ -1,5 +1,6 @@
 // Keeps a room's hardware in a folder, with a file for each tape and each card.
 import io
+import system { Disk }
 import ./checkpoint { Slot }
 import ./hardware { Hardware }
 import ./polyphase { Drive }
@@ -39,8 +40,8 @@ pub fn open_to_read(path: Path) -> Folder? {
 pub Folder is Hardware {
   fn is_blank(self, drive: Drive) -> Bool { @tapes[drive].size() == 0 }
 
-  fn read_block(self, drive: Drive, index: Size, size: Size) -> List<u8>? {
-    @tapes[drive].read_exact(index * size, size)
+  fn read_block(self, drive: Drive, index: Size, edit bytes: [u8]) -> Bool {
+    read_into(@tapes[drive], index * bytes.size, edit bytes) == bytes.size
   }
 
   fn write_block(self, drive: Drive, index: Size, bytes: [u8]) {
@@ -69,6 +70,14 @@ pub Folder is Hardware {
   // A handle whose sync has failed refuses every change, so this opens another.
   fn wipe_card(self, slot: Slot) {
     @room.open_to_write(card_names[slot], create: false, durable: false).resize(0)
+  }
+}
+
+// Returns how many bytes it read. Unlike `File.read_at`, this isn't a wait.
+fn read_into(file: io.File, at: Size, edit bytes: [u8]) -> Size {
+  match Disk.read_at(file.handle, at, edit bytes) {
+    :ok(count) => count
+    :failed(reason) => fail file.error(reason)
   }
 }
 

@@ -8,8 +8,8 @@ import ./polyphase { Drive }
 pub port Hardware {
   is_blank(drive: Drive) readonly -> Bool fails io.Error
 
-  // All of a tape's blocks have the same size. Returns none if the tape ends first.
-  read_block(drive: Drive, index: Size, size: Size) -> List<u8>? fails io.Error
+  // All of a tape's blocks have the same size. Returns false if the tape ends first.
+  read_block(drive: Drive, index: Size, edit bytes: [u8]) -> Bool fails io.Error
   write_block(drive: Drive, index: Size, bytes: [u8]) keeps fails io.Error
   sync_tapes() keeps within forever -> Synced
 

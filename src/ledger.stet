@@ -1,6 +1,7 @@
 // Where a sort has got to: its tape positions and run counts. This is what a checkpoint saves.
-import ./block { Capacity, Label }
+import ./block { Capacity, Label, Shape }
 import ./polyphase { Drive, Tally }
+import ./record { Width }
 
 // How many goblins working memory holds. That's four blocks: a run while runs are being dealt, and
 // then a block for each drive.
@@ -10,6 +11,10 @@ pub type Memory = Int
 pub data Job { goblins: Size, memory: Memory, seed: u64 }
 
 pub fn Job.capacity(self) -> Capacity { @memory / 4 }
+
+pub fn Job.width(self) -> Width { record.width_for(@goblins) }
+
+pub fn Job.shape(self) -> Shape { Shape { capacity: @capacity(), record_size: @width() } }
 
 // How many blocks the whole census fills.
 pub fn Job.blocks(self) -> Size { @goblins.ceil_div(@capacity()) }
@@ -24,6 +29,7 @@ pub data Reel {
   end: Size = 0,
   taken: Size = 0,          // how many goblins of the block at `start` have been merged
   is_in_run: Bool = false,  // whether the run that's being merged has more to come from this tape
+  is_packed: Bool = false,  // false for a tape that the first release began
 }
 
 pub fn Reel.is_spent(self) -> Bool { @start >= @end }
@@ -43,7 +49,13 @@ pub type Stage = counting | dealing | merging | finished
 pub data Ledger { job: Job, stage: Stage, phase: Size, tally: Tally, reels: [Reel; 4] }
 
 pub fn Ledger.new(job: Job) -> Ledger {
-  Ledger { job, stage: :counting, phase: 0, tally: Tally.new(), reels: [Reel {}; 4] }
+  Ledger {
+    job,
+    stage: :counting,
+    phase: 0,
+    tally: Tally.new(),
+    reels: [Reel { is_packed: true }; 4],
+  }
 }
 
 pub fn Ledger.label(self, drive: Drive, index: Size) -> Label {
@@ -113,5 +125,5 @@ pub fn Ledger.advance(edit self) {
   if not @reels[emptied].is_spent() { panic("a tape with no runs left has no blocks left") }
   @stage = :merging
   @phase += 1
-  @reels[emptied] = Reel { pass: @phase }
+  @reels[emptied] = Reel { pass: @phase, is_packed: true }
 }

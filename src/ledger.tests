@@ -28,5 +28,6 @@ test "the first phase reuses the census tape, under a new label" {
   var ledger = dealt(3)
   ledger.advance()
   expect ledger.stage == :merging and not ledger.is_stage_over()
-  expect ledger.reels == [Reel { end: 1 }, Reel { end: 1 }, Reel { end: 1 }, Reel { pass: 1 }]
+  dealt = Reel { end: 1, is_packed: true }
+  expect ledger.reels == [dealt, dealt, dealt, Reel { pass: 1, is_packed: true }]
 }

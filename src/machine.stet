@@ -1,12 +1,12 @@
 // The sorting machine. A Machine is all that the room loses when the power is cut, so cutting it is
 // just dropping one. It works in steps of at most one block, and may be dropped after any of them.
-import ./block { Block }
 import ./checkpoint { CardState, Checkpoint, Slot }
 import ./goblin { Goblin }
 import ./hardware { Hardware }
+import ./inputs { Inputs }
 import ./ledger { Job, Ledger, census_drive }
-import ./merge
 import ./polyphase { Drive }
+import ./record { Record }
 import ./tape
 
 // About how many checkpoints are saved while the whole census is written once.
@@ -15,7 +15,7 @@ const checkpoints_per_pass = 6
 // What a step did.
 pub type Event =
   | read(drive: Drive, index: Size)
-  | wrote(drive: Drive, index: Size, first: Goblin)
+  | wrote(drive: Drive, index: Size, first: Record)
   | sorted_run
   | merged
   | merged_dummies
@@ -25,16 +25,15 @@ pub type Event =
 
 // `saved` is the latest checkpoint, and `half_punched` the next while it's being written.
 //
-// `pending` has the goblins that are on their way to a tape: a run that's being dealt, or the next
-// block of a merge. `dealing_to` is set once a run has been sorted. In a merge, `buffers` has the
-// block at the start of each input, if it has been read.
+// `pending` has the records that are on their way to a tape: a run that's being dealt, or the next
+// block of a merge. `dealing_to` is set once a run has been sorted.
 pub type Machine {
   pub readonly ledger: Ledger,
   pub readonly saved: Checkpoint? = none,
   pub readonly half_punched: Checkpoint? = none,
-  pub readonly pending: List<Goblin> = [],
+  pending: List<u8> = [],
   pub readonly dealing_to: Drive? = none,
-  buffers: [Block?; 4] = [none; 4],
+  inputs: Inputs,
   blocks_until_checkpoint: Int = 0,
 }
   // A tape is only written at its end, which is past all that the latest checkpoint needs.
@@ -85,13 +84,15 @@ pub fn latest_checkpoint() -> Checkpoint? {
 
 // Resumes from the latest checkpoint, or begins `job` if there's none.
 pub fn power_up(job: Job) -> Machine {
-  saved = latest_checkpoint() else return Machine { ledger: Ledger.new(job) }
+  saved = latest_checkpoint()
+    else return Machine { ledger: Ledger.new(job), inputs: Inputs.new(job) }
 
   // A program that was killed may have punched this card without syncing it.
   hardware.sync_card(saved.slot())
   Machine {
     ledger: saved.ledger,
     saved,
+    inputs: Inputs.new(saved.ledger.job),
     blocks_until_checkpoint: checkpoint_interval(saved.ledger.job),
   }
 }
@@ -102,14 +103,24 @@ fn Machine.is_saved(self) -> Bool { @saved is some(saved) and saved.ledger == @l
 
 pub fn Machine.is_finished(self) -> Bool { @ledger.stage is :finished and @is_saved() }
 
+fn Machine.goblins_in(self, records: [u8]) -> List<Goblin> {
+  record.load_all(records, @ledger.job.width()).map(one => one.goblin())
+}
+
+pub fn Machine.pending_goblins(self) -> List<Goblin> { @goblins_in(@pending) }
+
 // The goblins that have been read from this drive, and are waiting to be merged.
-pub fn Machine.waiting(self, drive: Drive) -> [Goblin] {
-  if @buffers[drive] is some(buffer) { buffer.goblins[@ledger.reels[drive].taken..] } else { [] }
+pub fn Machine.waiting(self, drive: Drive) -> List<Goblin> {
+  rank = @ledger.tally.input_drives().find(drive) else return []
+  @goblins_in(@inputs.waiting(@ledger, rank))
 }
 
 pub fn Machine.goblins_held(self) -> Int {
-  @pending.size + [0, 1, 2, 3].sum(drive => @waiting(drive).size)
+  (@pending.size + [0, 1, 2].sum(rank => @inputs.waiting(@ledger, rank).size)) / @ledger.job.width()
 }
+
+// How many bytes of records fill a block.
+fn Machine.blockful(self) -> Size { @ledger.job.capacity() * @ledger.job.width() }
 
 // After a failure, drop the machine.
 pub fn Machine.step(edit self) -> Event {
@@ -181,9 +192,13 @@ fn Machine.count_step(edit self) -> Event {
 
   job = @ledger.job
   counted = @ledger.reels[census_drive].end * job.capacity()
-  for number in counted + 1..=min(counted + job.capacity(), job.goblins) {
-    @pending.push(goblin.made_up(job.seed, u64(number)))
-  }
+  count = min(job.capacity(), job.goblins - counted)
+  @pending = record.store_all(
+    List.filled_by(count, i => {
+      record.pack(goblin.made_up(job.seed, u64(counted + 1 + i))) else panic("it packs")
+    }),
+    job.width(),
+  )
 
   @write_pending(census_drive, ends_run: false)
 }
@@ -193,19 +208,24 @@ fn Machine.deal_step(edit self) -> Event {
   proved require @half_punched is none
 
   if @dealing_to is some(drive) {
-    ends_run = @pending.size <= @ledger.job.capacity()
+    ends_run = @pending.size <= @blockful()
     if ends_run { @dealing_to = none }
     return @write_pending(drive, ends_run)
   }
 
   census = @ledger.reels[census_drive]
-  if @pending.size < @ledger.job.memory and not census.is_spent() {
-    @pending.extend(tape.read(@ledger, census_drive, census.start).goblins)
+  width = @ledger.job.width()
+  if @pending.size < @ledger.job.memory * width and not census.is_spent() {
+    var bytes = List.filled(@ledger.job.shape().size(), u8(0))
+    header = tape.read(@ledger, census_drive, census.start, edit bytes)
+    @pending.extend(header.records(bytes, width))
     @ledger.reels[census_drive].start += 1
     return :read(census_drive, census.start)
   }
 
-  @pending.sort_with((one, other) => one.precedes(other))
+  var run = record.load_all(@pending, width)
+  run.sort_with((one, other) => one.precedes(other))
+  @pending = record.store_all(run, width)
   @dealing_to = @ledger.tally.deal()
   :sorted_run
 }
@@ -215,7 +235,7 @@ fn Machine.merge_step(edit self) -> Event {
   proved require @half_punched is none
 
   is_mid_run = @ledger.is_mid_run()
-  if @pending.size == @ledger.job.capacity() or (@pending.size > 0 and not is_mid_run) {
+  if @pending.size == @blockful() or (@pending.size > 0 and not is_mid_run) {
     return @write_pending(@ledger.tally.output_drive, ends_run: not is_mid_run)
   }
 
@@ -224,50 +244,26 @@ fn Machine.merge_step(edit self) -> Event {
     if not @ledger.is_mid_run() { return :merged_dummies }
   }
 
-  for drive in 0..4 {
+  for rank, drive in @ledger.tally.input_drives() {
     reel = @ledger.reels[drive]
-    if reel.is_in_run and @buffers[drive] is none {
-      @buffers[drive] = tape.read(@ledger, drive, reel.start)
+    if reel.is_in_run and @inputs.headers[rank] is none {
+      @inputs.read(@ledger, rank)
       return :read(drive, reel.start)
     }
   }
 
-  @merge_waiting()
+  @inputs.merge(edit @ledger, edit @pending)
   :merged
-}
-
-fn Machine.merge_waiting(edit self) {
-  proved require @half_punched is none
-
-  drives = @ledger.tally.input_drives()
-  var output = replace(edit @pending, [])
-  taken = merge.merge_buffers(
-    @waiting(drives[0]),
-    @waiting(drives[1]),
-    @waiting(drives[2]),
-    @ledger.job.capacity(),
-    edit output,
-  )
-  @pending = output
-
-  for rank, drive in drives {
-    edit reel = @ledger.reels[drive]
-    reel.taken += taken[rank]
-    if @buffers[drive] is some(buffer) and reel.taken == buffer.goblins.size {
-      reel.pass_block(buffer.ends_run)
-      @buffers[drive] = none
-    }
-  }
 }
 
 // Writes up to a block of the pending goblins.
 fn Machine.write_pending(edit self, drive: Drive, ends_run: Bool) -> Event {
   proved require @half_punched is none
 
-  count = min(@pending.size, @ledger.job.capacity())
-  index = tape.append(edit @ledger, drive, @pending[..count], ends_run)
-  event = Event.wrote(drive, index, @pending[0])
-  @pending.remove_range(0, count)
+  size = min(@pending.size, @blockful())
+  index = tape.append(edit @ledger, drive, @pending[..size], ends_run)
+  event = Event.wrote(drive, index, record.load(@pending, @ledger.job.width(), 0))
+  @pending.remove_range(0, size)
   @blocks_until_checkpoint -= 1
   event
 }

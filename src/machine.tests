@@ -5,7 +5,7 @@ with Hardware = FakeHardware {}
 
 // Unlike `goblins_held`, this counts those in a buffer that have been merged already.
 fn Machine.goblins_stored(self) -> Int {
-  @pending.size + @buffers.sum(buffer => buffer?.goblins.size else 0)
+  @pending_goblins().size + @inputs.headers.sum(header => header?.count else 0)
 }
 
 fn run_to_end(edit machine: Machine) {

@@ -1,15 +1,15 @@
 // The inner loop of a merge phase.
-import ./goblin { Goblin }
+import ./record { Record }
 
 // Moves goblins from the fronts of three sorted buffers to `output`, in order, and returns how many
 // it took from each. A buffer is empty if its tape has no part in this run. It stops when `output`
 // is full, or as soon as it empties a buffer, since that tape's next block may have to come next.
 pub fn merge_buffers(
-  a: [Goblin],
-  b: [Goblin],
-  c: [Goblin],
+  a: [Record],
+  b: [Record],
+  c: [Record],
   capacity: Size,
-  edit output: List<Goblin>,
+  edit output: List<Record>,
 ) -> [Size; 3] {
   require a.size + b.size + c.size > 0, output.size < capacity
 
@@ -57,7 +57,7 @@ pub fn merge_buffers(
 }
 
 // Whether the output, followed by the buffer from `at` on, is in order.
-spec fn can_follow(output: [Goblin], buffer: [Goblin], at: Int) -> Bool {
+spec fn can_follow(output: [Record], buffer: [Record], at: Int) -> Bool {
   is_in_order(output)
     and is_in_order(buffer)
     and (output.size == 0
@@ -66,15 +66,15 @@ spec fn can_follow(output: [Goblin], buffer: [Goblin], at: Int) -> Bool {
       or may_precede(output[output.size - 1], buffer[at]))
 }
 
-spec fn is_in_order(goblins: [Goblin]) -> Bool {
+spec fn is_in_order(goblins: [Record]) -> Bool {
   every at in 1..goblins.size { may_precede(goblins[at - 1], goblins[at]) }
 }
 
-spec fn may_precede(one: Goblin, other: Goblin) -> Bool {
-  (one.name_start, one.name_end, one.number) <= (other.name_start, other.name_end, other.number)
+spec fn may_precede(one: Record, other: Record) -> Bool {
+  (one.name, one.number) <= (other.name, other.number)
 }
 
 // Whether the goblin may go before what's left of the buffer.
-inline fn leads(goblin: Goblin, buffer: [Goblin], at: Size) -> Bool {
+inline fn leads(goblin: Record, buffer: [Record], at: Size) -> Bool {
   at >= buffer.size or not buffer[at].precedes(goblin)
 }

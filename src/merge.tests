@@ -1,12 +1,13 @@
+import ./fakes { packed }
 import ./goblin
 
-fn in_census_order(goblins: [Goblin]) -> List<Goblin> {
-  goblins.sorted_by(one => (one.name(), one.number))
+fn in_census_order(goblins: [Record]) -> List<Record> {
+  goblins.sorted_by(one => (one.goblin().name(), one.number))
 }
 
 // Goblins with the same number are the same goblin, so the buffers often tie.
-fn buffer_of(numbers: [u8]) -> List<Goblin> {
-  in_census_order(numbers.map(number => goblin.made_up(1, number)))
+fn buffer_of(numbers: [u8]) -> List<Record> {
+  in_census_order(numbers.map(number => packed(goblin.made_up(1, number))))
 }
 
 test "a merge is the start of what a plain sort gives" (
@@ -19,7 +20,7 @@ test "a merge is the start of what a plain sort gives" (
   everyone = buffers[0] + buffers[1] + buffers[2]
   if everyone.is_empty() { return }
 
-  var output = List<Goblin>()
+  var output = List<Record>()
   taken = merge_buffers(buffers[0], buffers[1], buffers[2], Int(room) + 1, edit output)
   expect output == in_census_order(everyone)[..taken.sum()]
   expect output
@@ -31,7 +32,7 @@ test "a merge is the start of what a plain sort gives" (
 
 test "it waits for the next block of a buffer that it has emptied" {
   goblins = buffer_of([1, 2, 3, 4])
-  var output = List<Goblin>()
+  var output = List<Record>()
   expect merge_buffers([goblins[0], goblins[2]], [], [goblins[1], goblins[3]], 9, edit output)
     == [2, 0, 1]
   expect output == goblins[..3]

@@ -35,7 +35,8 @@ pub fn read_final_tape<E>(ledger: Ledger, visit: fn(Goblin) fails E) {
   var roll = RollCall { job: ledger.job }
   drive = ledger.final_drive()
   for index in 0..ledger.reels[drive].end {
-    for next in tape.read(ledger, drive, index).goblins {
+    for packed in tape.read_records(ledger, drive, index) {
+      next = packed.goblin()
       roll.call(next)
       visit(next)
     }

@@ -1,5 +1,6 @@
-import ./fakes { FakeHardware, plainly_sorted }
+import ./fakes { FakeHardware, packed, plainly_sorted }
 import ./hardware { Hardware }
+import ./record
 
 with Hardware = FakeHardware {}
 
@@ -8,7 +9,10 @@ const job = Job { goblins: 5, memory: 8, seed: 1 }
 // Writes these goblins as the final tape, and returns those that the roll call reads from it.
 fn called(goblins: [Goblin]) -> List<Goblin> {
   var ledger = Ledger { ..Ledger.new(job), stage: :finished }, visited = List<Goblin>()
-  for block in goblins.chunks(2) { _ = tape.append(edit ledger, 0, block, false) }
+  for block in goblins.chunks(2) {
+    _ = tape.append(edit ledger, 0, record.store_all(block.map(packed), job.width()), false)
+  }
+
   read_final_tape(ledger, next => visited.push(next))
   visited
 }
@@ -26,6 +30,10 @@ test "a goblin who's missing, repeated or out of place is noticed" {
 
 test "a goblin who was altered, or isn't in this census, is noticed" {
   var goblins = plainly_sorted(job)
-  goblins[0] = each(Goblin { ..goblins[0], teeth: 99 }, goblin.made_up(1, 0), goblin.made_up(1, 6))
+  goblins[0] = each(
+    Goblin { ..goblins[0], teeth: (goblins[0].teeth + 1) % 48 },
+    goblin.made_up(1, 0),
+    goblin.made_up(1, 6),
+  )
   expect called(goblins) fails :stranger(_)
 }

@@ -1,9 +1,13 @@
-// Reads and writes goblins on the tapes that a ledger describes.
-import ./block { Block }
-import ./goblin { Goblin }
+// Reads and writes records on the tapes that a ledger describes.
+//
+// The first release wrote goblins unpacked. A tape that it began stays that way until it's reused,
+// so its goblins are packed as they're read, and unpacked as they're written.
+import ./block { Header, Shape }
+import ./goblin
 import ./hardware { Hardware }
-import ./ledger { Ledger }
+import ./ledger { Job, Ledger }
 import ./polyphase { Drive, letter }
+import ./record { Record }
 
 pub data Damaged { drive: Drive, index: Size }
 
@@ -11,17 +15,70 @@ pub Damaged is Shown {
   fn text(self) -> LogLine { "tape {letter(@drive)} is damaged at block {@index}" }
 }
 
-pub fn read(ledger: Ledger, drive: Drive, index: Size) -> Block {
-  capacity = ledger.job.capacity()
-  bytes = Hardware.read_block(drive, index, block.size(capacity)) else fail Damaged { drive, index }
-  block.decode(ledger.label(drive, index), capacity, bytes) else fail Damaged { drive, index }
+// Reads a block into `bytes`, whose size is that of the job's shape.
+pub fn read(ledger: Ledger, drive: Drive, index: Size, edit bytes: [u8]) -> Header {
+  if not ledger.reels[drive].is_packed { return read_unpacked(ledger, drive, index, edit bytes) }
+  read_shaped(ledger, ledger.job.shape(), drive, index, edit bytes)
+}
+
+fn read_shaped(
+  ledger: Ledger,
+  shape: Shape,
+  drive: Drive,
+  index: Size,
+  edit bytes: [u8],
+) -> Header {
+  if not Hardware.read_block(drive, index, edit bytes) { fail Damaged { drive, index } }
+  block.decode(ledger.label(drive, index), shape, bytes) else fail Damaged { drive, index }
+}
+
+fn unpacked_shape(job: Job) -> Shape { Shape { ..job.shape(), record_size: goblin.record_size } }
+
+fn read_unpacked(ledger: Ledger, drive: Drive, index: Size, edit bytes: [u8]) -> Header {
+  (shape, width) = (unpacked_shape(ledger.job), ledger.job.width())
+  var unpacked = List.filled(shape.size(), u8(0))
+  header = read_shaped(ledger, shape, drive, index, edit unpacked)
+  records = header.records(unpacked, goblin.record_size)
+  for place in 0..header.count {
+    one = goblin.load(records.chunk(place, goblin.record_size)) else fail Damaged { drive, index }
+    packed = record.pack(one) else fail Damaged { drive, index }
+    if not packed.fits(width) { fail Damaged { drive, index } }
+    packed.store(edit bytes[block.header_size..], width, place)
+  }
+
+  header
+}
+
+// A slower way to read a block, for a caller with no buffer of its own.
+pub fn read_records(ledger: Ledger, drive: Drive, index: Size) -> List<Record> {
+  var bytes = List.filled(ledger.job.shape().size(), u8(0))
+  header = read(ledger, drive, index, edit bytes)
+  record.load_all(header.records(bytes, ledger.job.width()), ledger.job.width())
 }
 
 // Writes a block after the last one that the ledger knows of, and returns its index.
-pub fn append(edit ledger: Ledger, drive: Drive, goblins: [Goblin], ends_run: Bool) -> Size {
+pub fn append(edit ledger: Ledger, drive: Drive, records: [u8], ends_run: Bool) -> Size {
   index = ledger.reels[drive].end
-  bytes = block.encode(ledger.label(drive, index), ledger.job.capacity(), goblins, ends_run)
+  label = ledger.label(drive, index)
+  bytes = if ledger.reels[drive].is_packed {
+    block.encode(label, ledger.job.shape(), records, ends_run)
+  } else {
+    block.encode(label, unpacked_shape(ledger.job), unpack(records, ledger.job), ends_run)
+  }
+
   Hardware.write_block(drive, index, bytes)
   ledger.reels[drive].end += 1
   index
+}
+
+fn unpack(records: [u8], job: Job) -> List<u8> {
+  count = records.size / job.width()
+  var bytes = List.filled(count * goblin.record_size, u8(0))
+  for place in 0..count {
+    record.load(records, job.width(), place)
+      .goblin()
+      .store(edit bytes.chunk(place, goblin.record_size))
+  }
+
+  bytes
 }

@@ -147,14 +147,14 @@ fn draw_switch(room: Room, edit frame: Frame) {
 }
 
 // In a merge, each column is the buffer of the drive above it. Before that, memory holds one run.
-fn memory_column(running: Machine, drive: Drive) -> [Goblin] {
+fn memory_column(running: Machine, drive: Drive) -> List<Goblin> {
   ledger = running.ledger
   if ledger.stage is :merging {
-    return if ledger.is_output(drive) { running.pending } else { running.waiting(drive) }
+    return if ledger.is_output(drive) { running.pending_goblins() } else { running.waiting(drive) }
   }
 
-  start = min(drive * ledger.job.capacity(), running.pending.size)
-  running.pending[start..].first_items(ledger.job.capacity())
+  run = running.pending_goblins()
+  copy run[min(drive * ledger.job.capacity(), run.size)..].first_items(ledger.job.capacity())
 }
 
 fn draw_memory(room: Room, edit frame: Frame) {

@@ -24,7 +24,7 @@ test "the first phase shows its drives, runs and dummies" {
 test "the goblins in working memory vanish with the power" {
   var shown = room.enter(job, 0)
   while shown.machine?.dealing_to is none { shown.run_for(100ms) }
-  names = (shown.machine?.pending else []).map(goblin => goblin.name())
+  names = (shown.machine?.pending_goblins() else []).map(goblin => goblin.name())
   expect names.size == 16 and names.all(name => picture(shown).contains(name))
   shown.throw_switch()
   expect not names.any(name => picture(shown).contains(name))
