@@ -14,7 +14,9 @@ import ./polyphase { Drive }
 pub const header_size = 8
 
 // How many goblins fit in a block. Working memory holds four blocks, and a few thousand goblins.
-pub type Capacity = Int where 1 <= it <= 1024
+pub type Capacity = Int where 1 <= it <= max_capacity
+
+pub const max_capacity = 1024
 
 type RecordSize = Int where 1 <= it <= 32
 

@@ -33,7 +33,7 @@ pub type Machine {
   pub readonly half_punched: Checkpoint? = none,
   pending: List<u8> = [],
   pub readonly dealing_to: Drive? = none,
-  inputs: Inputs,
+  inputs: Inputs = Inputs.new(),
   blocks_until_checkpoint: Int = 0,
 }
   // A tape is only written at its end, which is past all that the latest checkpoint needs.
@@ -84,15 +84,13 @@ pub fn latest_checkpoint() -> Checkpoint? {
 
 // Resumes from the latest checkpoint, or begins `job` if there's none.
 pub fn power_up(job: Job) -> Machine {
-  saved = latest_checkpoint()
-    else return Machine { ledger: Ledger.new(job), inputs: Inputs.new(job) }
+  saved = latest_checkpoint() else return Machine { ledger: Ledger.new(job) }
 
   // A program that was killed may have punched this card without syncing it.
   hardware.sync_card(saved.slot())
   Machine {
     ledger: saved.ledger,
     saved,
-    inputs: Inputs.new(saved.ledger.job),
     blocks_until_checkpoint: checkpoint_interval(saved.ledger.job),
   }
 }
