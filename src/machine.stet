@@ -1,5 +1,6 @@
 // The sorting machine. A Machine is all that the room loses when the power is cut, so cutting it is
 // just dropping one. It works in steps of at most one block, and may be dropped after any of them.
+import ./census
 import ./checkpoint { CardState, Checkpoint, Slot }
 import ./goblin { Goblin }
 import ./hardware { Hardware }
@@ -7,6 +8,7 @@ import ./inputs { Inputs }
 import ./ledger { Job, Ledger, census_drive }
 import ./polyphase { Drive }
 import ./record { Record }
+import ./runs
 import ./tape
 
 // About how many checkpoints are saved while the whole census is written once.
@@ -191,13 +193,7 @@ fn Machine.count_step(edit self) -> Event {
   job = @ledger.job
   counted = @ledger.reels[census_drive].end * job.capacity()
   count = min(job.capacity(), job.goblins - counted)
-  @pending = record.store_all(
-    List.filled_by(count, i => {
-      record.pack(goblin.made_up(job.seed, u64(counted + 1 + i))) else panic("it packs")
-    }),
-    job.width(),
-  )
-
+  census.add_records(job.seed, u64(counted + 1), count, job.width(), edit @pending)
   @write_pending(census_drive, ends_run: false)
 }
 
@@ -211,19 +207,17 @@ fn Machine.deal_step(edit self) -> Event {
     return @write_pending(drive, ends_run)
   }
 
-  census = @ledger.reels[census_drive]
+  unsorted = @ledger.reels[census_drive]
   width = @ledger.job.width()
-  if @pending.size < @ledger.job.memory * width and not census.is_spent() {
+  if @pending.size < @ledger.job.memory * width and not unsorted.is_spent() {
     var bytes = List.filled(@ledger.job.shape().size(), u8(0))
-    header = tape.read(@ledger, census_drive, census.start, edit bytes)
+    header = tape.read(@ledger, census_drive, unsorted.start, edit bytes)
     @pending.extend(header.records(bytes, width))
     @ledger.reels[census_drive].start += 1
-    return :read(census_drive, census.start)
+    return :read(census_drive, unsorted.start)
   }
 
-  var run = record.load_all(@pending, width)
-  run.sort_with((one, other) => one.precedes(other))
-  @pending = record.store_all(run, width)
+  @pending = runs.sorted_by_name(@pending, width)
   @dealing_to = @ledger.tally.deal()
   :sorted_run
 }

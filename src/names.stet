@@ -43,6 +43,22 @@ fn find_tail(word: u64) -> Int? {
   if tails.get(place) == word { place } else { none }
 }
 
+const tail_places = places_of_tails()
+
+fn places_of_tails() -> [u16; 1 << tail_bits] {
+  var places = [u16(0); 1 << tail_bits]
+  for choice, word in spelled_tails() {
+    places[choice] = u16(find_tail(word) else panic("every tail is listed"))
+  }
+
+  places
+}
+
+// A choice is like a code, but counts tails by their middles and then their endings.
+pub inline fn code_of_choice(choice: u16) -> u16 {
+  (choice & ~((1 << tail_bits) - 1)) | tail_places[choice % (1 << tail_bits)]
+}
+
 // Returns none if no goblin has this name, which is padded with zeros.
 pub fn code_of(name: [u8; 16]) -> u16? {
   // The two openings for a letter are side by side.
