@@ -1,14 +1,14 @@
 // Keeps a room's hardware in a folder, with a file for each tape and each card.
 import io
-import system { Disk }
 import ./checkpoint { Slot }
 import ./hardware { Hardware }
 import ./polyphase { Drive }
+import ./tape_file { TapeFile, sync_contents }
 
 const tape_names = ["tape-a", "tape-b", "tape-c", "tape-d"]
 const card_names = ["checkpoint-1", "checkpoint-2"]
 
-pub type Folder { room: io.Folder, tapes: List<io.File>, cards: List<io.File>, lock: io.Lock }
+pub type Folder { room: io.Folder, tapes: List<TapeFile>, cards: List<io.File>, lock: io.Lock }
 
 pub data InUse {}
 
@@ -20,7 +20,7 @@ pub InUse is Shown {
 pub fn open_to_sort(path: Path) -> Folder {
   room = io.Folder.open_or_create(path)
   lock = room.lock(wait: 0s) catch io.Error { reason: :busy, .. } { fail InUse {} }
-  tapes = tape_names.map(name => room.open_to_write(name))
+  tapes = tape_names.map(name => TapeFile.new(room.open_to_write(name)))
   cards = card_names.map(name => room.open_to_write(name))
   Folder { room, tapes, cards, lock }
 }
@@ -33,23 +33,23 @@ pub fn open_to_read(path: Path) -> Folder? {
     return none
   }
 
-  tapes = tape_names.map(name => room.open(name))
+  tapes = tape_names.map(name => TapeFile.new(room.open(name)))
   Folder { room, tapes, cards, lock }
 }
 
 pub Folder is Hardware {
-  fn is_blank(self, drive: Drive) -> Bool { @tapes[drive].size() == 0 }
+  fn is_blank(self, drive: Drive) -> Bool { @tapes[drive].is_blank() }
 
-  fn read_block(self, drive: Drive, index: Size, edit bytes: [u8]) -> Bool {
-    read_into(@tapes[drive], index * bytes.size, edit bytes) == bytes.size
+  fn read_block(edit self, drive: Drive, index: Size, edit bytes: [u8]) -> Bool {
+    @tapes[drive].read(index * bytes.size, edit bytes)
   }
 
-  fn write_block(self, drive: Drive, index: Size, bytes: [u8]) {
-    write_last(@tapes[drive], index * bytes.size, bytes)
+  fn write_block(edit self, drive: Drive, index: Size, bytes: [u8]) {
+    @tapes[drive].write(index * bytes.size, bytes)
   }
 
-  fn sync_tapes(self) -> Hardware.sync_tapes {
-    for tape in @tapes {
+  fn sync_tapes(edit self) -> Hardware.sync_tapes {
+    for edit tape in @tapes {
       tape.sync() catch e { return :ok(:failed(e)) }
     }
 
@@ -63,21 +63,13 @@ pub Folder is Hardware {
   fn punch_card(self, slot: Slot, at: Size, bytes: [u8]) { write_last(@cards[slot], at, bytes) }
 
   fn sync_card(self, slot: Slot) -> Hardware.sync_card {
-    @cards[slot].sync() catch e { return :ok(:failed(e)) }
+    sync_contents(@cards[slot]) catch e { return :ok(:failed(e)) }
     :ok(:synced)
   }
 
   // A handle whose sync has failed refuses every change, so this opens another.
   fn wipe_card(self, slot: Slot) {
     @room.open_to_write(card_names[slot], create: false, durable: false).resize(0)
-  }
-}
-
-// Returns how many bytes it read. Unlike `File.read_at`, this isn't a wait.
-fn read_into(file: io.File, at: Size, edit bytes: [u8]) -> Size {
-  match Disk.read_at(file.handle, at, edit bytes) {
-    :ok(count) => count
-    :failed(reason) => fail file.error(reason)
   }
 }
 

@@ -3,8 +3,8 @@ import io
 import ./checkpoint { Slot }
 import ./polyphase { Drive }
 
-// On a tape or a card, a write erases everything after it. Nothing is sure to survive a real power
-// cut until it has been synced.
+// A write erases all that's after it on a card, and may spoil all that's after it on a tape.
+// Nothing is sure to survive a real power cut until it has been synced.
 pub port Hardware {
   is_blank(drive: Drive) readonly -> Bool fails io.Error
 

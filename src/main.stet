@@ -83,7 +83,7 @@ fn sort(room: Path, options: SortOptions) {
 
 fn print_sorted(room: Path) {
   opened = folder.open_to_read(room) else fail Refusal.unfinished
-  with Hardware = opened {
+  with Hardware = take opened {
     saved = machine.latest_checkpoint() else fail Refusal.unfinished
     if saved.ledger.stage is not :finished { fail Refusal.unfinished }
     io.with_stdout(add => {
