@@ -9,7 +9,7 @@ pub fn sort(job: Job, power_cuts: Size) {
   var gremlin = Gremlin.new(job, power_cuts)
   loop {
     if run_until_cut(job, edit gremlin) is some(finished) {
-      roll_call.read_final_tape(finished, _ => {})
+      roll_call.call(finished, is_listed: false)
       Console.print(report.roll_called(job))
       return
     }

@@ -8,7 +8,12 @@ import ./tape_file { TapeFile, sync_contents }
 const tape_names = ["tape-a", "tape-b", "tape-c", "tape-d"]
 const card_names = ["checkpoint-1", "checkpoint-2"]
 
-pub type Folder { room: io.Folder, tapes: List<TapeFile>, cards: List<io.File>, lock: io.Lock }
+pub locked type Folder {
+  room: io.Folder,
+  tapes: List<TapeFile>,
+  cards: List<io.File>,
+  lock: io.Lock,
+}
 
 pub data InUse {}
 
@@ -40,11 +45,11 @@ pub fn open_to_read(path: Path) -> Folder? {
 pub Folder is Hardware {
   fn is_blank(self, drive: Drive) -> Bool { @tapes[drive].is_blank() }
 
-  fn read_block(edit self, drive: Drive, index: Size, edit bytes: [u8]) -> Bool {
+  fn read_block(edit self, drive: Drive, index: Size, edit bytes: [u8]) -> Bool fails io.Error {
     @tapes[drive].read(index * bytes.size, edit bytes)
   }
 
-  fn write_block(edit self, drive: Drive, index: Size, bytes: [u8]) {
+  fn write_block(edit self, drive: Drive, index: Size, bytes: [u8]) fails io.Error {
     @tapes[drive].write(index * bytes.size, bytes)
   }
 
@@ -60,15 +65,17 @@ pub Folder is Hardware {
     @cards[slot].read_exact(0, @cards[slot].size()) else fail @cards[slot].error(:changed)
   }
 
-  fn punch_card(self, slot: Slot, at: Size, bytes: [u8]) { write_last(@cards[slot], at, bytes) }
+  fn punch_card(edit self, slot: Slot, at: Size, bytes: [u8]) fails io.Error {
+    write_last(@cards[slot], at, bytes)
+  }
 
-  fn sync_card(self, slot: Slot) -> Hardware.sync_card {
+  fn sync_card(edit self, slot: Slot) -> Hardware.sync_card {
     sync_contents(@cards[slot]) catch e { return :ok(:failed(e)) }
     :ok(:synced)
   }
 
   // A handle whose sync has failed refuses every change, so this opens another.
-  fn wipe_card(self, slot: Slot) {
+  fn wipe_card(edit self, slot: Slot) fails io.Error {
     @room.open_to_write(card_names[slot], create: false, durable: false).resize(0)
   }
 }

@@ -3,11 +3,14 @@ import cli
 import io
 import ./animation
 import ./batch
+import ./census
 import ./folder
 import ./goblin
 import ./hardware { Hardware }
 import ./ledger { Job, Memory }
+import ./listing
 import ./machine
+import ./record
 import ./roll_call
 
 // Sorts a goblin census on four tape drives. ROOM is a folder for the tapes and checkpoints.
@@ -86,17 +89,26 @@ fn print_sorted(room: Path) {
   with Hardware = take opened {
     saved = machine.latest_checkpoint() else fail Refusal.unfinished
     if saved.ledger.stage is not :finished { fail Refusal.unfinished }
-    io.with_stdout(add => {
-      add(goblin.heading)
-      roll_call.read_final_tape(saved.ledger, next => add(next.line()))
-    })
+    io.with_stdout(add => add(goblin.heading))
+    roll_call.call(saved.ledger, is_listed: true)
   }
 }
 
 fn print_census(options: CensusOptions) {
+  width = record.width_for(options.goblins)
   io.with_stdout(add => {
     add(goblin.heading)
-    for number in 1..=options.goblins { add(goblin.made_up(options.seed, u64(number)).line()) }
+    for done in 0..options.goblins by 1000 {
+      var records = List<u8>()
+      census.add_records(
+        options.seed,
+        u64(done + 1),
+        min(1000, options.goblins - done),
+        width,
+        edit records,
+      )
+      add(listing.lines(records, width))
+    }
   })
 }
 

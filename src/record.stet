@@ -45,17 +45,25 @@ pub inline fn details_of(clan: u64, trade: u64, age: u64, teeth: u64, shinies: u
   trade | (clan << 3) | (age << 6) | ((teeth * shinies_limit + shinies) << 13)
 }
 
-pub inline fn Record.goblin(self) -> Goblin {
+pub inline fn Record.clan_and_trade(self) -> u32 { @details % 64 }
+
+pub inline fn Record.age(self) -> u32 { (@details >> 6) % 128 }
+
+pub inline fn Record.teeth(self) -> u32 { (@details >> 13) / shinies_limit }
+
+pub inline fn Record.shinies(self) -> u32 { (@details >> 13) % shinies_limit }
+
+pub fn Record.goblin(self) -> Goblin {
   name = names.spell(@name)
   Goblin {
     name_start: name.load_be64(0),
     name_end: name.load_be64(8),
     number: @number,
-    clan: Clan.all[(@details >> 3) % 8],
-    trade: Trade.all[@details % 8],
-    age: u8((@details >> 6) % 128),
-    teeth: u8((@details >> 13) / shinies_limit),
-    shinies: (@details >> 13) % shinies_limit,
+    clan: Clan.all[@clan_and_trade() / 8],
+    trade: Trade.all[@clan_and_trade() % 8],
+    age: u8(@age()),
+    teeth: u8(@teeth()),
+    shinies: @shinies(),
   }
 }
 

@@ -1,6 +1,5 @@
 // The animated room: the machine, its switch, and all that a visitor sees of them.
 import ./checkpoint { CardState, Checkpoint }
-import ./goblin { Goblin }
 import ./gremlin { Gremlin }
 import ./ledger { Job, Ledger }
 import ./machine { Event, Machine }
@@ -154,14 +153,12 @@ fn Room.show(edit self, event: Event, ledger: Ledger) {
 }
 
 fn Room.call_roll(edit self, ledger: Ledger) {
-  var first: Goblin? = none, last: Goblin? = none
-  roll_call.read_final_tape(ledger, next => {
-    if first is none { first = next }
-    last = next
-  })
-
+  ends = roll_call.call_on_one_core(ledger)
   @print(report.roll_called(@job))
-  if first is some(goblin) { @print("First: {report.portrait(goblin)}") }
-  if last is some(goblin) { @print("Last: {report.portrait(goblin)}") }
+  if ends is some((first, last)) {
+    @print("First: {report.portrait(first.goblin())}")
+    @print("Last: {report.portrait(last.goblin())}")
+  }
+
   @is_roll_called = true
 }
