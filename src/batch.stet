@@ -1,28 +1,66 @@
 // Sorts at full speed, with no animation.
+import cores
+import io
+import ./early_sync { Crew, Syncs }
 import ./gremlin { Gremlin }
 import ./ledger { Job, Ledger }
 import ./machine
+import ./polyphase { Drive }
 import ./report
 import ./roll_call
 
-pub fn sort(job: Job, power_cuts: Size) {
+// A tape is synced early once it has been given this many bytes.
+const usual_early_sync_size = 256 * 1024
+
+// `tapes` are second handles on the hardware's files.
+pub fn sort(job: Job, power_cuts: Size, take tapes: List<io.File>) {
+  finished = sort_syncing_early(job, power_cuts, tapes, usual_early_sync_size)
+  roll_call.call(finished, is_listed: false)
+  Console.print(report.roll_called(job))
+}
+
+fn sort_syncing_early(
+  job: Job,
+  power_cuts: Size,
+  take tapes: List<io.File>,
+  early_sync_size: Size,
+) -> Ledger {
+  with Crew = cores.Crew<Drive>.new(max_threads: 1), Syncs = early_sync.Handles.new(tapes) {
+    cores.with_threads(
+      Crew,
+      () => run_to_end(job, power_cuts, early_sync_size),
+      (take drive) => Syncs.sync(drive),
+    )
+  }
+}
+
+fn run_to_end(job: Job, power_cuts: Size, early_sync_size: Size) -> Ledger {
   var gremlin = Gremlin.new(job, power_cuts)
   loop {
-    if run_until_cut(job, edit gremlin) is some(finished) {
-      roll_call.call(finished, is_listed: false)
-      Console.print(report.roll_called(job))
-      return
-    }
+    if run_until_cut(job, edit gremlin, early_sync_size) is some(finished) { return finished }
   }
 }
 
 // Returns the last ledger, or none if the power was cut. The machine is gone either way.
-fn run_until_cut(job: Job, edit gremlin: Gremlin) -> Ledger? {
-  var running = machine.power_up(job)
+fn run_until_cut(job: Job, edit gremlin: Gremlin, early_sync_size: Size) -> Ledger? {
+  var running = machine.power_up(job), unsynced = [0; 4]
+  block_size = job.shape().size()
   Console.print(report.powered_up(running, machine.cards()))
   while not running.is_finished() {
     event = running.step()
-    if event is :advanced { Console.print(report.stage(running.ledger)) }
+    match event {
+      :wrote(drive, _, _) => {
+        unsynced[drive] += block_size
+        if unsynced[drive] >= early_sync_size and early_sync.start(drive) { unsynced[drive] = 0 }
+      }
+      :began_checkpoint => {
+        early_sync.finish()
+        unsynced = [0; 4]
+      }
+      :advanced => Console.print(report.stage(running.ledger))
+      else => {}
+    }
+
     if gremlin.strikes_after(event) {
       Console.print(report.power_cut(running))
       return none

@@ -42,6 +42,11 @@ pub fn open_to_read(path: Path) -> Folder? {
   Folder { room, tapes, cards, lock }
 }
 
+pub fn open_tapes_to_sync(path: Path) -> List<io.File> {
+  room = io.Folder.open_to_read(path)
+  tape_names.map(name => room.open(name))
+}
+
 pub Folder is Hardware {
   fn is_blank(self, drive: Drive) -> Bool { @tapes[drive].is_blank() }
 

@@ -77,7 +77,7 @@ fn sort(room: Path, options: SortOptions) {
   with Hardware = folder.open_to_sort(room) {
     job = choose_job(options, machine.latest_checkpoint()?.ledger.job)
     if options.no_animation {
-      batch.sort(job, options.power_cuts)
+      batch.sort(job, options.power_cuts, folder.open_tapes_to_sync(room))
     } else {
       animation.sort(job, options.power_cuts)
     }
