@@ -15,7 +15,7 @@ const usual_early_sync_size = 256 * 1024
 // `tapes` are second handles on the hardware's files.
 pub fn sort(job: Job, power_cuts: Size, take tapes: List<io.File>) {
   finished = sort_syncing_early(job, power_cuts, tapes, usual_early_sync_size)
-  roll_call.call(finished, is_listed: false)
+  _ = roll_call.call(finished)
   Console.print(report.roll_called(job))
 }
 

@@ -10,7 +10,7 @@ import ./tape
 
 // `heads` has the block that each drive would read next. It's none after a power-up or a write,
 // which are the only times that a tape may be wound to another place.
-pub locked type FakeHardware {
+pub shared type FakeHardware {
   pub tapes: [List<List<u8>>; 4] = [[], [], [], []],
   pub cards: [List<u8>; 2] = [[], []],
   pub heads: [Int?; 4] = [none; 4],

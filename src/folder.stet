@@ -8,7 +8,7 @@ import ./tape_file { TapeFile, sync_contents }
 const tape_names = ["tape-a", "tape-b", "tape-c", "tape-d"]
 const card_names = ["checkpoint-1", "checkpoint-2"]
 
-pub locked type Folder {
+pub shared type Folder {
   room: io.Folder,
   tapes: List<TapeFile>,
   cards: List<io.File>,

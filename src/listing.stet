@@ -9,7 +9,7 @@ import ./record { Width }
 const line_reach = 128
 
 // Room is made for this many lines at a time.
-const lines_per_step = 64
+const lines_per_step = 32
 
 // A part of a line, whose last byte is its size.
 fn padded<n>(text: [u8]) -> [u8; n] {
@@ -25,10 +25,9 @@ const clans_and_trades = Clan.all.flat_map(clan => {
 
 const small_numbers = List.filled_by(128, number => padded<8>("{number}\t"))
 
-pub fn lines(records: [u8], width: Width) -> List<u8> {
+pub fn add_lines(records: [u8], width: Width, edit text: List<u8>) {
   count = records.size / width
-  var text = List<u8>(), size = 0
-  text.reserve(count * 56 + lines_per_step * line_reach)
+  var size = text.size
 
   // In a sorted list, a name is usually the same as the last one.
   var code: Int = -1, name = [u8(0); 16], name_size = 0
@@ -56,7 +55,6 @@ pub fn lines(records: [u8], width: Width) -> List<u8> {
   }
 
   text.truncate(size)
-  text
 }
 
 // Each of these returns where the next part goes.

@@ -2,8 +2,9 @@ import ./census
 import ./record { Record }
 
 fn expect_plain_lines(records: [Record], width: Width) {
-  expect lines(record.store_all(records, width), width)
-    == records.map(one => one.goblin().line()).join("").bytes
+  var text = List<u8>()
+  add_lines(record.store_all(records, width), width, edit text)
+  expect text == records.map(one => one.goblin().line()).join("").bytes
 }
 
 test "any records give their goblins' lines" (records: List<Record>, shift: u8) {

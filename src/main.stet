@@ -89,8 +89,10 @@ fn print_sorted(room: Path) {
   with Hardware = take opened {
     saved = machine.latest_checkpoint() else fail Refusal.unfinished
     if saved.ledger.stage is not :finished { fail Refusal.unfinished }
-    io.with_stdout(add => add(goblin.heading))
-    roll_call.call(saved.ledger, is_listed: true)
+    io.with_stdout(add => {
+      add(goblin.heading)
+      roll_call.list(saved.ledger)
+    })
   }
 }
 
@@ -99,7 +101,7 @@ fn print_census(options: CensusOptions) {
   io.with_stdout(add => {
     add(goblin.heading)
     for done in 0..options.goblins by 1000 {
-      var records = List<u8>()
+      var records = List<u8>(), lines = List<u8>()
       census.add_records(
         options.seed,
         u64(done + 1),
@@ -107,7 +109,8 @@ fn print_census(options: CensusOptions) {
         width,
         edit records,
       )
-      add(listing.lines(records, width))
+      listing.add_lines(records, width, edit lines)
+      add(lines)
     }
   })
 }

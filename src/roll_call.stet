@@ -2,16 +2,17 @@
 //
 // If each goblin is one of the census and comes strictly after the last, then none is repeated. So
 // counting them is enough to show that none is missing, and it takes no memory.
-import cores
-import io
+import parallel
 import ./census
 import ./ledger { Job, Ledger }
 import ./listing
-import ./record { Record }
+import ./record { Record, Width }
 import ./tape
 
-// The tape is read in sequence, and is handed to the cores in sheets of about this many goblins.
+// The tape is read in sequence, onto sheets of about this many goblins. The other cores check one
+// stack of sheets while this one prints the last stack, and fills it again.
 const sheet_size = 2000
+const stack_size = 3
 
 pub type Discrepancy = stranger(number: u64) | out_of_order(number: u64) | missing(count: Int)
 
@@ -25,94 +26,105 @@ pub Discrepancy is Shown {
   }
 }
 
-// `previous` is the last record of the sheet before.
-type Sheet { previous: Record?, records: List<u8> }
+// `previous` is the last record of the sheet before. Once the sheet has been called, `lines` lists
+// those who passed, and `discrepancy` is what's wrong with the next.
+type Sheet {
+  previous: Record? = none,
+  records: List<u8> = [],
+  lines: List<u8> = [],
+  discrepancy: Discrepancy? = none,
+}
 
-// `damage` is held back until the blocks before it have been passed on.
+// `damage` is held back until the blocks before it have been listed.
 type Reader {
   ledger: Ledger,
+  block: List<u8>,
   index: Size = 0,
   count: Size = 0,
+  first: Record? = none,
   last: Record? = none,
   damage: tape.Damaged? = none,
 }
 
-// Returns none at the end of the tape, if it had enough goblins.
-fn Reader.next(edit self) -> Sheet? {
-  if @damage is some(damage) { fail damage }
-  (job, drive) = (@ledger.job, @ledger.final_drive())
-  end = @ledger.reels[drive].end
-  if @index == end {
-    if @count < job.goblins { fail Discrepancy.missing(job.goblins - @count) }
-    return none
-  }
-
-  var bytes = List.filled(job.shape().size(), u8(0)), records = List<u8>()
-  blocks = max(sheet_size / job.capacity(), 1)
-  records.reserve(blocks * bytes.size)
-  for index in @index..min(@index + blocks, end) {
-    header = tape.read(@ledger, drive, index, edit bytes) catch tape.Damaged(damage) {
-      if records.is_empty() { fail damage }
+// Leaves the sheet empty if there's no more to read.
+fn Reader.fill(edit self, edit sheet: Sheet) {
+  (drive, width) = (@ledger.final_drive(), @ledger.job.width())
+  sheet.previous = @last
+  sheet.records.clear()
+  while sheet.records.size < sheet_size * width
+      and @index < @ledger.reels[drive].end
+      and @damage is none {
+    header = tape.read(@ledger, drive, @index, edit @block) catch tape.Damaged(damage) {
       @damage = damage
-      break
+      return
     }
 
-    records.extend(header.records(bytes, job.width()))
+    records = header.records(@block, width)
+    sheet.records.extend(records)
     @index += 1
+    @count += header.count
+    if @first is none { @first = record.load(records, width, 0) }
+    @last = record.load(records, width, header.count - 1)
   }
-
-  count = records.size / job.width()
-  @count += count
-  previous = replace(edit @last, record.load(records, job.width(), count - 1))
-  Sheet { previous, records }
 }
 
-// Returns how many of the goblins pass, and what's wrong with the next.
-fn Sheet.call(self, job: Job) -> (Size, Discrepancy?) {
+fn Sheet.call(edit self, job: Job, is_listed: Bool) {
   width = job.width()
   stranger = census.find_stranger(job.seed, job.goblins, @records, width)
   known = stranger else (@records.size / width)
-  var last = @previous else Record { name: 0, number: 0, details: 0 }
-  for place in 0..known {
-    next = record.load(@records, width, place)
-    if not last.precedes(next) { return (place, :out_of_order(next.number)) }
+  misplaced = find_misplaced(@previous, @records[..known * width], width)
+  passed = misplaced else known
+  if passed * width < @records.size {
+    number = record.load(@records, width, passed).number
+    @discrepancy = if misplaced is none { :stranger(number) } else { :out_of_order(number) }
+  }
+
+  @lines.clear()
+  if is_listed {
+    listing.add_lines(@records[..passed * width], width, edit @lines)
+  }
+}
+
+fn find_misplaced(previous: Record?, records: [u8], width: Width) -> Int? {
+  // Every goblin of a census comes after this one, since numbers begin at 1.
+  var last = previous else Record { name: 0, number: 0, details: 0 }
+  for place in 0..records.size / width {
+    next = record.load(records, width, place)
+    if not last.precedes(next) { return place }
     last = next
   }
 
-  (known, stranger.map(place => Discrepancy.stranger(record.load(@records, width, place).number)))
+  none
 }
 
 // Fails unless the final tape is the census, in order. Returns its first and last goblins.
-pub fn call_on_one_core(ledger: Ledger) -> (Record, Record)? {
-  require ledger.stage is :finished
+pub fn call(ledger: Ledger) -> (Record, Record)? { read_final_tape(ledger, is_listed: false) }
 
-  var reader = Reader { ledger }, first: Record? = none
-  while reader.next() is some(sheet) {
-    if sheet.call(ledger.job).1 is some(discrepancy) { fail discrepancy }
-    if first is none { first = record.load(sheet.records, ledger.job.width(), 0) }
-  }
+// Calls the roll, and prints the lines of the goblins that come before any fault.
+pub fn list(ledger: Ledger) { _ = read_final_tape(ledger, is_listed: true) }
 
-  (try first, try reader.last)
-}
-
-// Fails unless the final tape is the census, in order. If `is_listed`, it prints those who pass.
-pub fn call(ledger: Ledger, is_listed: Bool) {
+fn read_final_tape(ledger: Ledger, is_listed: Bool) -> (Record, Record)? {
   require ledger.stage is :finished
 
   job = ledger.job
-  _ = cores.fold_stream(
-    Reader { ledger },
-    Reader.next,
-    :in_order,
-    0,
-    (take sheet) => {
-      (passed, discrepancy) = sheet.call(job)
-      listed = if is_listed { passed } else { 0 }
-      (listing.lines(sheet.records[..listed * job.width()], job.width()), discrepancy)
-    },
-    (edit _, take called) => {
-      if not called.0.is_empty() { io.write_stdout(called.0) }
-      if called.1 is some(discrepancy) { fail discrepancy }
-    },
-  )
+  var reader = Reader { ledger, block: List.filled(job.shape().size(), 0) }
+  var near = List.filled(stack_size, Sheet {}), far = List.filled(stack_size, Sheet {})
+  for edit sheet in far { reader.fill(edit sheet) }
+  while not far[0].records.is_empty() or not near[0].records.is_empty() {
+    _ = parallel.both_complete(
+      () => {
+        for edit sheet in near {
+          if not sheet.lines.is_empty() { Stdout.write(sheet.lines) }
+          if sheet.discrepancy is some(discrepancy) { fail discrepancy }
+          reader.fill(edit sheet)
+        }
+      },
+      () => far.parallel_each((_, edit sheet) => sheet.call(job, is_listed)),
+    )
+    swap(edit near, edit far)
+  }
+
+  if reader.damage is some(damage) { fail damage }
+  if reader.count < job.goblins { fail Discrepancy.missing(job.goblins - reader.count) }
+  (try reader.first, try reader.last)
 }

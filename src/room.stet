@@ -153,7 +153,7 @@ fn Room.show(edit self, event: Event, ledger: Ledger) {
 }
 
 fn Room.call_roll(edit self, ledger: Ledger) {
-  ends = roll_call.call_on_one_core(ledger)
+  ends = roll_call.call(ledger)
   @print(report.roll_called(@job))
   if ends is some((first, last)) {
     @print("First: {report.portrait(first.goblin())}")
