@@ -55,17 +55,27 @@ simd fn roll_batch(
   size: Size,
   edit rolls: [u64; batch_size],
 ) {
+  // With the states made first, each pass has a shorter chain of multiplications to wait for.
   mixed_seed = splitmix.mix(seed)
   for at in 0..min(size, batch_size) by lanes {
     var row = [u64(0); lanes]
     for k in 0..lanes { row[k] = numbers[at + k] }
-    for k in 0..lanes { row[k] = rolls_of(mixed_seed, row[k]) }
+    for k in 0..lanes {
+      row[k] = mixed_seed ^ splitmix.mix(row[k] +% splitmix.increment)
+    }
+
+    for k in 0..lanes { rolls[at + k] = row[k] }
+  }
+
+  for at in 0..min(size, batch_size) by lanes {
+    var row = [u64(0); lanes]
+    for k in 0..lanes { row[k] = rolls[at + k] }
+    for k in 0..lanes { row[k] = rolls_of(row[k]) }
     for k in 0..lanes { rolls[at + k] = row[k] }
   }
 }
 
-inline fn rolls_of(mixed_seed: u64, number: u64) -> u64 {
-  state = mixed_seed ^ splitmix.mix(number +% splitmix.increment)
+inline fn rolls_of(state: u64) -> u64 {
   opening = roll(state, 1, u32(openings.size))
   tail = roll(state, 2, u32(middles.size)) * u64(endings.size) + roll(state, 3, u32(endings.size))
   details = record.details_of(

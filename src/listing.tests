@@ -23,7 +23,7 @@ test "every group of four digits is written, in either half of a number" {
   var line = [u8(0); 8]
   for group in 0..10_000 {
     for number in [group, group * 10_000, group * 10_000 + 9999 - group] {
-      size = put_digits(edit line, 0, u64(number))
+      size = put_digits(edit line, 0, number)
       expect line[..size] == "{number}".bytes
     }
   }
