@@ -10,7 +10,7 @@ import ./report
 import ./roll_call
 
 // A tape is synced early once it has been given this many bytes.
-const usual_early_sync_size = 256 * 1024
+const usual_early_sync_size = 512 * 1024
 
 // `tapes` are second handles on the hardware's files.
 pub fn sort(job: Job, power_cuts: Size, take tapes: List<io.File>) {

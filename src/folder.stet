@@ -87,6 +87,9 @@ pub Folder is Hardware {
 
 // Writes the bytes in place of everything from `at` on.
 fn write_last(file: io.File, at: Size, bytes: [u8]) {
-  if file.size() > at { file.resize(at) }
+  // Emptying a file gives up its place on the disk, which is slow, so this leaves a byte to write
+  // over. One byte is too short to be taken for a card.
+  kept = at + min(bytes.size, 1)
+  if file.size() > kept { file.resize(kept) }
   file.write_at(at, bytes)
 }

@@ -111,7 +111,7 @@ pub fn Machine.pending_goblins(self) -> List<Goblin> { @goblins_in(@pending) }
 
 // The goblins that have been read from this drive, and are waiting to be merged.
 pub fn Machine.waiting(self, drive: Drive) -> List<Goblin> {
-  rank = @ledger.tally.input_drives().find(drive) else return []
+  rank = @ledger.tally.rank_of(drive) else return []
   @goblins_in(@inputs.waiting(@ledger, rank))
 }
 
@@ -236,8 +236,9 @@ fn Machine.merge_step(edit self) -> Event {
     if not @ledger.is_mid_run() { return :merged_dummies }
   }
 
-  for rank, drive in @ledger.tally.input_drives() {
+  for drive in 0..4 {
     reel = @ledger.reels[drive]
+    rank = @ledger.tally.rank_of(drive) else continue
     if reel.is_in_run and @inputs.headers[rank] is none {
       @inputs.read(@ledger, rank)
       return :read(drive, reel.start)

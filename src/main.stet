@@ -89,10 +89,7 @@ fn print_sorted(room: Path) {
   with Hardware = take opened {
     saved = machine.latest_checkpoint() else fail Refusal.unfinished
     if saved.ledger.stage is not :finished { fail Refusal.unfinished }
-    io.with_stdout(add => {
-      add(goblin.heading)
-      roll_call.list(saved.ledger)
-    })
+    roll_call.list(saved.ledger)
   }
 }
 

@@ -68,6 +68,13 @@ pub fn Tally.input_drives(self) -> [Drive; 3] {
   [@input_drive(0), @input_drive(1), @input_drive(2)]
 }
 
+// Returns none for the output.
+pub fn Tally.rank_of(self, drive: Drive) -> Rank? {
+  claim if result is some(rank) { @input_drive(rank) == drive } else { drive == @output_drive }
+
+  Rank.of((drive + 3 - @output_drive) % 4)
+}
+
 pub fn Tally.pile_on(self, drive: Drive) -> Pile {
   if drive == @output_drive { @output } else { @inputs[(drive + 3 - @output_drive) % 4] }
 }

@@ -2,8 +2,10 @@
 //
 // If each goblin is one of the census and comes strictly after the last, then none is repeated. So
 // counting them is enough to show that none is missing, and it takes no memory.
+import io
 import parallel
 import ./census
+import ./goblin
 import ./ledger { Job, Ledger }
 import ./listing
 import ./record { Record, Width }
@@ -98,12 +100,25 @@ fn find_misplaced(previous: Record?, records: [u8], width: Width) -> Int? {
 }
 
 // Fails unless the final tape is the census, in order. Returns its first and last goblins.
-pub fn call(ledger: Ledger) -> (Record, Record)? { read_final_tape(ledger, is_listed: false) }
+pub fn call(ledger: Ledger) -> (Record, Record)? {
+  read_final_tape(ledger, is_listed: false, after_each_stack: () => {})
+}
 
-// Calls the roll, and prints the lines of the goblins that come before any fault.
-pub fn list(ledger: Ledger) { _ = read_final_tape(ledger, is_listed: true) }
+// Calls the roll, and prints the heading and the goblins that come before any fault.
+pub fn list(ledger: Ledger) {
+  io.with_stdout(add => {
+    add(goblin.heading)
 
-fn read_final_tape(ledger: Ledger, is_listed: Bool) -> (Record, Record)? {
+    // `add` can't be called beside other cores, but it fails if any output has been lost.
+    _ = read_final_tape(ledger, is_listed: true, after_each_stack: () => add([]))
+  })
+}
+
+fn read_final_tape<E>(
+  ledger: Ledger,
+  is_listed: Bool,
+  after_each_stack: fn() fails E,
+) -> (Record, Record)? {
   require ledger.stage is :finished
 
   job = ledger.job
@@ -121,6 +136,7 @@ fn read_final_tape(ledger: Ledger, is_listed: Bool) -> (Record, Record)? {
       },
       () => far.parallel_each((_, edit sheet) => sheet.call(job, is_listed)),
     )
+    after_each_stack()
     swap(edit near, edit far)
   }
 

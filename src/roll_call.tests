@@ -51,7 +51,7 @@ fn listed() -> Text {
   Stdout.write.calls.map(write => write.args.data.utf8_lossy()).join("")
 }
 
-fn lines_of(goblins: [Goblin]) -> Text { goblins.map(one => one.line()).join("") }
+fn lines_of(goblins: [Goblin]) -> Text { goblin.heading + goblins.map(one => one.line()).join("") }
 
 const long_job = Job { goblins: (2 * stack_size + 1) * sheet_size + 700, memory: 2000, seed: 1 }
 

@@ -58,6 +58,7 @@ pub fn TapeFile.write(edit self, at: Size, bytes: [u8]) {
   if not @is_writing or at != @at + @piece.size {
     @flush()
     @piece.clear()
+    @piece.reserve_exact(piece_size)
     (@at, @is_writing) = (at, true)
   }
 

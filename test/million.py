@@ -2,13 +2,14 @@
 """Sorts a million goblins with the built program, $PROGRAM, and checks them against Python's sort."""
 import os
 import resource
+import signal
 import subprocess
 import time
 
 program = os.environ["PROGRAM"]
 sort = [program, "sort", "--no-animation", "--goblins", "1000000"]
 
-# The census is 32 MB on tape. This is measured first, as a child starts out as large as its parent.
+# The census is 9 MB on tape. This is measured first, as a child starts out as large as its parent.
 start = time.monotonic()
 subprocess.run(sort + ["steady"], check=True, stdout=subprocess.DEVNULL)
 duration = time.monotonic() - start
@@ -41,5 +42,14 @@ assert len(census) == 1_000_000
 expected = [heading] + sorted(census, key=key)
 for room in ["steady", "killed", "cut"]:
     assert subprocess.check_output([program, "list", room]).splitlines() == expected, room
+
+# A list ends quietly if its reader leaves, and with an error if the disk is full.
+with subprocess.Popen([program, "list", "steady"], stdout=subprocess.PIPE) as listing:
+    listing.stdout.close()
+assert listing.returncode == -signal.SIGPIPE
+if os.path.exists("/dev/full"):
+    with open("/dev/full", "wb") as full:
+        failed = subprocess.run([program, "list", "steady"], stdout=full, stderr=subprocess.PIPE)
+    assert failed.returncode == 1 and b"the disk is full" in failed.stderr, failed
 
 print(f"sorted in {duration:.1f} s and {peak_kb} KB, and again with {kills} kills")
