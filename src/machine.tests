@@ -130,3 +130,14 @@ test "a checkpoint that couldn't be synced isn't used" {
   expect run_to_end(edit machine) fails NoAnswer {}
   expect latest_checkpoint() == machine.saved
 }
+
+test "the largest censuses, whose records are wider, are sorted in the same way" {
+  job = Job { goblins: 1 << each(24, 32, 40, 48, 56), memory: 12, seed: 1 }
+  var machine = power_up(job)
+  while machine.ledger.reels[census_drive].end < 30 { _ = machine.step() }
+
+  // The rest of the census would take too long, so this skips it.
+  machine = Machine { ledger: Ledger { ..machine.ledger, stage: :dealing }, saved: machine.saved }
+  run_to_end(edit machine)
+  expect final_tape(machine.ledger) == plainly_sorted(Job { ..job, goblins: 90 })
+}
