@@ -33,7 +33,7 @@ pub fn merge_spans(
   room: Size,
   edit output: List<u8>,
 ) -> [Size; 3] {
-  require room > 0, spans.any(span => span.count > 0)
+  require room > 0, spans[0].count + spans[1].count + spans[2].count > 0
 
   // A tag has room for a name and a number of four bytes. The literals give a copy for each width.
   match width {
@@ -87,8 +87,14 @@ inline fn merge_by_tags(
 
   var stops = ends_up_to(memory, width, starts, ends, limit)
   var size = stops.sum() - starts.sum()
+
+  // Only a forged tape is out of order, and finding that is left to the roll call.
+  if size == 0 {
+    return merge_plainly(memory, width, spans, room, edit output)
+  }
+
   if size > room * width {
-    stops = ends_of_lowest(memory, width, starts, stops, room)
+    stops = ends_of_lowest(memory, width, starts, ends, room)
     size = room * width
   }
 

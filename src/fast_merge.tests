@@ -3,8 +3,8 @@ import ./fakes
 import ./goblin
 import ./record { Record }
 
-// Merges the inputs both ways, from memory that's otherwise full of `filler`.
-fn expect_plain_answer(inputs: [List<Record>], width: Width, room: Size, filler: u8) {
+// Returns memory that has the inputs and is otherwise full of `filler`, and where they are in it.
+fn laid_out(inputs: [List<Record>], width: Width, filler: u8) -> (Memory, [Span; 3]) {
   var memory = [filler; memory_size], spans = [Span { start: 0, count: 0 }; 3], at = 0
   for rank, input in inputs {
     spans[rank] = Span { start: at + margin, count: input.size }
@@ -12,6 +12,11 @@ fn expect_plain_answer(inputs: [List<Record>], width: Width, room: Size, filler:
     at += input.size * width + 2 * margin
   }
 
+  (memory, spans)
+}
+
+fn expect_plain_answer(inputs: [List<Record>], width: Width, room: Size, filler: u8) {
+  var (memory, spans) = laid_out(inputs, width, filler)
   var merged = List<Record>(), output = List.filled(width, filler)
   taken = merge.merge_buffers(inputs[0], inputs[1], inputs[2], room, edit merged)
   expect merge_spans(edit memory, width, spans, room, edit output) == taken
@@ -62,4 +67,20 @@ test "it agrees on the largest blocks" (seed: u64, room: block.Capacity) {
   })
 
   for width in [9, 10, 14] { expect_plain_answer(inputs, width, room, 0) }
+}
+
+test "it gets through inputs that are out of order, and stays inside them" (
+  numbers: [List<u8>; 3],
+  room: u8,
+) {
+  if numbers.all(input => input.is_empty()) { return }
+  inputs = numbers.map(input => {
+    input.first_items(block.max_capacity).map(n => fakes.packed(goblin.made_up(1, u64(n) + 1)))
+  })
+
+  var (memory, spans) = laid_out(inputs, 9, 0), output = List<u8>()
+  taken = merge_spans(edit memory, 9, spans, Int(room) + 1, edit output)
+  expect 0 < taken.sum() <= Int(room) + 1 and output.size == 9 * taken.sum()
+  expect [0, 1, 2].all(rank => taken[rank] <= inputs[rank].size)
+  expect record.load_all(output, 9).all(one => inputs.any(input => input.has(one)))
 }

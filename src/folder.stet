@@ -42,6 +42,7 @@ pub fn open_to_read(path: Path) -> Folder? {
   Folder { room, tapes, cards, lock }
 }
 
+// Returns a second handle on each tape of a room that's open to sort.
 pub fn open_tapes_to_sync(path: Path) -> List<io.File> {
   room = io.Folder.open_to_read(path)
   tape_names.map(name => room.open(name))

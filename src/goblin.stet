@@ -1,4 +1,5 @@
-// A goblin's census record: its fields, its order, its bytes on tape, and how one is made up.
+// A goblin, plainly: its fields, its order, its line in a list, and how one is made up. The machine
+// works on packed records instead, and tests compare what it does with this.
 import splitmix
 import ./names { endings, middles, openings }
 
@@ -37,6 +38,7 @@ pub data Goblin {
   shinies: u32,
 }
 
+// The size of a goblin on a tape that the first release wrote.
 pub const record_size = 32
 
 // The order of the census is by name, and then by number.

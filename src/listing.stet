@@ -1,7 +1,6 @@
 // Writes the lines that Goblin.line does, for many records at a time.
 //
 // Each part of a line is stored as a whole word or more, and the next part covers the excess.
-import hint
 import ./goblin { Clan, Trade }
 import ./names
 import ./record { Width }
@@ -68,7 +67,6 @@ pub simd fn add_lines(records: [u8], width: Width, edit text: List<u8>) {
 }
 
 fn name_part(code: u16) -> Part<16> {
-  hint.no_inline()
   var bytes = names.spell(code)
   letters = bytes.find_or_end(0)
   bytes[letters] = '\t'
@@ -77,10 +75,7 @@ fn name_part(code: u16) -> Part<16> {
 
 // Returns how many digits it has.
 fn put_long_number(edit line: [u8], number: u64) -> Size {
-  claim result <= 20
-
-  hint.no_inline()
-  count = min(number.ilog10() + 1, 20)
+  count = number.ilog10() + 1
   var rest = number
   for at in reverse 0..count {
     line[at] = '0' + u8(rest % 10)

@@ -6,6 +6,7 @@ import system { Disk }
 const piece_size = 64 * 1024
 
 // `piece` has the tape's bytes from `at` on. If `is_writing`, the file doesn't have them yet.
+// `is_written` says whether this program has ever written on the tape.
 pub type TapeFile {
   file: io.File,
   piece: List<u8> = [],

@@ -2,6 +2,7 @@
 """Sorts a million goblins with the built program, $PROGRAM, and checks them against Python's sort."""
 import os
 import resource
+import shutil
 import signal
 import subprocess
 import time
@@ -9,7 +10,11 @@ import time
 program = os.environ["PROGRAM"]
 sort = [program, "sort", "--no-animation", "--goblins", "1000000"]
 
-# The census is 9 MB on tape. This is measured first, as a child starts out as large as its parent.
+# Ten million are 90 MB on tape. This is measured first, as a child starts out as large as its parent.
+subprocess.run(sort[:-1] + ["10000000", "large"], check=True, stdout=subprocess.DEVNULL)
+subprocess.run([program, "list", "large"], check=True, stdout=subprocess.DEVNULL)
+shutil.rmtree("large")
+
 start = time.monotonic()
 subprocess.run(sort + ["steady"], check=True, stdout=subprocess.DEVNULL)
 duration = time.monotonic() - start
