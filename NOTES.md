@@ -6,6 +6,9 @@
   tape, which is then reused, so that there are only ever four tapes.
 - **Does the room outlive the program?** The spec doesn't say. The tapes and checkpoints are files in
   a folder, so killing the program, or a real power cut, is one more way to throw the switch.
+- **Is working memory only the sorting machine's?** It's taken to be. The file that stands for each
+  tape is read and written through a buffer of 64 KB, which counts as part of the drive: the machine
+  still gets one block at a time. The roll call has six sheets of about 2,000 goblins in hand.
 
 ## Rules that must always hold
 1. However often the power fails, the final tape is in order and holds every goblin exactly once.
@@ -27,6 +30,9 @@
   that disagree with it are refused.
 - A room whose tapes have been written, but which has no readable checkpoint, is refused and left as
   it is.
+- A room from the first release, whose tapes have 32 bytes for each goblin, can be resumed and listed.
+  The first release refuses a room once a later one has saved both of its cards.
+- A tape's file is written over when the tape is reused, so it may have stale blocks past its end.
 - A sort keeps every other command out of its room.
 - `list` checks the tape as it prints, so a damaged one gives part of a list and then an error.
 - The animation needs a terminal. Its bar charts read the tapes once, on entering, apart from the

@@ -18,7 +18,8 @@ Build it with `stet release -o out/tape-room`. Then, in a terminal of at least 8
 | q | Quits. The same command resumes, as it does after the program is killed |
 
 The folder that you name holds the four tapes and the two checkpoint cards. Name a new one for each
-sort. With animation off, a million goblins take about a second, and 3 MB of memory:
+sort. With animation off, a million goblins take about a tenth of a second, and ten million under a
+second, in 4 MB of memory:
 
     out/tape-room sort tmp/big --no-animation --power-cuts 20
     out/tape-room list tmp/big | head
@@ -45,32 +46,40 @@ loses them. Blue ones are kept only so that the work can be done again.
 - **The machine never writes over what its latest checkpoint relies on:** the blocks between that
   checkpoint's tape positions, or its card. The tapes are synced before a card is begun, and the card
   is synced before it counts as the latest. That a tape has been read to its end is checked at run
-  time, before it's reused.
+  time, before it's reused. That the files do what the machine asks of them is only tested.
 - **A card that's cut short at any byte is rejected** in favour of the previous one, and a whole one
   reads back as it was written and takes over.
 - **The run counts are always in perfect proportions,** counting dummies and what this phase has
   merged. A phase's output starts with no runs, and the last phase leaves exactly one.
-- **Each call of the inner merge loop** adds the goblins that it takes to its output exactly once,
-  and keeps them in order if its buffers were.
-- No bytes on a tape can crash the block decoder.
+- **Each call of the plain merge loop** adds the goblins that it takes to its output exactly once,
+  and keeps them in order if its buffers were. A census of under 2^32 goblins is merged by a faster
+  loop instead, which is only tested against this one.
+- No bytes on a tape can crash the check of a block's checksum and header.
 
 ## What's only tested, or checked at run time
 - **That the final tape is in order and has every goblin exactly once** isn't proved from end to
   end. The roll call checks it at the end of every sort and during every `list`. Tests compare it
   with a plain sort after a power cut at every step of a small sort, after repeated cuts, and after
   killing the built program again and again as it sorts a million.
+- **The fast code** that merges, sorts a run, makes up goblins, packs them and writes their lines is
+  compared with plain versions on generated inputs. A script checks that the built program prints
+  what the first release did, byte for byte, and a test resumes rooms that the first release left.
 - Tests also check that tapes are read in sequence, that working memory stays within its size, that
   checksums catch a garbled card or block, and that the files survive a simulated kill, power loss
-  or failing disk at each file operation of a small sort.
+  or failing disk at each file operation of a small sort. That sort is too small to sync its tapes
+  early, so another test checks that no card is finished after an early sync fails.
 - The animation is only tested.
 
 ## The code
 | In src/ | What it has |
 |-|-|
-| goblin, block, checkpoint | The formats of a record, a tape block and a card |
+| goblin, census | A goblin made up plainly, and many made up at once |
+| names, record, block, checkpoint | The formats of a name, a packed goblin, a tape block and a card |
 | polyphase, ledger | Run counts and tape positions |
-| machine, merge, tape | The sort, a step at a time |
-| hardware, folder | Tapes and cards, and the files that stand for them |
-| roll_call, gremlin, report | The final check, random power cuts, and what's printed |
+| machine, inputs, tape | The sort, a step at a time |
+| runs, merge, fast_merge | Sorting a run, and the plain and fast merge loops |
+| hardware, folder, tape_file, early_sync | Tapes and cards, and the files that stand for them |
+| roll_call, listing | The final check, and the lines of a list |
+| gremlin, report | Random power cuts, and what's reported |
 | room, reels, strips, view | The room that a visitor sees |
 | main, batch, animation | The command line, and the two ways to run a sort |
