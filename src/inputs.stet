@@ -1,6 +1,7 @@
 // The three blocks of working memory that a merge reads from.
 import ./block { Header }
 import ./fast_merge { Span, margin }
+import ./inspection
 import ./ledger { Job, Ledger }
 import ./polyphase { Rank }
 import ./tape
@@ -16,7 +17,12 @@ fn slot_start(job: Job, rank: Rank) -> Size { margin + rank * (job.shape().size(
 pub fn Inputs.read(edit self, ledger: Ledger, rank: Rank) {
   drive = ledger.tally.input_drive(rank)
   edit slot = @bytes[slot_start(ledger.job, rank)..][..ledger.job.shape().size()]
-  @headers[rank] = tape.read(ledger, drive, ledger.reels[drive].start, edit slot)
+  index = ledger.reels[drive].start
+  header = tape.read(ledger, drive, index, edit slot)
+  is_sound = inspection.fits_ledger(header, ledger, rank)
+    and inspection.is_run(header.records(slot, ledger.job.width()), ledger.job.width())
+  if not is_sound { fail tape.Damaged { drive, index } }
+  @headers[rank] = header
 }
 
 fn Inputs.span(self, ledger: Ledger, rank: Rank) -> Span {

@@ -5,6 +5,7 @@ import ./checkpoint { CardState, Checkpoint, Slot }
 import ./goblin { Goblin }
 import ./hardware { Hardware }
 import ./inputs { Inputs }
+import ./inspection
 import ./ledger { Job, Ledger, census_drive }
 import ./polyphase { Drive }
 import ./record { Record }
@@ -212,7 +213,12 @@ fn Machine.deal_step(edit self) -> Event {
   if @pending.size < @ledger.job.memory * width and not unsorted.is_spent() {
     var bytes = List.filled(@ledger.job.shape().size(), u8(0))
     header = tape.read(@ledger, census_drive, unsorted.start, edit bytes)
-    @pending.extend(header.records(bytes, width))
+    records = header.records(bytes, width)
+    if not inspection.is_census_block(@ledger.job, unsorted.start, records) {
+      fail tape.Damaged { drive: census_drive, index: unsorted.start }
+    }
+
+    @pending.extend(records)
     @ledger.reels[census_drive].start += 1
     return :read(census_drive, unsorted.start)
   }

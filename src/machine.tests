@@ -1,5 +1,7 @@
-import ./fakes { FakeHardware, final_tape, plainly_sorted }
+import ./block
+import ./fakes { FakeHardware, final_tape, packed, plainly_sorted }
 import ./hardware { Hardware }
+import ./roll_call
 
 with Hardware = FakeHardware {}
 
@@ -140,4 +142,110 @@ test "the largest censuses, whose records are wider, are sorted in the same way"
   machine = Machine { ledger: Ledger { ..machine.ledger, stage: :dealing }, saved: machine.saved }
   run_to_end(edit machine)
   expect final_tape(machine.ledger) == plainly_sorted(Job { ..job, goblins: 90 })
+}
+
+// Changes a block, and gives it a good checksum.
+fn forge(ledger: Ledger, drive: Drive, index: Size, change: fn(edit List<u8>, edit Bool)) {
+  (label, shape) = (ledger.label(drive, index), ledger.job.shape())
+  bytes = copy Hardware.tapes[drive][index]
+  header = block.decode(label, shape, bytes) else panic("the block is whole")
+  var records = copy header.records(bytes, shape.record_size), ends_run = header.ends_run
+  change(edit records, edit ends_run)
+  Hardware.tapes[drive][index] = block.encode(label, shape, records, ends_run)
+}
+
+// Each block that the latest checkpoint has still to begin.
+fn unread_blocks(ledger: Ledger) -> List<(Drive, Size)> {
+  var blocks = List<(Drive, Size)>()
+  for drive, reel in ledger.reels {
+    for index in reel.start + Int(reel.taken > 0)..reel.end { blocks.push((drive, index)) }
+  }
+
+  blocks
+}
+
+// Whether the sort and its roll call end in a right answer or a report of damage, and in good time.
+fn is_sorted_or_reported(job: Job) -> Bool {
+  ended = run_for(job, longest_sort) catch tape.Damaged(_) { return true }
+  if not ended.is_finished() { return false }
+  _ = roll_call.call(ended.ledger) catch roll_call.Discrepancy(_) { return true }
+  Hardware.heads = [none; 4]
+  final_tape(ended.ledger) == plainly_sorted(job)
+}
+
+const forged_job = Job { goblins: 59, memory: 12, seed: 3 }
+
+// Stops a sort part way, and then runs the trial on a fresh copy of the room for each unread block.
+fn for_each_unread_block<E>(steps: Int, trial: fn(Ledger, Drive, Size) fails E) {
+  saved = run_for(forged_job, steps).saved else panic("a checkpoint has been saved")
+  if saved.ledger.stage is :finished { return }
+  (tapes, cards) = (copy Hardware.tapes, copy Hardware.cards)
+  for (drive, index) in unread_blocks(saved.ledger) {
+    Hardware.tapes = tapes
+    Hardware.cards = cards
+    trial(saved.ledger, drive, index)
+  }
+}
+
+test "a record of all ones or all zeros is reported at its block, despite a good checksum" {
+  (place, filler) = (each(0..3), each(u8(0), 0xff))
+  for_each_unread_block(each(0..12) * 25 + 15, (ledger, drive, index) => {
+    forge(ledger, drive, index, (edit records, edit _ends_run) => {
+      records[min(9 * place, records.size - 9)..][..9].fill(filler)
+    })
+
+    // Only the roll call reads what the last phase writes.
+    if ledger.stage is :merging and ledger.tally.level == 1 and ledger.is_output(drive) {
+      expect roll_call.call(run_for(forged_job, longest_sort).ledger) fails :stranger(_)
+    } else {
+      expect run_for(forged_job, longest_sort) fails tape.Damaged { drive, index }
+    }
+  })
+}
+
+test "a flipped end-of-run mark never crashes the sort, or spoils its answer" {
+  for_each_unread_block(each(0..30) * 10 + 5, (ledger, drive, index) => {
+    forge(ledger, drive, index, (edit _records, edit ends_run) => ends_run = not ends_run)
+    expect is_sorted_or_reported(forged_job)
+  })
+}
+
+test "a block that's been cut short in the middle of its merge is reported" {
+  saved = run_for(forged_job, each(100..300)).saved else panic("a checkpoint has been saved")
+  drive = saved.ledger.reels.find_where(reel => reel.taken > 0) else return
+  reel = saved.ledger.reels[drive]
+  forge(saved.ledger, drive, reel.start, (edit records, edit ends_run) => {
+    records.truncate(9)
+    ends_run = true
+  })
+
+  expect run_for(forged_job, longest_sort) fails tape.Damaged { drive, index: reel.start }
+}
+
+type Forgery =
+  | set_byte(at: u8, value: u8)
+  | replace_goblin(at: u8, number: u8, details: u32)
+  | drop_goblin
+  | flip_mark
+
+test "no forged blocks crash the sort, stall it or pass the roll call" (
+  steps: u8,
+  forgeries: List<(u8, Forgery)>,
+) {
+  saved = run_for(forged_job, Int(steps) + 15).saved else panic("a checkpoint has been saved")
+  blocks = unread_blocks(saved.ledger)
+  for (choice, forgery) in forgeries.first_items(if blocks.is_empty() { 0 } else { 4 }) {
+    (drive, index) = blocks[Int(choice) % blocks.size]
+    forge(saved.ledger, drive, index, (edit records, edit ends_run) => match forgery {
+      :set_byte(at, value) => records[Int(at) % records.size] = value
+      :replace_goblin(at, number, details) => {
+        twin = Record { ..packed(goblin.made_up(forged_job.seed, number)), details }
+        twin.store(edit records, 9, Int(at) % (records.size / 9))
+      }
+      :drop_goblin => records.truncate(max(records.size - 9, 9))
+      :flip_mark => ends_run = not ends_run
+    })
+  }
+
+  expect is_sorted_or_reported(forged_job)
 }

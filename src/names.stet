@@ -23,6 +23,9 @@ pub const endings = """
 // A code is the opening's place in the alphabet, followed by this many bits for the tail's.
 pub const tail_bits = 9
 
+// Every name's code is below this.
+pub const code_limit = openings.size << tail_bits
+
 // Each tail is there once, in order, padded with zeros to a big-endian word.
 const tails = sorted_tails()
 

@@ -103,3 +103,16 @@ pub fn store_all(records: [Record], width: Width) -> List<u8> {
   for place, record in records { record.store(edit bytes, width, place) }
   bytes
 }
+
+// Returns the place of the first record that doesn't come after the one before it.
+pub fn find_misplaced(previous: Record?, records: [u8], width: Width) -> Int? {
+  // Every goblin of a census comes after this one, since numbers begin at 1.
+  var last = previous else Record { name: 0, number: 0, details: 0 }
+  for place in 0..records.size / width {
+    next = load(records, width, place)
+    if not last.precedes(next) { return place }
+    last = next
+  }
+
+  none
+}

@@ -8,7 +8,7 @@ import ./census
 import ./goblin
 import ./ledger { Job, Ledger }
 import ./listing
-import ./record { Record, Width }
+import ./record { Record }
 import ./tape
 
 // The tape is read in sequence, onto sheets of about this many goblins. The other cores check one
@@ -74,7 +74,7 @@ fn Sheet.call(edit self, job: Job, is_listed: Bool) {
   width = job.width()
   stranger = census.find_stranger(job.seed, job.goblins, @records, width)
   known = stranger else (@records.size / width)
-  misplaced = find_misplaced(@previous, @records[..known * width], width)
+  misplaced = record.find_misplaced(@previous, @records[..known * width], width)
   passed = misplaced else known
   if passed * width < @records.size {
     number = record.load(@records, width, passed).number
@@ -85,18 +85,6 @@ fn Sheet.call(edit self, job: Job, is_listed: Bool) {
   if is_listed {
     listing.add_lines(@records[..passed * width], width, edit @lines)
   }
-}
-
-fn find_misplaced(previous: Record?, records: [u8], width: Width) -> Int? {
-  // Every goblin of a census comes after this one, since numbers begin at 1.
-  var last = previous else Record { name: 0, number: 0, details: 0 }
-  for place in 0..records.size / width {
-    next = record.load(records, width, place)
-    if not last.precedes(next) { return place }
-    last = next
-  }
-
-  none
 }
 
 // Fails unless the final tape is the census, in order. Returns its first and last goblins.
