@@ -26,8 +26,17 @@ pub fn open_to_sort(path: Path) -> Folder {
   room = io.Folder.open_or_create(path)
   lock = room.lock(wait: 0s) catch io.Error { reason: :busy, .. } { fail InUse {} }
   tapes = tape_names.map(name => TapeFile.new(room.open_to_write(name)))
+  for name in card_names { renew_card(room, name) }
   cards = card_names.map(name => room.open_to_write(name))
   Folder { room, tapes, cards, lock }
+}
+
+// If an earlier program was killed after a card's sync had failed, the card reads as whole though
+// the disk doesn't have it, and syncing it again would succeed and save nothing. So a whole card is
+// swapped for a copy that's known to be on the disk.
+fn renew_card(room: io.Folder, name: Str) {
+  card = room.read(name) catch io.Error { reason: :missing, .. } { return }
+  if checkpoint.from_card(card) is not none { room.save(name, card) }
 }
 
 // Returns none if the room hasn't been set up. Its cards are the last files to be created.
