@@ -13,8 +13,13 @@ import ./roll_call
 const usual_early_sync_size = 512 * 1024
 
 // `tapes` are second handles on the hardware's files.
-pub fn sort(job: Job, power_cuts: Size, take tapes: List<io.File>) {
-  finished = sort_syncing_early(job, power_cuts, tapes, usual_early_sync_size)
+pub fn sort(
+  job: Job,
+  power_cuts: Size,
+  take tapes: List<io.File>,
+  early_sync_size: Size = usual_early_sync_size,
+) {
+  finished = sort_syncing_early(job, power_cuts, tapes, early_sync_size)
   _ = roll_call.call(finished)
   Console.print(report.roll_called(job))
 }

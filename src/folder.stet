@@ -3,7 +3,7 @@ import io
 import ./checkpoint { Slot }
 import ./hardware { Hardware }
 import ./polyphase { Drive }
-import ./tape_file { TapeFile, sync_contents }
+import ./tape_file { PieceSize, TapeFile, sync_contents }
 
 const tape_names = ["tape-a", "tape-b", "tape-c", "tape-d"]
 const card_names = ["checkpoint-1", "checkpoint-2"]
@@ -22,10 +22,10 @@ pub InUse is Shown {
 }
 
 // Creates whatever is missing, and keeps everyone else out until the result is dropped.
-pub fn open_to_sort(path: Path) -> Folder {
+pub fn open_to_sort(path: Path, piece_size: PieceSize = tape_file.usual_piece_size) -> Folder {
   room = io.Folder.open_or_create(path)
   lock = room.lock(wait: 0s) catch io.Error { reason: :busy, .. } { fail InUse {} }
-  tapes = tape_names.map(name => TapeFile.new(room.open_to_write(name)))
+  tapes = tape_names.map(name => TapeFile.new(room.open_to_write(name), piece_size))
   for name in card_names { renew_card(room, name) }
   cards = card_names.map(name => room.open_to_write(name))
   Folder { room, tapes, cards, lock }

@@ -44,3 +44,51 @@ test "a card whose sync failed, and which was never wiped, doesn't lose the room
     expect final_tape(run_until_punching(0).ledger) == plainly_sorted(job)
   }
 }
+
+// Its tapes are several pages long, since a failed sync loses whole pages.
+const paged_job = Job { goblins: 1500, memory: 400, seed: 1 }
+
+type Fault = nothing | failed_sync(after: u8) | failed_change(after: u8) | power_loss(after: u8)
+
+// A run of the program, which is killed after these steps if its fault hasn't stopped it first.
+data Run { steps: u8, fault: Fault, restart_seed: u8? }
+
+fn run_briefly(run: Run) {
+  match run.fault {
+    :nothing => {}
+    :failed_sync(after) => Disk.syncs_before_failure = Int(after % 16)
+    :failed_change(after) => Disk.failing_changes = [Int(after)]
+    :power_loss(after) => Disk.power_loss_after = Int(after)
+  }
+
+  with Hardware = open_to_sort("room", piece_size: 1024) {
+    with Hardware = Unwiped {} {
+      var running = machine.power_up(paged_job)
+      for _ in 0..Int(run.steps) {
+        if not running.is_finished() { _ = running.step() }
+      }
+    }
+  }
+}
+
+test "a room survives one disk fault after another" (runs: [Run; 6]) {
+  for run in runs {
+    run_briefly(run) catch io.Error(_) {}
+    Disk.syncs_before_failure = none
+    Disk.failing_changes = []
+    if run.restart_seed is not none or run.fault is :power_loss(_) {
+      Disk.restart(Int(run.restart_seed else 0))
+    }
+  }
+
+  with Hardware = open_to_sort("room") {
+    var running = machine.power_up(paged_job)
+    while not running.is_finished() { _ = running.step() }
+  }
+
+  Disk.restart(0)
+  with Hardware = open_to_sort("room") {
+    finished = machine.power_up(paged_job)
+    expect finished.is_finished() and final_tape(finished.ledger) == plainly_sorted(paged_job)
+  }
+}

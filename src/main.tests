@@ -1,4 +1,5 @@
 // These tests run the real main on a simulated machine.
+import tasks
 import extra/tui
 import server/scenarios {
   HostProcess, main_host, start_command, CommandResult, check_all_or_nothing, check_concurrent,
@@ -108,6 +109,42 @@ test "options out of range are refused" with scenarios {
 test "a kill, a power loss or a failing disk at any file operation loses nothing" with scenarios {
   set_time_limit(120s)
   with_tool(() => check_all_or_nothing(small_sort, reads: ["list room"]))
+}
+
+// A simulated thread only runs while the others wait, so this gives each early sync its turn.
+type Unhurried {}
+
+Unhurried is Hardware {
+  forward is_blank, read_block, write_block, read_card, punch_card, sync_card, wipe_card
+
+  fn sync_tapes(self) -> Hardware.sync_tapes {
+    _ = tasks.sleep(1ms)
+    Hardware.sync_tapes()
+  }
+}
+
+// With buffers this tiny, a small sort writes and syncs as often as a large one.
+fn main_syncing_early() -> u8 {
+  if Env.args()[0] != "sort" { return main() }
+  {
+    with Hardware = folder.open_to_sort("room", piece_size: 16) {
+      with Hardware = Unhurried {} {
+        job = Job { goblins: 18, memory: 4, seed: 1 }
+        batch.sort(job, 0, folder.open_tapes_to_sync("room"), early_sync_size: 32)
+      }
+    }
+  } catch e {
+    return io.report(1, "tape-room: {e}")
+  }
+
+  0
+}
+
+test "nor does one while the tapes are written in pieces and synced early" with scenarios {
+  set_time_limit(240s)
+  scenarios.run(main_syncing_early, autostart: false, () => {
+    check_all_or_nothing("sort", reads: ["list room"])
+  })
 }
 
 test "two commands at once don't share a room" with scenarios {

@@ -3,12 +3,15 @@
 import io
 import system { Disk }
 
-const piece_size = 64 * 1024
+pub type PieceSize = Int where 1 <= it <= 1 << 16
+
+pub const usual_piece_size = 64 * 1024
 
 // `piece` has the tape's bytes from `at` on. If `is_writing`, the file doesn't have them yet.
 // `is_written` says whether this program has ever written on the tape.
 pub type TapeFile {
   file: io.File,
+  piece_size: PieceSize,
   piece: List<u8> = [],
   at: Size = 0,
   is_writing: Bool = false,
@@ -16,7 +19,9 @@ pub type TapeFile {
   needs_sync: Bool = false,
 }
 
-pub fn TapeFile.new(take file: io.File) -> TapeFile { TapeFile { file } }
+pub fn TapeFile.new(take file: io.File, piece_size: PieceSize = usual_piece_size) -> TapeFile {
+  TapeFile { file, piece_size }
+}
 
 pub fn TapeFile.is_blank(self) -> Bool { not @is_written and @file.size() == 0 }
 
@@ -26,7 +31,7 @@ pub fn TapeFile.read(edit self, at: Size, edit bytes: [u8]) -> Bool {
   var done = 0
   while done < bytes.size {
     next = at + done
-    if not (@at <= next < @at + @piece.size) { @read_piece(next - next % piece_size) }
+    if not (@at <= next < @at + @piece.size) { @read_piece(next - next % @piece_size) }
     if next >= @at + @piece.size { return false }
     part = @piece[next - @at..].first_items(bytes.size - done)
     bytes[done..][..part.size].copy_from(part)
@@ -39,7 +44,7 @@ pub fn TapeFile.read(edit self, at: Size, edit bytes: [u8]) -> Bool {
 // Unlike `File.read_at`, `Disk.read_at` isn't a wait, which the hardware's reads mustn't be.
 fn TapeFile.read_piece(edit self, at: Size) {
   @at = at
-  @piece.grow_to(piece_size, 0)
+  @piece.grow_to(@piece_size, 0)
   match Disk.read_at(@file.handle, at, edit @piece) {
     :ok(size) => @piece.truncate(size)
     :failed(reason) => {
@@ -59,17 +64,17 @@ pub fn TapeFile.write(edit self, at: Size, bytes: [u8]) {
   if not @is_writing or at != @at + @piece.size {
     @flush()
     @piece.clear()
-    @piece.reserve_exact(piece_size)
+    @piece.reserve_exact(@piece_size)
     (@at, @is_writing) = (at, true)
   }
 
   // A piece ends at a multiple of its size, so that whole pages are written.
   var done = 0
   while done < bytes.size {
-    part = bytes[done..].first_items(piece_size - (at + done) % piece_size)
+    part = bytes[done..].first_items(@piece_size - (at + done) % @piece_size)
     @piece.extend(part)
     done += part.size
-    if (at + done) % piece_size == 0 { @write_piece() }
+    if (at + done) % @piece_size == 0 { @write_piece() }
   }
 }
 

@@ -5,7 +5,7 @@ with Fs, Disk, FileInfo, FileControl = FakeDisk.new()
 // Positions are scaled up, so that a few steps cross several pieces.
 type Step = append(u8) | rewrite(back: u8, size: u8) | read(at: u8, size: u8) | sync | reopen
 
-const scale = piece_size / 128
+const scale = usual_piece_size / 128
 
 test "a tape reads back as it was written, across pieces" (steps: [Step; 12], skew: Bool) {
   var tape = TapeFile.new(io.open_to_write("tape")), model = List<u8>()
@@ -34,11 +34,11 @@ test "a tape reads back as it was written, across pieces" (steps: [Step; 12], sk
 }
 
 test "a read that goes past the end says so" {
-  size = piece_size + each(-1, 0, 1)
+  size = usual_piece_size + each(-1, 0, 1)
   io.save("tape", List.filled(size, u8(1)))
   var tape = TapeFile.new(io.open("tape")), bytes = [u8(0); 10]
   expect tape.read(size - 10, edit bytes) and not tape.read(size - 9, edit bytes)
-  expect not tape.read(3 * piece_size, edit bytes)
+  expect not tape.read(3 * usual_piece_size, edit bytes)
 }
 
 test "the first write cuts off what an earlier program left after it" {
