@@ -48,6 +48,13 @@ fn run_to_end(job: Job, power_cuts: Size, early_sync_size: Size) -> Ledger {
 
 // Returns the last ledger, or none if the power was cut. The machine is gone either way.
 fn run_until_cut(job: Job, edit gremlin: Gremlin, early_sync_size: Size) -> Ledger? {
+  // A card that has been begun isn't finished until every early sync is known to have worked.
+  claim before machine.Machine.step {
+    if last machine.Machine.step returned :began_checkpoint {
+      after machine.Machine.step returned :began_checkpoint { early_sync.finish returned _ }
+    }
+  }
+
   var running = machine.power_up(job), unsynced = [0; 4]
   block_size = job.shape().size()
   Console.print(report.powered_up(running, machine.cards()))
