@@ -56,6 +56,12 @@ pub fn decode(label: Label, shape: Shape, bytes: [u8]) -> Header? {
   Header { count, ends_run: bytes[6] == 1 }
 }
 
+pub proof fn a_block_reads_back(label: Label, shape: Shape, records: [u8], header: Header) {
+  require records.size == header.count * shape.record_size, header.count <= shape.capacity
+  claim decode(label, shape, encode(label, shape, records, header.ends_run)) == header
+  claim header.records(encode(label, shape, records, header.ends_run), shape.record_size) == records
+}
+
 // The records in the bytes of a block that has this header.
 pub fn Header.records(self, bytes: [u8], record_size: RecordSize) -> [u8] {
   bytes[header_size..][..@count * record_size]

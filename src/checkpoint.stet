@@ -75,7 +75,18 @@ pub fn state_of(card: [u8]) -> CardState {
 
 // Returns the newest checkpoint that's whole.
 pub fn latest(first_card: [u8], second_card: [u8]) -> Checkpoint? {
+  claim is_newest(result, first_card, second_card)
+
   first = from_card(first_card) else return from_card(second_card)
   second = from_card(second_card) else return first
   if first.serial > second.serial { first } else { second }
+}
+
+// Whether the choice is one of the cards, and neither is newer. It's only none if neither is whole.
+pub spec fn is_newest(choice: Checkpoint?, first_card: [u8], second_card: [u8]) -> Bool {
+  (first, second) = (from_card(first_card), from_card(second_card))
+  chosen = choice else return first is none and second is none
+  (first == chosen or second == chosen)
+    and (first is not some(one) or one.serial <= chosen.serial)
+    and (second is not some(other) or other.serial <= chosen.serial)
 }

@@ -73,8 +73,19 @@ pub fn cards() -> [CardState; 2] {
   [checkpoint.state_of(Hardware.read_card(0)), checkpoint.state_of(Hardware.read_card(1))]
 }
 
+// Whether both cards have been read, and this is the newest that's whole.
+spec fn is_newest_read(choice: Checkpoint?) -> Bool {
+  any Hardware.read_card(first_slot) returned first {
+    any Hardware.read_card(second_slot) returned second {
+      first_slot == 0 and second_slot == 1 and checkpoint.is_newest(choice, first, second)
+    }
+  }
+}
+
 // Returns none if no sort has begun.
 pub fn latest_checkpoint() -> Checkpoint? {
+  claim if succeeds { is_newest_read(result) }
+
   latest = checkpoint.latest(Hardware.read_card(0), Hardware.read_card(1))
 
   // The first checkpoint is saved before any tape is written, so no power cut leads to this.
@@ -87,6 +98,20 @@ pub fn latest_checkpoint() -> Checkpoint? {
 
 // Resumes from the latest checkpoint, or begins `job` if there's none.
 pub fn power_up(job: Job) -> Machine {
+  // It takes up the newest whole card, once that has been synced, and changes nothing.
+  claim if succeeds { is_newest_read(result.saved) and result.half_punched is none }
+  claim if succeeds and result.saved is some(saved) {
+    result.ledger == saved.ledger and Hardware.sync_card(saved.slot()) returned :ok(:synced)
+  }
+
+  claim never uses Hardware except [Hardware.read_card, Hardware.is_blank, Hardware.sync_card]
+
+  // It only starts afresh if every tape is blank.
+  claim if succeeds and result.saved is none {
+    result.ledger == Ledger.new(job)
+      and every drive: Drive { Hardware.is_blank(drive) returned true }
+  }
+
   saved = latest_checkpoint() else return Machine { ledger: Ledger.new(job) }
 
   // A program that was killed may have punched this card without syncing it.

@@ -82,6 +82,12 @@ pub inline fn load(records: [u8], width: Width, place: Int) -> Record {
 }
 
 pub inline fn Record.store(self, edit records: [u8], width: Width, place: Int) {
+  // It reads back as it was written, and no other byte changes.
+  claim if @fits(width) { load(records, width, place) == self }
+  claim every at in 0..records.size {
+    place * width <= at < (place + 1) * width or records[at] == (old records)[at]
+  }
+
   edit bytes = records[place * width..][..width]
 
   // The number is shifted up to where it ends, and the details then cover the zeros below it.
