@@ -6,6 +6,8 @@
 //   2 bytes        the name's code
 //
 // So records sort as one long number would.
+part proofs/record
+
 import ./goblin { Clan, Goblin, Trade }
 import ./names
 
@@ -20,6 +22,22 @@ pub data Record { name: u16, number: u64, details: u32 }
 pub inline fn Record.precedes(self, other: Record) -> Bool {
   if @name != other.name { return @name < other.name }
   @number < other.number
+}
+
+pub spec fn comes_before(one: Record, other: Record) -> Bool {
+  (one.name, one.number) < (other.name, other.number)
+}
+
+// Whether the records are in order, with none repeated.
+pub spec fn is_rising(records: [Record]) -> Bool {
+  every at in 1..records.size { comes_before(records[at - 1], records[at]) }
+}
+
+// Whether the records could be part of a run. Numbers begin at 1, so none is all zeros.
+pub spec fn is_run(records: [Record]) -> Bool {
+  is_rising(records) and every one in records {
+    (one.name > 0 or one.number > 0) and one.name < names.code_limit
+  }
 }
 
 const shinies_limit = 10_000
@@ -70,9 +88,36 @@ pub fn Record.goblin(self) -> Goblin {
 // Whether the number fits in a record of this width.
 pub fn Record.fits(self, width: Width) -> Bool { @number.bit_width() <= 8 * (width - 6) }
 
+// The record that these bytes stand for, by the layout at the top of this file.
+pub spec fn of_bytes(bytes: [u8]) -> Record {
+  opaque
+
+  if not (9 <= bytes.size <= 14) { return Record { name: 0, number: 0, details: 0 } }
+  number = bytes[4..bytes.size - 2] + [0, 0, 0, 0, 0]
+  Record {
+    name: bytes.load_le16(bytes.size - 2),
+    number: number.load_le64(0),
+    details: bytes.load_le32(0),
+  }
+}
+
+// The records that these bytes stand for.
+pub spec fn all_in(bytes: [u8], width: Width) -> [Record] {
+  opaque
+
+  claim result.size == bytes.size / width
+
+  range_list(0, bytes.size / width).map(place => of_bytes(bytes[place * width..][..width]))
+}
+
 // Reads the record at this place among others.
 pub inline fn load(records: [u8], width: Width, place: Int) -> Record {
+  claim 0 <= place < records.size / width and result == all_in(records, width)[place]
+  claim result.fits(width)
+
   bytes = records[place * width..][..width]
+  proof record_at(records, width, place)
+  proof fields_of(bytes)
   number = match width {
     9 => u64(bytes.load_le32(3) >> 8)
     else => bytes.load_le64(width - 10) >> (8 * (14 - width))
@@ -82,10 +127,11 @@ pub inline fn load(records: [u8], width: Width, place: Int) -> Record {
 }
 
 pub inline fn Record.store(self, edit records: [u8], width: Width, place: Int) {
-  // It reads back as it was written, and no other byte changes.
-  claim if @fits(width) { load(records, width, place) == self }
-  claim every at in 0..records.size {
-    place * width <= at < (place + 1) * width or records[at] == (old records)[at]
+  // It reads back as it was written, and no other record changes.
+  claim 0 <= place < records.size / width
+  claim if @fits(width) { all_in(records, width)[place] == self }
+  claim every other in 0..records.size / width {
+    other == place or all_in(records, width)[other] == all_in(old records, width)[other]
   }
 
   edit bytes = records[place * width..][..width]
@@ -98,23 +144,51 @@ pub inline fn Record.store(self, edit records: [u8], width: Width, place: Int) {
 
   bytes.store_le32(0, @details)
   bytes.store_le16(width - 2, @name)
+  proof fields_of(bytes)
+  prove if @fits(width) { of_bytes(bytes) == self }
+  proof record_at(records, width, place)
+  proof others_stay(old records, records, width, place)
 }
 
 pub fn load_all(records: [u8], width: Width) -> List<Record> {
+  claim result == all_in(records, width)
+
   List.filled_by(records.size / width, place => load(records, width, place))
 }
 
 pub fn store_all(records: [Record], width: Width) -> List<u8> {
+  claim result.size == records.size * width
+  claim if records.all(record => record.fits(width)) { all_in(result, width) == records }
+
   var bytes = List.filled(records.size * width, u8(0))
-  for place, record in records { record.store(edit bytes, width, place) }
+  for place, record in records {
+    invariant bytes.size == records.size * width
+    invariant every done in 0..place {
+      if records[done].fits(width) { all_in(bytes, width)[done] == records[done] }
+    }
+
+    record.store(edit bytes, width, place)
+  }
+
   bytes
 }
 
+// Every goblin of a census comes after this one, since numbers begin at 1.
+pub const before_all = Record { name: 0, number: 0, details: 0 }
+
 // Returns the place of the first record that doesn't come after the one before it.
 pub fn find_misplaced(previous: Record?, records: [u8], width: Width) -> Int? {
-  // Every goblin of a census comes after this one, since numbers begin at 1.
-  var last = previous else Record { name: 0, number: 0, details: 0 }
+  claim (result is none) == is_rising([previous else before_all] + all_in(records, width))
+  claim if result is some(place) {
+    0 <= place < records.size / width
+      and is_rising([previous else before_all] + all_in(records, width)[..place])
+  }
+
+  var last = previous else before_all
+  spec all = [last] + all_in(records, width)
   for place in 0..records.size / width {
+    invariant last == all[place] and is_rising(all[..place + 1])
+
     next = load(records, width, place)
     if not last.precedes(next) { return place }
     last = next
