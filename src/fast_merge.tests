@@ -69,18 +69,19 @@ test "it agrees on the largest blocks" (seed: u64, room: block.Capacity) {
   for width in [9, 10, 14] { expect_plain_answer(inputs, width, room, 0) }
 }
 
-test "it gets through inputs that are out of order, and stays inside them" (
-  numbers: [List<u8>; 3],
-  room: u8,
-) {
-  if numbers.all(input => input.is_empty()) { return }
-  inputs = numbers.map(input => {
-    input.first_items(block.max_capacity).map(n => fakes.packed(goblin.made_up(1, u64(n) + 1)))
+// A forged tape can have a goblin that's on another too, with other details.
+test "goblins that tie are each merged once" (choices: [List<u8>; 3], room: u8) {
+  if choices.all(input => input.is_empty()) { return }
+  width = each(9, 10)
+  inputs = List.filled_by(3, rank => {
+    crowded(choices[rank], width).map(one => Record { ..one, details: u32(2 - rank) * 0x7f_ffff })
   })
 
-  var (memory, spans) = laid_out(inputs, 9, 0), output = List<u8>()
-  taken = merge_spans(edit memory, 9, spans, Int(room) + 1, edit output)
-  expect 0 < taken.sum() <= Int(room) + 1 and output.size == 9 * taken.sum()
-  expect [0, 1, 2].all(rank => taken[rank] <= inputs[rank].size)
-  expect record.load_all(output, 9).all(one => inputs.any(input => input.has(one)))
+  var (memory, spans) = laid_out(inputs, width, 0), output = List<u8>()
+  taken = merge_spans(edit memory, width, spans, Int(room) + 1, edit output)
+  expect 0 < taken.sum() <= Int(room) + 1
+  fields = [0, 1, 2].flat_map(rank => inputs[rank][..taken[rank]].map(fields_of))
+  expect record.load_all(output, width).map(fields_of).sorted() == fields.sorted()
 }
+
+fn fields_of(one: Record) -> (u16, u64, u32) { (one.name, one.number, one.details) }

@@ -3,52 +3,162 @@ import ./block { Header }
 import ./fast_merge { Span, margin }
 import ./inspection
 import ./ledger { Job, Ledger }
+import ./merge
 import ./polyphase { Rank }
+import ./record { Record, all_in }
 import ./tape
 
 // `bytes` has a slot for each input, in order of rank. An input has a header while its slot holds
-// the block at the start of its tape.
-pub type Inputs { bytes: Box<fast_merge.Memory>, pub readonly headers: [Header?; 3] = [none; 3] }
+// the block at the start of its tape, and its span has the records that are still to be merged.
+pub type Inputs {
+  pub readonly job: Job,
+  bytes: Box<fast_merge.Memory>,
+  spans: [Span; 3],
+  pub readonly headers: [Header?; 3] = [none; 3],
+}
+  claim every rank in 0..3 { is_in_slot(@job, rank, @spans[rank], @headers[rank]) }
 
-pub fn Inputs.new() -> Inputs { Inputs { bytes: Box.of([0; fast_merge.memory_size]) } }
+  // So the merge is only ever given runs, whatever is on the tapes.
+  claim every rank in 0..3 { record.is_run(@spans[rank].goblins(@bytes, @job.width())) }
+
+spec fn is_in_slot(job: Job, rank: Rank, span: Span, held: Header?) -> Bool {
+  first = slot_start(job, rank) + block.header_size
+  first <= span.start
+    and span.end(job.width()) <= first + job.capacity() * job.width()
+    and if held is some(header) {
+      0 < span.count <= header.count <= job.capacity()
+    } else {
+      span.count == 0
+    }
+}
+
+pub fn Inputs.new(job: Job) -> Inputs {
+  claim result.job == job and result.headers == [none; 3]
+
+  spans = [empty_span(job, 0), empty_span(job, 1), empty_span(job, 2)]
+  Inputs { job, bytes: Box.of([0; fast_merge.memory_size]), spans }
+}
 
 fn slot_start(job: Job, rank: Rank) -> Size { margin + rank * (job.shape().size() + 2 * margin) }
 
+fn empty_span(job: Job, rank: Rank) -> Span {
+  Span { start: slot_start(job, rank) + block.header_size, count: 0 }
+}
+
+// The goblins that have been read from this input, and are waiting to be merged.
+pub spec fn Inputs.goblins(self, rank: Rank) -> [Record] {
+  @spans[rank].goblins(@bytes, @job.width())
+}
+
+pub fn Inputs.waiting(self, rank: Rank) -> [u8] { @spans[rank].records(@bytes, @job.width()) }
+
+// Reads the block at the start of an input's tape. After a power cut, some of it may be merged
+// already.
 pub fn Inputs.read(edit self, ledger: Ledger, rank: Rank) {
-  drive = ledger.tally.input_drive(rank)
-  edit slot = @bytes[slot_start(ledger.job, rank)..][..ledger.job.shape().size()]
-  index = ledger.reels[drive].start
-  header = tape.read(ledger, drive, index, edit slot)
+  proved require ledger.job == @job, @headers[rank] is none
+  claim @job == old @job
+  claim every other in 0..3 {
+    (other == rank and succeeds)
+      or (@headers[other] == (old @headers)[other] and @goblins(other) == (old self).goblins(other))
+  }
+
+  claim if succeeds {
+    @headers[rank] is some(header)
+      and @goblins(rank).size == header.count - ledger.reels[ledger.tally.input_drive(rank)].taken
+  }
+
+  (drive, width, start) = (ledger.tally.input_drive(rank), @job.width(), slot_start(@job, rank))
+  reel = ledger.reels[drive]
+  spec was = @bytes
+  header = tape.read(
+    ledger,
+    drive,
+    reel.start,
+    edit @bytes[start..][..@job.shape().size()],
+  ) catch e {
+    proof others_are_intact(@job, rank, was, @bytes, @spans, @headers)
+    fail e
+  }
+
+  proof others_are_intact(@job, rank, was, @bytes, @spans, @headers)
+  whole = Span { start: start + block.header_size, count: header.count }
   is_sound = inspection.fits_ledger(header, ledger, rank)
-    and inspection.is_run(header.records(slot, ledger.job.width()), ledger.job.width())
-  if not is_sound { fail tape.Damaged { drive, index } }
+    and inspection.is_run(whole.records(@bytes, width), width)
+  if not is_sound { fail tape.Damaged { drive, index: reel.start } }
+  prove whole.records(@bytes, width) == @bytes[whole.start..whole.end(width)]
+  @spans[rank] = whole.without(reel.taken, width)
+  proof fast_merge.the_rest_of(whole, @bytes, width, reel.taken)
   @headers[rank] = header
 }
 
-fn Inputs.span(self, ledger: Ledger, rank: Rank) -> Span {
-  start = slot_start(ledger.job, rank) + block.header_size
-  header = @headers[rank] else return Span { start, count: 0 }
-  taken = ledger.reels[ledger.tally.input_drive(rank)].taken
-  Span { start: start + taken * ledger.job.width(), count: header.count - taken }
-}
+proof fn others_are_intact(
+  job: Job,
+  rank: Rank,
+  was: fast_merge.Memory,
+  now: fast_merge.Memory,
+  spans: [Span; 3],
+  headers: [Header?; 3],
+) {
+  require every other in 0..3 { is_in_slot(job, other, spans[other], headers[other]) }
+  require headers[rank] is none
+  require every at in 0..now.size {
+    slot_start(job, rank) <= at < slot_start(job, rank) + job.shape().size() or now[at] == was[at]
+  }
 
-// The records that have been read from this input, and are waiting to be merged.
-pub fn Inputs.waiting(self, ledger: Ledger, rank: Rank) -> [u8] {
-  @span(ledger, rank).records(@bytes, ledger.job.width())
-}
-
-// Merges until the output is a whole block, or an input needs its next one.
-pub fn Inputs.merge(edit self, edit ledger: Ledger, edit output: List<u8>) {
-  width = ledger.job.width()
-  spans = [@span(ledger, 0), @span(ledger, 1), @span(ledger, 2)]
-  room = ledger.job.capacity() - output.size / width
-  taken = fast_merge.merge_spans(edit @bytes, width, spans, room, edit output)
-  for rank, drive in ledger.tally.input_drives() {
-    edit reel = ledger.reels[drive]
-    reel.taken += taken[rank]
-    if @headers[rank] is some(header) and reel.taken == header.count {
-      reel.pass_block(header.ends_run)
-      @headers[rank] = none
+  claim every other in 0..3 {
+    spans[other].goblins(now, job.width()) == spans[other].goblins(was, job.width())
+  } by {
+    prove job.capacity() * job.width() <= 1024 * 14
+    prove now[spans[other].start..spans[other].end(job.width())]
+        == was[spans[other].start..spans[other].end(job.width())] by {
+      cases rank
+      cases other
     }
   }
+}
+
+// Merges until the output is a whole block, or an input needs its next one. Returns how many
+// goblins it took from each.
+pub fn Inputs.merge(edit self, edit output: List<u8>) -> [Size; 3] {
+  spec width = (old @job).width()
+  spec was = [(old self).goblins(0), (old self).goblins(1), (old self).goblins(2)]
+  claim @job == old @job
+
+  // What the inputs lose, the output gains, in order.
+  claim (old output).is_prefix_of(output)
+    and merge.is_merge(was, result, all_in(output[(old output).size..], width))
+  claim every rank in 0..3 { @goblins(rank) == was[rank][result[rank]..] }
+
+  // A block is given up just when it has been emptied.
+  claim every rank in 0..3 {
+    @headers[rank] == if @goblins(rank).is_empty() { none } else { (old @headers)[rank] }
+  }
+
+  claim output.size == (old output).size + (result[0] + result[1] + result[2]) * width
+  claim if (old output).size % width == 0 { output.size <= @job.capacity() * width }
+
+  room = @job.capacity() - output.size / @job.width()
+  prove @job.capacity() * width <= 1024 * 14
+  prove fast_merge.are_apart(width, @spans)
+  taken = fast_merge.merge_spans(edit @bytes, @job.width(), @spans, room, edit output)
+  prove every rank in 0..3 { @spans[rank].goblins(@bytes, width) == was[rank] }
+  proof fast_merge.the_rest_of(@spans[0], @bytes, width, taken[0])
+  proof fast_merge.the_rest_of(@spans[1], @bytes, width, taken[1])
+  proof fast_merge.the_rest_of(@spans[2], @bytes, width, taken[2])
+  for rank in 0..3 {
+    invariant every other in 0..3 {
+      if other < rank {
+        @spans[other] == (old @spans)[other].without(taken[other], width)
+          and @headers[other] == if @spans[other].count == 0 { none } else { (old @headers)[other] }
+      } else {
+        @spans[other] == (old @spans)[other] and @headers[other] == (old @headers)[other]
+      }
+    }
+
+    @spans[rank] = @spans[rank].without(taken[rank], @job.width())
+    if @spans[rank].count == 0 { @headers[rank] = none }
+  }
+
+  prove output.size <= (old output).size + room * width by { cases width }
+  taken
 }

@@ -36,7 +36,7 @@ pub type Machine {
   pub readonly half_punched: Checkpoint? = none,
   pending: List<u8> = [],
   pub readonly dealing_to: Drive? = none,
-  inputs: Inputs = Inputs.new(),
+  inputs: Inputs,
   blocks_until_checkpoint: Int = 0,
 }
   // A tape is only written at its end, which is past all that the latest checkpoint needs.
@@ -49,6 +49,8 @@ pub type Machine {
 
   // The sort stands still while a checkpoint is punched, on the card that isn't the latest.
   claim if @half_punched is some(next) { next.ledger == @ledger and is_spare(next.slot(), @saved) }
+
+  claim @inputs.job == @ledger.job
 
 spec fn is_spare(slot: Slot, latest: Checkpoint?) -> Bool {
   latest is not some(saved) or slot != saved.slot()
@@ -112,13 +114,15 @@ pub fn power_up(job: Job) -> Machine {
       and every drive: Drive { Hardware.is_blank(drive) returned true }
   }
 
-  saved = latest_checkpoint() else return Machine { ledger: Ledger.new(job) }
+  saved = latest_checkpoint()
+    else return Machine { ledger: Ledger.new(job), inputs: Inputs.new(job) }
 
   // A program that was killed may have punched this card without syncing it.
   hardware.sync_card(saved.slot())
   Machine {
     ledger: saved.ledger,
     saved,
+    inputs: Inputs.new(saved.ledger.job),
     blocks_until_checkpoint: checkpoint_interval(saved.ledger.job),
   }
 }
@@ -138,11 +142,11 @@ pub fn Machine.pending_goblins(self) -> List<Goblin> { @goblins_in(@pending) }
 // The goblins that have been read from this drive, and are waiting to be merged.
 pub fn Machine.waiting(self, drive: Drive) -> List<Goblin> {
   rank = @ledger.tally.rank_of(drive) else return []
-  @goblins_in(@inputs.waiting(@ledger, rank))
+  @goblins_in(@inputs.waiting(rank))
 }
 
 pub fn Machine.goblins_held(self) -> Int {
-  (@pending.size + [0, 1, 2].sum(rank => @inputs.waiting(@ledger, rank).size)) / @ledger.job.width()
+  (@pending.size + [0, 1, 2].sum(rank => @inputs.waiting(rank).size)) / @ledger.job.width()
 }
 
 // How many bytes of records fill a block.
@@ -276,7 +280,16 @@ fn Machine.merge_step(edit self) -> Event {
     }
   }
 
-  @inputs.merge(edit @ledger, edit @pending)
+  held = @inputs.headers
+  taken = @inputs.merge(edit @pending)
+  for rank, drive in @ledger.tally.input_drives() {
+    edit reel = @ledger.reels[drive]
+    reel.taken += taken[rank]
+    if held[rank] is some(header) and @inputs.headers[rank] is none {
+      reel.pass_block(header.ends_run)
+    }
+  }
+
   :merged
 }
 

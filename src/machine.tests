@@ -139,7 +139,8 @@ test "the largest censuses, whose records are wider, are sorted in the same way"
   while machine.ledger.reels[census_drive].end < 30 { _ = machine.step() }
 
   // The rest of the census would take too long, so this skips it.
-  machine = Machine { ledger: Ledger { ..machine.ledger, stage: :dealing }, saved: machine.saved }
+  machine.ledger.stage = :dealing
+  machine.blocks_until_checkpoint = 0
   run_to_end(edit machine)
   expect final_tape(machine.ledger) == plainly_sorted(Job { ..job, goblins: 90 })
 }

@@ -27,6 +27,11 @@ pub fn merge_buffers(
       and can_follow(output, c, result[2])
   }
 
+  // It doesn't go past the end of a buffer, whose tape's next block may have to come next.
+  claim if (old output).is_empty() and is_in_order(a) and is_in_order(b) and is_in_order(c) {
+    is_merge([a, b, c], result, output)
+  }
+
   spec was_in_order =
     can_follow(output, a, 0) and can_follow(output, b, 0) and can_follow(output, c, 0)
   var i: Size = 0, j: Size = 0, k: Size = 0
@@ -56,6 +61,29 @@ pub fn merge_buffers(
   [i, j, k]
 }
 
+// Whether `merged` is the start of what merging the inputs gives, whatever follows each on its
+// tape. It has each goblin that was taken exactly once, has at least one, and is in order.
+pub spec fn is_merge(inputs: [[Record]; 3], taken: [Size; 3], merged: [Record]) -> Bool {
+  taken[0] <= inputs[0].size
+    and taken[1] <= inputs[1].size
+    and taken[2] <= inputs[2].size
+    and merged.size > 0
+    and merged.size == taken[0] + taken[1] + taken[2]
+    and is_permutation(
+      merged,
+      inputs[0][..taken[0]] + inputs[1][..taken[1]] + inputs[2][..taken[2]],
+    )
+    and is_in_order(merged)
+    and every rank in 0..3 {
+      leads_rest(merged[merged.size - 1], inputs[rank], taken[rank])
+    }
+}
+
+// Whether the goblin may go before what's left of an input, or before its next block if nothing is.
+pub spec fn leads_rest(goblin: Record, input: [Record], taken: Size) -> Bool {
+  input.size == 0 or may_precede(goblin, input[min(taken, input.size - 1)])
+}
+
 // Whether the output, followed by the buffer from `at` on, is in order.
 spec fn can_follow(output: [Record], buffer: [Record], at: Int) -> Bool {
   is_in_order(output)
@@ -66,11 +94,11 @@ spec fn can_follow(output: [Record], buffer: [Record], at: Int) -> Bool {
       or may_precede(output[output.size - 1], buffer[at]))
 }
 
-spec fn is_in_order(goblins: [Record]) -> Bool {
+pub spec fn is_in_order(goblins: [Record]) -> Bool {
   every at in 1..goblins.size { may_precede(goblins[at - 1], goblins[at]) }
 }
 
-spec fn may_precede(one: Record, other: Record) -> Bool {
+pub spec fn may_precede(one: Record, other: Record) -> Bool {
   (one.name, one.number) <= (other.name, other.number)
 }
 

@@ -151,7 +151,7 @@ pub inline fn Record.store(self, edit records: [u8], width: Width, place: Int) {
 }
 
 pub fn load_all(records: [u8], width: Width) -> List<Record> {
-  claim result == all_in(records, width)
+  claim result == all_in(records, width) and result.all(one => one.fits(width))
 
   List.filled_by(records.size / width, place => load(records, width, place))
 }

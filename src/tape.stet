@@ -17,6 +17,8 @@ pub Damaged is Shown {
 
 // Reads a block into `bytes`, whose size is that of the job's shape.
 pub fn read(ledger: Ledger, drive: Drive, index: Size, edit bytes: [u8]) -> Header {
+  claim if succeeds { result.count <= ledger.job.capacity() }
+
   if not ledger.reels[drive].is_packed { return read_unpacked(ledger, drive, index, edit bytes) }
   read_shaped(ledger, ledger.job.shape(), drive, index, edit bytes)
 }
