@@ -60,34 +60,73 @@ pub fn is_run(records: [u8], width: Width) -> Bool {
   is_rising and (count == 0 or record.load(records, width, count - 1).name < names.code_limit)
 }
 
-// A narrow record's last eight bytes have its name and its number, above some of its details.
+// This runs for every goblin in every phase, so it takes eight at a time.
 inline fn do_keys_rise(records: [u8], width: Width) -> Bool {
   proved require width <= 10
   claim result == record.is_rising([record.before_all] + all_in(records, width))
 
   spec all = [record.before_all] + all_in(records, width)
-  details: u64 = if width == 9 { 0xff_ffff } else { 0xffff }
-  var last: u64 = 0
-  for place in 0..records.size / width {
+  count = records.size / width
+  if count == 0 { return true }
+  proof keys_compare(records, width, 0)
+  if key(records, width, 0) <= details(width) { return false }
+
+  var done: Size = 1
+  while done + 8 <= count {
+    invariant 1 <= done <= count and record.is_rising(all[..done + 1])
+
+    window = records[(done - 1) * width..][..9 * width]
+    for k in 0..8 {
+      invariant record.is_rising(all[..done + k + 1])
+
+      prove key(window, width, k) == key(records, width, done + k - 1) by { cases width }
+      prove key(window, width, k + 1) == key(records, width, done + k) by { cases width }
+      proof keys_compare(records, width, done + k)
+      if not rises_at(window, width, k + 1) { return false }
+    }
+
+    done += 8
+  }
+
+  for place in done..count {
     invariant record.is_rising(all[..place + 1])
-    invariant if width == 9 {
-      last / 0x100_0000 == all[place].name * 0x100_0000 + all[place].number
-        and all[place].number < 0x100_0000
-    } else {
-      last / 0x1_0000 == all[place].name * 0x1_0000_0000 + all[place].number
-        and all[place].number < 0x1_0000_0000
-    }
 
-    key = records.load_le64(place * width + width - 8)
-    proof record.record_at(records, width, place)
-    proof record.key_of(records[place * width..][..width])
-    prove (key > (last | details)) == record.comes_before(all[place], all[place + 1]) by {
-      cases width
-    }
-
-    if key <= (last | details) { return false }
-    last = key
+    proof keys_compare(records, width, place)
+    if not rises_at(records, width, place) { return false }
   }
 
   true
+}
+
+// A narrow record's last eight bytes have its name and its number, above some of its details.
+inline fn key(records: [u8], width: Width, place: Int) -> u64 {
+  records.load_le64(place * width + width - 8)
+}
+
+inline fn details(width: Width) -> u64 {
+  if width == 9 { 0xff_ffff } else { 0xffff }
+}
+
+inline fn rises_at(records: [u8], width: Width, place: Int) -> Bool {
+  key(records, width, place) > (key(records, width, place - 1) | details(width))
+}
+
+proof fn keys_compare(records: [u8], width: Width, place: Int) {
+  require width <= 10, 0 <= place < records.size / width, records.size <= 1 << 48
+
+  spec all = [record.before_all] + all_in(records, width)
+  claim record.comes_before(all[place], all[place + 1])
+      == if place == 0 {
+        key(records, width, 0) > details(width)
+      } else {
+        rises_at(records, width, place)
+      } by {
+    cases width
+  }
+
+  spec previous = max(place - 1, 0)
+  record.record_at(records, width, place)
+  record.record_at(records, width, previous)
+  record.key_of(records[place * width..][..width])
+  record.key_of(records[previous * width..][..width])
 }
