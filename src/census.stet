@@ -12,6 +12,8 @@ const batch_size = 8 * lanes
 
 // Adds the records of `count` goblins, from number `first` on.
 pub fn add_records(seed: u64, first: u64, count: Size, width: Width, edit records: List<u8>) {
+  claim records.size == (old records).size + count * width
+
   records.grow_by(count * width, 0)
   edit added = records.last_items(count * width)
   var numbers = [u64(0); batch_size], rolls = [u64(0); batch_size]

@@ -34,7 +34,8 @@ pub fn is_census_block(job: Job, index: Size, records: [u8]) -> Bool {
 pub fn fits_ledger(header: Header, ledger: Ledger, rank: Rank) -> Bool {
   reel = ledger.reels[ledger.tally.input_drive(rank)]
   ends_last_run = header.ends_run and ledger.tally.inputs[rank].real == 0
-  reel.taken < header.count
+  reel.has(reel.start)
+    and reel.taken < header.count
     and (header.ends_run or header.count == ledger.job.capacity())
     and ends_last_run == (reel.start + 1 == reel.end)
 }

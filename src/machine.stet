@@ -7,7 +7,7 @@ import ./hardware { Hardware }
 import ./inputs { Inputs }
 import ./inspection
 import ./ledger { Job, Ledger, census_drive }
-import ./polyphase { Drive }
+import ./polyphase { Drive, Rank }
 import ./record { Record }
 import ./runs
 import ./tape
@@ -50,7 +50,37 @@ pub type Machine {
   // The sort stands still while a checkpoint is punched, on the card that isn't the latest.
   claim if @half_punched is some(next) { next.ledger == @ledger and is_spare(next.slot(), @saved) }
 
+  // Working memory never holds more goblins than it has room for.
+  claim @pending.size / @ledger.job.width() + blocks_held(@inputs) <= @ledger.job.memory
+
+  // That's a run while runs are being dealt, and otherwise at most a block for each drive.
+  claim @pending.size % @ledger.job.width() == 0
+  claim @ledger.stage is :dealing or @pending.size <= @ledger.job.capacity() * @ledger.job.width()
   claim @inputs.job == @ledger.job
+  claim every rank in 0..3 { is_in_step(@inputs, @ledger, rank) }
+
+// How many goblins the inputs' blocks have, counting those that have been merged.
+spec fn blocks_held(inputs: Inputs) -> Int {
+  (inputs.headers[0]?.count else 0)
+    + (inputs.headers[1]?.count else 0)
+    + (inputs.headers[2]?.count else 0)
+}
+
+// The ledger says how much of an input's block has been merged, so a checkpoint can be saved in the
+// middle of it.
+spec fn is_in_step(inputs: Inputs, ledger: Ledger, rank: Rank) -> Bool {
+  header = inputs.headers[rank] else return true
+  reel = ledger.reels[ledger.tally.input_drive(rank)]
+  ledger.stage is :merging
+    and reel.is_in_run
+    and reel.taken + inputs.goblins(rank).size == header.count
+}
+
+// The next block that a drive will read.
+spec fn Machine.head(self, drive: Drive) -> Int {
+  is_held = @ledger.tally.rank_of(drive) is some(rank) and @inputs.headers[rank] is not none
+  @ledger.reels[drive].start + Int(is_held)
+}
 
 spec fn is_spare(slot: Slot, latest: Checkpoint?) -> Bool {
   latest is not some(saved) or slot != saved.slot()
@@ -166,6 +196,30 @@ pub fn Machine.step(edit self) -> Event {
   claim @saved
     == if Hardware.sync_card returned :ok(:synced) { old @half_punched } else { old @saved }
 
+  // Tapes are read in sequence. A head only moves on by reading the block that it's at, and only
+  // goes back when a tape that has been read to its end is rewound to be written again.
+  claim before Hardware.read_block(drive, index, _) {
+    index == (old self).head(drive) and not Hardware.read_block called
+  }
+
+  claim if succeeds {
+    every drive: Drive {
+      @head(drive) == (old self).head(drive) + Int(result is :read(read, _) and read == drive)
+        or (result is :advanced
+          and (old @ledger).reels[drive].is_spent()
+          and @ledger.reels[drive].end == 0
+          and @head(drive) == 0)
+    }
+  }
+
+  claim if succeeds {
+    every Hardware.read_block(drive, index, _) returned _ { result == :read(drive, index) }
+  }
+
+  claim if succeeds and result is :read(drive, index) {
+    Hardware.read_block(drive, index) returned true
+  }
+
   if @half_punched is not none { return @finish_checkpoint() }
 
   // The ledger accounts for every goblin only while none is pending.
@@ -218,18 +272,19 @@ fn Machine.finish_checkpoint(edit self) -> Event {
 
 // Writes the next block of the census.
 fn Machine.count_step(edit self) -> Event {
-  proved require @half_punched is none
+  proved require @half_punched is none, @ledger.stage is :counting
 
   job = @ledger.job
   counted = @ledger.reels[census_drive].end * job.capacity()
   count = min(job.capacity(), job.goblins - counted)
+  @pending.clear()
   census.add_records(job.seed, u64(counted + 1), count, job.width(), edit @pending)
   @write_pending(census_drive, ends_run: false)
 }
 
 // Fills working memory from the census, sorts it, and writes it out as a run.
 fn Machine.deal_step(edit self) -> Event {
-  proved require @half_punched is none
+  proved require @half_punched is none, @ledger.stage is :dealing
 
   if @dealing_to is some(drive) {
     ends_run = @pending.size <= @blockful()
@@ -239,7 +294,7 @@ fn Machine.deal_step(edit self) -> Event {
 
   unsorted = @ledger.reels[census_drive]
   width = @ledger.job.width()
-  if @pending.size < @ledger.job.memory * width and not unsorted.is_spent() {
+  if @pending.size + @blockful() <= @ledger.job.memory * width and not unsorted.is_spent() {
     var bytes = List.filled(@ledger.job.shape().size(), u8(0))
     header = tape.read(@ledger, census_drive, unsorted.start, edit bytes)
     records = header.records(bytes, width)
@@ -259,7 +314,7 @@ fn Machine.deal_step(edit self) -> Event {
 
 // Does the first of these that's needed: write a block, begin a run, read a block, or merge.
 fn Machine.merge_step(edit self) -> Event {
-  proved require @half_punched is none
+  proved require @half_punched is none, @ledger.stage is :merging
 
   is_mid_run = @ledger.is_mid_run()
   if @pending.size == @blockful() or (@pending.size > 0 and not is_mid_run) {
@@ -280,17 +335,23 @@ fn Machine.merge_step(edit self) -> Event {
     }
   }
 
+  @merge_inputs()
+  :merged
+}
+
+fn Machine.merge_inputs(edit self) {
+  proved require @half_punched is none, @ledger.stage is :merging
+  claim every drive: Drive { @head(drive) == (old self).head(drive) }
+
   held = @inputs.headers
   taken = @inputs.merge(edit @pending)
-  for rank, drive in @ledger.tally.input_drives() {
-    edit reel = @ledger.reels[drive]
+  for rank in 0..3 {
+    edit reel = @ledger.reels[@ledger.tally.input_drive(rank)]
     reel.taken += taken[rank]
     if held[rank] is some(header) and @inputs.headers[rank] is none {
       reel.pass_block(header.ends_run)
     }
   }
-
-  :merged
 }
 
 // Writes up to a block of the pending goblins.

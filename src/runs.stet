@@ -11,6 +11,8 @@ const opening_count = 1 << (16 - tail_bits)
 // Sorts by name, and leaves namesakes in the order that they were in. The census is in order of
 // number, so that's all that a run needs.
 pub fn sorted_by_name(records: [u8], width: Width) -> List<u8> {
+  claim result.size == records.size
+
   count = records.size / width
 
   // A tag has a record's name, and below that its place.
