@@ -112,6 +112,15 @@ pub fn made_up(seed: u64, number: u64) -> Goblin {
   }
 }
 
+// What a die shows on this turn, counting from 1, if the rolls began at `state`.
+pub spec fn thrown(state: u64, turn: u64, sides: Int) -> Int {
+  opaque
+
+  claim if sides > 0 { 0 <= result < sides }
+
+  splitmix.mix(state +% turn *% splitmix.increment) * sides / (1 << 64)
+}
+
 // Returns a number from 0 up to, but not including, `sides`.
 inline fn roll(edit state: u64, sides: Size) -> Int {
   Int(splitmix.next(edit state).mul_high(u64(sides)))

@@ -62,6 +62,19 @@ pub fn Inputs.read(edit self, ledger: Ledger, rank: Rank) {
       or (@headers[other] == (old @headers)[other] and @goblins(other) == (old self).goblins(other))
   }
 
+  // The goblins that wait are the block's own, from the first that hasn't been merged.
+  claim if succeeds {
+    any tape.read(_, drive, index, bytes) returned header {
+      reel = ledger.reels[ledger.tally.input_drive(rank)]
+      drive == ledger.tally.input_drive(rank)
+        and index == reel.start
+        and @headers[rank] == header
+        and all_in(header.records(bytes, @job.width()), @job.width())
+            .slice(reel.taken, header.count)
+          == @goblins(rank)
+    }
+  }
+
   claim if succeeds {
     @headers[rank] is some(header)
       and @goblins(rank).size == header.count - ledger.reels[ledger.tally.input_drive(rank)].taken

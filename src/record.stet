@@ -59,8 +59,15 @@ pub fn pack(goblin: Goblin) -> Record? {
   Record { name: try names.code_of(name), number: goblin.number, details: u32(details) }
 }
 
+pub spec fn details_for(clan: Int, trade: Int, age: Int, teeth: Int, shinies: Int) -> Int {
+  trade + 8 * (clan + 8 * (age + 128 * (teeth * shinies_limit + shinies)))
+}
+
 pub inline fn details_of(clan: u64, trade: u64, age: u64, teeth: u64, shinies: u64) -> u64 {
-  trade | (clan << 3) | (age << 6) | ((teeth * shinies_limit + shinies) << 13)
+  proved require clan < 8, trade < 8, age < 128, teeth < 48, shinies < shinies_limit
+  claim result == details_for(clan, trade, age, teeth, shinies)
+
+  trade + (clan << 3) + (age << 6) + ((teeth * shinies_limit + shinies) << 13)
 }
 
 pub inline fn Record.clan_and_trade(self) -> u32 { @details % 64 }

@@ -19,6 +19,14 @@ pub Damaged is Shown {
 pub fn read(ledger: Ledger, drive: Drive, index: Size, edit bytes: [u8]) -> Header {
   claim if succeeds { result.count <= ledger.job.capacity() }
 
+  // It's the block that the hardware has there, and has passed the check for its label.
+  claim if succeeds and ledger.reels[drive].is_packed {
+    block.decode(ledger.label(drive, index), ledger.job.shape(), bytes) == result
+      and any Hardware.read_block(on, at, found) returned true {
+        on == drive and at == index and found == bytes
+      }
+  }
+
   if not ledger.reels[drive].is_packed { return read_unpacked(ledger, drive, index, edit bytes) }
   read_shaped(ledger, ledger.job.shape(), drive, index, edit bytes)
 }
@@ -60,6 +68,17 @@ pub fn read_records(ledger: Ledger, drive: Drive, index: Size) -> List<Record> {
 
 // Writes a block after the last one that the ledger knows of, and returns its index.
 pub fn append(edit ledger: Ledger, drive: Drive, records: [u8], ends_run: Bool) -> Size {
+  // It writes a block of just these records, under the label that a reader will expect.
+  claim before Hardware.write_block(on, at, _) {
+    on == drive and at == (old ledger).reels[drive].end
+  }
+
+  claim before Hardware.write_block(on, at, bytes) {
+    if (old ledger).reels[drive].is_packed {
+      bytes == block.encode((old ledger).label(on, at), (old ledger).job.shape(), records, ends_run)
+    }
+  }
+
   index = ledger.reels[drive].end
   label = ledger.label(drive, index)
   bytes = if ledger.reels[drive].is_packed {
