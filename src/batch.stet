@@ -19,6 +19,10 @@ pub fn sort(
   take tapes: List<io.File>,
   early_sync_size: Size = usual_early_sync_size,
 ) {
+  // It only says that the census is sorted, and only succeeds, once the roll call has passed.
+  claim before report.roll_called(_) { roll_call.call returned _ }
+  claim if succeeds { roll_call.call returned _ }
+
   finished = sort_syncing_early(job, power_cuts, tapes, early_sync_size)
   _ = roll_call.call(finished)
   Console.print(report.roll_called(job))

@@ -2,13 +2,16 @@
 //
 // If each goblin is one of the census and comes strictly after the last, then none is repeated. So
 // counting them is enough to show that none is missing, and it takes no memory.
+part proofs/roll_call
+
 import io
 import parallel
+import ./block
 import ./census
 import ./goblin
 import ./ledger { Job, Ledger }
 import ./listing
-import ./record { Record }
+import ./record { Record, all_in }
 import ./tape
 
 // The tape is read in sequence, onto sheets of about this many goblins. The other cores check one
@@ -29,15 +32,19 @@ pub Discrepancy is Shown {
 }
 
 // `previous` is the last record of the sheet before. Once the sheet has been called, `lines` lists
-// those who passed, and `discrepancy` is what's wrong with the next.
+// those who passed, and `discrepancy` is what's wrong with the next. `before` is all who came
+// earlier.
 type Sheet {
   previous: Record? = none,
   records: List<u8> = [],
   lines: List<u8> = [],
   discrepancy: Discrepancy? = none,
+  before: ProofOnly<List<Record>> = proof_only([]),
 }
+  claim @previous == @before.last()
 
-// `damage` is held back until the blocks before it have been listed.
+// `damage` is held back until the blocks before it have been listed. `heard` is all who have been
+// read.
 type Reader {
   ledger: Ledger,
   block: List<u8>,
@@ -46,23 +53,84 @@ type Reader {
   first: Record? = none,
   last: Record? = none,
   damage: tape.Damaged? = none,
+  heard: ProofOnly<List<Record>> = proof_only([]),
+}
+  claim @count == @heard.size and @last == @heard.last()
+
+type Stack = [Sheet; stack_size]
+
+// Whether these are the goblins of the census, in order, and each exactly once.
+spec fn is_sorted_census(job: Job, goblins: [Record]) -> Bool {
+  goblins.size == job.goblins
+    and record.is_rising(goblins)
+    and every number in 1..job.goblins + 1 { goblins.has(census.record_for(job.seed, u64(number))) }
+}
+
+// Whether each block that has been read had the goblins that `blocks` has in its place.
+spec fn tape_holds(blocks: [List<Record>], width: record.Width) -> Bool {
+  every tape.read(_, _, index, bytes) returned header {
+    blocks.get(index) == all_in(
+      bytes.slice(block.header_size, block.header_size + header.count * width) else [],
+      width,
+    )
+  }
 }
 
 // Leaves the sheet empty if there's no more to read.
 fn Reader.fill(edit self, edit sheet: Sheet) {
-  (drive, width) = (@ledger.final_drive(), @ledger.job.width())
+  spec tape_width = (old @ledger).job.width()
+  claim @ledger == old @ledger and sheet.discrepancy == old sheet.discrepancy
+  claim if succeeds {
+    sheet.before == old @heard and sheet.after(tape_width) == @heard
+  }
+
+  claim if succeeds and sheet.records.is_empty() { @is_done() }
+  claim if succeeds and (old self).is_done() { @is_done() and @heard == old @heard }
+
+  // It reads the final tape in sequence, and hears just the goblins that are in its blocks.
+  claim before tape.read(_, drive, index, _) {
+    drive == (old @ledger).final_drive() and index == old @index + tape.read.calls.size
+  }
+
+  claim if succeeds and @damage is none { @index == old @index + tape.read.calls.size }
+  claim if succeeds {
+    every blocks: List<List<Record>> {
+      if tape_holds(blocks, tape_width) and (old self).has_heard(blocks) { @has_heard(blocks) }
+    }
+  }
+
+  drive = @ledger.final_drive()
+  width = @ledger.job.width()
   sheet.previous = @last
+  sheet.before = @heard
   sheet.records.clear()
   while sheet.records.size < sheet_size * width
       and @index < @ledger.reels[drive].end
       and @damage is none {
+    invariant @ledger == old @ledger and sheet.discrepancy == old sheet.discrepancy
+    invariant sheet.records.size % width == 0
+      and sheet.before == old @heard
+      and sheet.after(width) == @heard
+    invariant @index == old @index + tape.read.calls.size
+    invariant if (old self).is_done() { @is_done() and @heard == old @heard }
+    invariant every blocks: List<List<Record>> {
+      if tape_holds(blocks, width) and (old self).has_heard(blocks) { @has_heard(blocks) }
+    }
+
     header = tape.read(@ledger, drive, @index, edit @block) catch tape.Damaged(damage) {
       @damage = damage
       return
     }
 
     records = header.records(@block, width)
+    proof record.all_in_joined(sheet.records, records, width)
+    prove all_in(records, width).size == header.count
+        and (sheet.records.size + records.size) % width == 0 by {
+      cases width
+    }
+
     sheet.records.extend(records)
+    @heard = proof_only(@heard + all_in(records, width))
     @index += 1
     @count += header.count
     if @first is none { @first = record.load(records, width, 0) }
@@ -70,12 +138,55 @@ fn Reader.fill(edit self, edit sheet: Sheet) {
   }
 }
 
+// Prints a stack that has been called, and fills it again.
+fn Reader.turn_over(edit self, edit stack: Stack) {
+  spec width = (old @ledger).job.width()
+  claim @ledger == old @ledger
+  claim if succeeds {
+    every at in 0..stack_size { (old stack)[at].discrepancy is none }
+  }
+
+  claim if succeeds {
+    stack[0].before == old @heard and is_stack(stack, width, @heard)
+  }
+
+  claim if succeeds and (stack[0].records.is_empty() or (old self).is_done()) { @is_done() }
+
+  for at in 0..stack_size {
+    if not stack[at].lines.is_empty() { Stdout.write(stack[at].lines) }
+    if stack[at].discrepancy is some(discrepancy) { fail discrepancy }
+    @fill(edit stack[at])
+  }
+}
+
+fn call_stack(edit stack: Stack, job: Job, is_listed: Bool) {
+  claim every at in 0..stack_size {
+    stack[at].is_called(job)
+      and stack[at].before == (old stack)[at].before
+      and stack[at].records == (old stack)[at].records
+  }
+
+  stack.parallel_each((_, edit sheet) => sheet.call(job, is_listed))
+}
+
 fn Sheet.call(edit self, job: Job, is_listed: Bool) {
+  claim @before == old @before and @records == old @records
+  claim @is_called(job)
+
   width = job.width()
   stranger = census.find_stranger(job.seed, job.goblins, @records, width)
   known = stranger else (@records.size / width)
   misplaced = record.find_misplaced(@previous, @records[..known * width], width)
   passed = misplaced else known
+  proof record.all_in_part(@records, width, 0, known)
+  prove if passed * width >= @records.size {
+    passed == @records.size / width and known == passed
+  } by {
+    cases width
+  }
+
+  prove if passed * width >= @records.size { @records[..known * width] == @records }
+  proof one_more_sheet(job, @before, all_in(@records, width))
   if passed * width < @records.size {
     number = record.load(@records, width, passed).number
     @discrepancy = if misplaced is none { :stranger(number) } else { :out_of_order(number) }
@@ -89,7 +200,8 @@ fn Sheet.call(edit self, job: Job, is_listed: Bool) {
 
 // Fails unless the final tape is the census, in order. Returns its first and last goblins.
 pub fn call(ledger: Ledger) -> (Record, Record)? {
-  read_final_tape(ledger, is_listed: false, after_each_stack: () => {})
+  reader = read_final_tape(ledger, is_listed: false, after_each_stack: () => {})
+  (try reader.first, try reader.last)
 }
 
 // Calls the roll, and prints the heading and the goblins that come before any fault.
@@ -102,27 +214,27 @@ pub fn list(ledger: Ledger) {
   })
 }
 
-fn read_final_tape<E>(
-  ledger: Ledger,
-  is_listed: Bool,
-  after_each_stack: fn() fails E,
-) -> (Record, Record)? {
+fn read_final_tape<E>(ledger: Ledger, is_listed: Bool, after_each_stack: fn() fails E) -> Reader {
   require ledger.stage is :finished
+
+  // It only succeeds if it has read the tape to its end, and what it heard is the sorted census.
+  claim if succeeds { result.index >= ledger.reels[ledger.final_drive()].end }
+  claim if succeeds { is_sorted_census(ledger.job, result.heard) }
 
   job = ledger.job
   var reader = Reader { ledger, block: List.filled(job.shape().size(), 0) }
-  var near = List.filled(stack_size, Sheet {}), far = List.filled(stack_size, Sheet {})
-  for edit sheet in far { reader.fill(edit sheet) }
+  var near: Stack = [Sheet {}, Sheet {}, Sheet {}], far: Stack = [Sheet {}, Sheet {}, Sheet {}]
+  reader.turn_over(edit far)
   while not far[0].records.is_empty() or not near[0].records.is_empty() {
+    invariant reader.ledger == ledger
+    invariant all_pass(job, near[0].before) and is_stack(near, job.width(), far[0].before)
+    invariant every at in 0..stack_size { near[at].is_called(job) }
+    invariant is_stack(far, job.width(), reader.heard)
+      and (far[0].records.size > 0 or reader.is_done())
+
     _ = parallel.both_complete(
-      () => {
-        for edit sheet in near {
-          if not sheet.lines.is_empty() { Stdout.write(sheet.lines) }
-          if sheet.discrepancy is some(discrepancy) { fail discrepancy }
-          reader.fill(edit sheet)
-        }
-      },
-      () => far.parallel_each((_, edit sheet) => sheet.call(job, is_listed)),
+      () => reader.turn_over(edit near),
+      () => call_stack(edit far, job, is_listed),
     )
     after_each_stack()
     swap(edit near, edit far)
@@ -130,5 +242,6 @@ fn read_final_tape<E>(
 
   if reader.damage is some(damage) { fail damage }
   if reader.count < job.goblins { fail Discrepancy.missing(job.goblins - reader.count) }
-  (try reader.first, try reader.last)
+  proof counting_is_enough(job, reader.heard)
+  reader
 }
