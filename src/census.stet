@@ -1,6 +1,8 @@
 // Makes up goblins as goblin.made_up does, but many at a time, and already packed.
+part proofs/census
+
 import splitmix
-import ./goblin { Clan, Trade, thrown }
+import ./goblin { Clan, Trade, first_state, thrown }
 import ./names { endings, middles, openings, tail_bits }
 import ./record { Record, Width, all_in }
 
@@ -20,12 +22,6 @@ pub spec fn record_for(seed: u64, number: u64) -> Record {
 }
 
 spec fn rolls_for(seed: u64, number: u64) -> u64 { rolled(first_state(seed, number)) }
-
-spec fn first_state(seed: u64, number: u64) -> u64 {
-  opaque
-
-  splitmix.mix(seed) ^ splitmix.mix(number +% splitmix.increment)
-}
 
 spec fn rolled(state: u64) -> u64 {
   opaque
@@ -55,6 +51,29 @@ spec fn shinies_rolled(state: u64) -> Int {
   claim 0 <= result <= 99 * 99
 
   thrown(state, 8, 100) * thrown(state, 9, 100)
+}
+
+// It's the goblin that the plain code makes up.
+pub proof fn a_record_is_its_goblin(seed: u64, number: u64) {
+  claim record_for(seed, number).goblin() == goblin.made_up(seed, number)
+
+  spec state = first_state(seed, number)
+  spec (opening, middle, ending) = (
+    thrown(state, 1, openings.size),
+    thrown(state, 2, middles.size),
+    thrown(state, 3, endings.size),
+  )
+  a_choice_spells_its_name(opening, middle, ending)
+  record.details_read_back(
+    thrown(state, 4, 8),
+    thrown(state, 5, 8),
+    1 + thrown(state, 6, 120),
+    thrown(state, 7, 48),
+    shinies_rolled(state),
+    record_for(seed, number),
+  )
+  prove record_for(seed, number).name == names.code_of_choice(u16(choice_rolled(state)))
+  prove goblin.is_rolled_from(state, record_for(seed, number).goblin())
 }
 
 pub spec fn is_member(seed: u64, goblins: Size, one: Record) -> Bool {

@@ -94,11 +94,15 @@ pub inline fn load(record: [u8]) -> Goblin? {
 // Makes up the goblin with this number. It depends on nothing but the arguments, so a census that
 // was interrupted can carry on from any goblin.
 pub fn made_up(seed: u64, number: u64) -> Goblin {
+  claim is_rolled_from(first_state(seed, number), result) and result.number == number
+
   var state = splitmix.mix(seed) ^ splitmix.mix(number +% splitmix.increment)
-  var name = [u8(0); 16], size = 0
-  append(edit name, edit size, openings[roll(edit state, openings.size)])
-  append(edit name, edit size, middles[roll(edit state, middles.size)])
-  append(edit name, edit size, endings[roll(edit state, endings.size)])
+  spec first = state
+  prove first == first_state(seed, number)
+  proof turns(first)
+  opening = roll(edit state, openings.size)
+  middle = roll(edit state, middles.size)
+  name = name_from(opening, middle, roll(edit state, endings.size))
 
   Goblin {
     name_start: name.load_be64(0),
@@ -112,17 +116,63 @@ pub fn made_up(seed: u64, number: u64) -> Goblin {
   }
 }
 
+pub spec fn first_state(seed: u64, number: u64) -> u64 {
+  opaque
+
+  splitmix.mix(seed) ^ splitmix.mix(number +% splitmix.increment)
+}
+
+// Whether the goblin has what the dice show, turn by turn.
+pub spec fn is_rolled_from(state: u64, one: Goblin) -> Bool {
+  name = name_from(
+    thrown(state, 1, openings.size),
+    thrown(state, 2, middles.size),
+    thrown(state, 3, endings.size),
+  )
+  one.name_start == name.load_be64(0)
+    and one.name_end == name.load_be64(8)
+    and Int(one.clan) == thrown(state, 4, 8)
+    and Int(one.trade) == thrown(state, 5, 8)
+    and one.age == 1 + thrown(state, 6, 120)
+    and one.teeth == thrown(state, 7, 48)
+    and one.shinies == thrown(state, 8, 100) * thrown(state, 9, 100)
+}
+
+proof fn turns(state: u64) {
+  claim every turn in 0..9 {
+    (state +% u64(turn) *% splitmix.increment) +% splitmix.increment
+      == state +% u64(turn + 1) *% splitmix.increment
+  } by {
+    cases turn
+  }
+}
+
+// Joins these syllables, and pads them with zeros.
+pub fn name_from(opening: Int, middle: Int, ending: Int) -> [u8; 16] {
+  var name = [u8(0); 16], size = 0
+  append(edit name, edit size, openings[opening])
+  append(edit name, edit size, middles[middle])
+  append(edit name, edit size, endings[ending])
+  name
+}
+
 // What a die shows on this turn, counting from 1, if the rolls began at `state`.
 pub spec fn thrown(state: u64, turn: u64, sides: Int) -> Int {
+  shown(state +% turn *% splitmix.increment, sides)
+}
+
+pub spec fn shown(state: u64, sides: Int) -> Int {
   opaque
 
   claim if sides > 0 { 0 <= result < sides }
 
-  splitmix.mix(state +% turn *% splitmix.increment) * sides / (1 << 64)
+  splitmix.mix(state) * sides / (1 << 64)
 }
 
 // Returns a number from 0 up to, but not including, `sides`.
 inline fn roll(edit state: u64, sides: Size) -> Int {
+  claim state == old state +% splitmix.increment and result == shown(state, sides)
+
   Int(splitmix.next(edit state).mul_high(u64(sides)))
 }
 

@@ -59,6 +59,18 @@ pub type Machine {
   claim @inputs.job == @ledger.job
   claim every rank in 0..3 { is_in_step(@inputs, @ledger, rank) }
 
+  // Each run that's dealt is in order. Until it's sorted, it's in the order of the census.
+  claim if @ledger.stage is :dealing {
+    pending = record.all_in(@pending, @ledger.job.width())
+    if @dealing_to is none { are_gathered(pending, @ledger) } else { record.is_rising(pending) }
+  }
+
+// Whether these goblins of the census have been read, and are in order of number.
+spec fn are_gathered(goblins: [Record], ledger: Ledger) -> Bool {
+  read = ledger.reels[census_drive].start * ledger.job.capacity()
+  runs.numbers_rise(goblins) and every one in goblins { one.number <= read }
+}
+
 // How many goblins the inputs' blocks have, counting those that have been merged.
 spec fn blocks_held(inputs: Inputs) -> Int {
   (inputs.headers[0]?.count else 0)
@@ -288,8 +300,9 @@ fn Machine.deal_step(edit self) -> Event {
 
   if @dealing_to is some(drive) {
     ends_run = @pending.size <= @blockful()
+    event = @write_pending(drive, ends_run)
     if ends_run { @dealing_to = none }
-    return @write_pending(drive, ends_run)
+    return event
   }
 
   unsorted = @ledger.reels[census_drive]
@@ -302,6 +315,7 @@ fn Machine.deal_step(edit self) -> Event {
       fail tape.Damaged { drive: census_drive, index: unsorted.start }
     }
 
+    proof record.all_in_joined(@pending, records, width)
     @pending.extend(records)
     @ledger.reels[census_drive].start += 1
     return :read(census_drive, unsorted.start)
@@ -357,10 +371,20 @@ fn Machine.merge_inputs(edit self) {
 // Writes up to a block of the pending goblins.
 fn Machine.write_pending(edit self, drive: Drive, ends_run: Bool) -> Event {
   proved require @half_punched is none
+  proved require @ledger.stage is not :dealing or @dealing_to is not none
+
+  // The goblins that leave working memory are just those that are written.
+  claim if succeeds {
+    any tape.append(_, on, records, is_last) returned _ {
+      on == drive and is_last == ends_run and old @pending == records + @pending
+    }
+  }
 
   size = min(@pending.size, @blockful())
   index = tape.append(edit @ledger, drive, @pending[..size], ends_run)
   event = Event.wrote(drive, index, record.load(@pending, @ledger.job.width(), 0))
+  prove @pending == @pending[..size] + @pending[size..]
+  proof record.all_in_joined(@pending[..size], @pending[size..], @ledger.job.width())
   @pending.remove_range(0, size)
   @blocks_until_checkpoint -= 1
   event

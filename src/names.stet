@@ -64,6 +64,8 @@ pub inline fn code_of_choice(choice: u16) -> u16 {
 
 // Returns none if no goblin has this name, which is padded with zeros.
 pub fn code_of(name: [u8; 16]) -> u16? {
+  claim if result is some(code) { spell(code) == name }
+
   // The two openings for a letter are side by side.
   first = 2 * (Int(name[0]) - Int('A'))
   place = if name.starts_with(try openings.get(first)) { first } else { first + 1 }

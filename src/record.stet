@@ -44,6 +44,8 @@ const shinies_limit = 10_000
 
 // Returns none if the goblin has a name or details that no made-up one has.
 pub fn pack(goblin: Goblin) -> Record? {
+  claim if result is some(packed) { packed.goblin() == goblin }
+
   if goblin.age >= 128 or goblin.teeth >= 48 or goblin.shinies >= shinies_limit { return none }
   var name = [u8(0); 16]
   name.store_be64(0, goblin.name_start)
@@ -56,7 +58,16 @@ pub fn pack(goblin: Goblin) -> Record? {
     goblin.shinies,
   )
 
-  Record { name: try names.code_of(name), number: goblin.number, details: u32(details) }
+  packed = Record { name: try names.code_of(name), number: goblin.number, details: u32(details) }
+  proof details_read_back(
+    Int(goblin.clan),
+    Int(goblin.trade),
+    goblin.age,
+    goblin.teeth,
+    goblin.shinies,
+    packed,
+  )
+  packed
 }
 
 pub spec fn details_for(clan: Int, trade: Int, age: Int, teeth: Int, shinies: Int) -> Int {

@@ -92,3 +92,21 @@ pub proof fn key_of(bytes: [u8]) {
       and of_bytes(bytes).number < 0x1_0000_0000
   }
 }
+
+pub proof fn details_read_back(
+  clan: Int,
+  trade: Int,
+  age: Int,
+  teeth: Int,
+  shinies: Int,
+  one: Record,
+) {
+  require 0 <= clan < 8,
+    0 <= trade < 8,
+    0 <= age < 128,
+    0 <= teeth < 48,
+    0 <= shinies < shinies_limit
+  require one.details == details_for(clan, trade, age, teeth, shinies)
+  claim one.clan_and_trade() == 8 * clan + trade and one.age() == age
+  claim one.teeth() == teeth and one.shinies() == shinies
+}
