@@ -1,5 +1,6 @@
 // Keeps a room's hardware in a folder, with a file for each tape and each card.
 import io
+import system { Disk }
 import ./checkpoint { Slot }
 import ./hardware { Hardware }
 import ./polyphase { Drive }
@@ -69,6 +70,10 @@ pub Folder is Hardware {
   }
 
   fn sync_tapes(edit self) -> Hardware.sync_tapes {
+    claim if result is :ok(:synced) {
+      every tape in @tapes { not tape.needs_sync }
+    }
+
     for edit tape in @tapes {
       tape.sync() catch e { return :ok(:failed(e)) }
     }
@@ -85,6 +90,10 @@ pub Folder is Hardware {
   }
 
   fn sync_card(edit self, slot: Slot) -> Hardware.sync_card {
+    claim if result is :ok(:synced) {
+      slot < @cards.size and Disk.sync(@cards[slot].handle) returned :done
+    }
+
     sync_contents(@cards[slot]) catch e { return :ok(:failed(e)) }
     :ok(:synced)
   }
