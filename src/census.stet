@@ -21,38 +21,6 @@ pub spec fn record_for(seed: u64, number: u64) -> Record {
   record_of(number, rolls_for(seed, number))
 }
 
-spec fn rolls_for(seed: u64, number: u64) -> u64 { rolled(first_state(seed, number)) }
-
-spec fn rolled(state: u64) -> u64 {
-  opaque
-
-  u64(choice_rolled(state) * 0x1_0000_0000 + details_rolled(state))
-}
-
-spec fn choice_rolled(state: u64) -> Int {
-  thrown(state, 1, openings.size) * (1 << tail_bits)
-    + thrown(state, 2, middles.size) * endings.size
-    + thrown(state, 3, endings.size)
-}
-
-spec fn details_rolled(state: u64) -> Int {
-  record.details_for(
-    thrown(state, 4, 8),
-    thrown(state, 5, 8),
-    1 + thrown(state, 6, 120),
-    thrown(state, 7, 48),
-    shinies_rolled(state),
-  )
-}
-
-spec fn shinies_rolled(state: u64) -> Int {
-  opaque
-
-  claim 0 <= result <= 99 * 99
-
-  thrown(state, 8, 100) * thrown(state, 9, 100)
-}
-
 // It's the goblin that the plain code makes up.
 pub proof fn a_record_is_its_goblin(seed: u64, number: u64) {
   claim record_for(seed, number).goblin() == goblin.made_up(seed, number)
@@ -91,20 +59,13 @@ pub fn add_records(seed: u64, first: u64, count: Size, width: Width, edit record
   records.grow_by(count * width, 0)
   edit added = records.last_items(count * width)
   var numbers = [u64(0); batch_size], rolls = [u64(0); batch_size]
-  prove added.size / width == count by { cases width }
   for batch in 0..count.ceil_div(batch_size) {
-    invariant added.size == count * width
-    invariant every place in 0..min(batch * batch_size, count) {
-      is_made_up(seed, first + place, width, all_in(added, width).get(place))
-    }
-
     start = batch * batch_size
     size = min(batch_size, count - start)
     for k in 0..size { numbers[k] = first + u64(start + k) }
     prove every k in 0..size { numbers[k] == first + start + k }
     roll_batch(seed, numbers, size, edit rolls)
     for k in 0..size {
-      invariant added.size == count * width
       invariant every place in 0..start + k {
         is_made_up(seed, first + place, width, all_in(added, width).get(place))
       }
@@ -150,7 +111,6 @@ pub fn find_stranger(seed: u64, goblins: Size, records: [u8], width: Width) -> I
     for k in 0..size {
       invariant every place in 0..start + k { is_member(seed, goblins, all[place]) }
 
-      prove record_of(numbers[k], rolls[k]) == record_for(seed, numbers[k])
       is_known = 1 <= numbers[k] <= u64(goblins)
         and record.load(records, width, start + k) == record_of(numbers[k], rolls[k])
       if not is_known { return start + k }
@@ -198,13 +158,7 @@ simd fn roll_batch(
     at = done * lanes
     var row = [u64(0); lanes]
     for k in 0..lanes { row[k] = rolls[at + k] }
-    for k in 0..lanes {
-      invariant every lane in 0..lanes {
-        row[lane] == if lane < k { rolled(states[at + lane]) } else { states[at + lane] }
-      }
-
-      row[k] = rolls_of(row[k])
-    }
+    for k in 0..lanes { row[k] = rolls_of(row[k]) }
 
     for k in 0..lanes { rolls[at + k] = row[k] }
   }
@@ -229,7 +183,7 @@ inline fn rolls_of(state: u64) -> u64 {
 // Gives what goblin.roll does on this turn. Vectors have no `mul_high`, so it's done in halves.
 inline fn roll(state: u64, turn: u64, sides: u32) -> u64 {
   proved require 2 <= sides <= 128
-  claim result == thrown(state, turn, sides) and result < sides by { cases sides }
+  claim result == thrown(state, turn, sides) and result < sides
 
   bits = splitmix.mix(state +% turn *% splitmix.increment)
   if sides.is_power_of_two() { return bits >> (65 - sides.bit_width()) }

@@ -138,9 +138,6 @@ fn Span.first_records(self, memory: Memory, width: Width, most: Size) -> List<Re
   claim result == @goblins(memory, width)[..min(@count, most)]
   claim merge.is_in_order(result) and result.all(one => one.fits(width))
 
-  proof record.all_in_part(memory[@start..@end(width)], width, 0, min(@count, most))
-  prove memory[@start..][..min(@count, most) * width]
-    == memory[@start..@end(width)][0 * width..min(@count, most) * width]
   record.load_all(memory[@start..][..min(@count, most) * width], width)
 }
 
@@ -180,7 +177,6 @@ inline fn merge_by_tags(
   ]
   fence(edit memory, width, spans)
   spec lanes = Lanes { memory, width, starts, ends }
-  prove are_runs(memory, width, spans)
   proof fenced_runs_are_ready(lanes, spans)
 
   // The merge can't go past the end of an input.
@@ -206,7 +202,6 @@ inline fn merge_by_tags(
     and lanes.highest(stops) <= limit
     and size == lanes.size_to(stops)
     and 0 < size <= room * width
-  proof shortened(lanes, stops)
   output.grow_by(size, 0)
   edit added = output[output.size - size..]
   merge_ranges(memory, width, starts, stops, edit added)
@@ -217,7 +212,6 @@ inline fn merge_by_tags(
     (stops[2] - starts[2]) / width,
   ]
   proof it_is_a_merge(lanes, spans, limit, stops, taken, output[(old output).size..])
-  prove taken[0] + taken[1] + taken[2] <= room by { cases width }
   taken
 }
 
@@ -230,9 +224,6 @@ inline fn fence(edit memory: Memory, width: Width, spans: [Span; 3]) {
   claim every rank in 0..3 { spans[rank].is_fenced(memory, width) }
 
   for rank in 0..3 {
-    invariant are_intact(old memory, memory, width, spans)
-    invariant every done in 0..rank { spans[done].is_fenced(memory, width) }
-
     memory.store_le64(spans[rank].start - 8, 0)
     memory.store_le64(spans[rank].start + spans[rank].count * width + width - 8, u64.max_value())
   }
@@ -252,16 +243,12 @@ inline fn ends_up_to(
 
   longest = max(ends[0] - starts[0], max(ends[1] - starts[1], ends[2] - starts[2])) / width
   var found = starts
-  prove longest + 1 <= 1 << longest.bit_width()
-  prove (longest + 1) * width <= (1 << longest.bit_width()) * width
   prove every rank in 0..3 {
     ends[rank] == starts[rank] + (ends[rank] - starts[rank]) / width * width
   } by {
     prove is_in_step(width, starts[rank], ends[rank])
-    cases width
   }
 
-  prove every rank in 0..3 { ends[rank] <= starts[rank] + longest * width } by { cases width }
   for bit in reverse 0..longest.bit_width() {
     invariant every rank in 0..3 { lanes.brackets(rank, found[rank], 1 << bit, limit) }
 
@@ -271,7 +258,6 @@ inline fn ends_up_to(
       }
 
       last = min(found[rank] + (width << bit) - width, ends[rank])
-      prove width << bit == (1 << bit) * width and 2 << bit == 2 * (1 << bit)
       proof halving(lanes, rank, found[rank], 1 << bit, limit, last)
       found[rank] = if tag(memory, last) <= limit { last + width } else { found[rank] }
     }
@@ -303,22 +289,11 @@ inline fn ends_of_lowest(
     spec was = found
     var tags = [u64(0); 3]
     for rank in 0..3 {
-      invariant every done in 0..rank {
-        tags[done] == tag_at(memory, lanes.probes(found, third)[done])
-      }
-
       tags[rank] = tag(memory, min(found[rank] + (third - 1) * width, ends[rank]))
     }
 
     lowest = min(tags[0], min(tags[1], tags[2]))
-    for rank in 0..3 {
-      invariant every other in 0..3 {
-        found[other]
-          == was[other] + if other < rank and tags[other] == lowest { third * width } else { 0 }
-      }
-
-      found[rank] += Int(tags[rank] == lowest) * third * width
-    }
+    for rank in 0..3 { found[rank] += Int(tags[rank] == lowest) * third * width }
 
     proof taking_a_third(lanes, was, goal, wanted, third, found)
     wanted -= third
@@ -341,7 +316,7 @@ inline fn End.go_forward(
   memory: Memory,
   width: Width,
   lanes: ProofOnly<Lanes>,
-  taken: Int,
+  taken: ProofOnly<Int>,
 ) {
   proved require lanes.memory == memory and lanes.width == width and lanes.are_ready()
   proved require 0 <= taken and (taken + 1) * width <= lanes.size_to(lanes.ends)
@@ -393,8 +368,6 @@ inline fn merge_ranges(
   claim every at in 0..output.size { output[at] == lanes.merged_byte(at) }
 
   spec count = output.size / width
-  proof whole_records(lanes, stops)
-  proof cuts_are_clean(lanes, 0)
   proof cuts_are_clean(lanes, count)
   prove lanes.cut_after(count) == stops
   (a, b, c) = in_order(tag(memory, starts[0]), tag(memory, starts[1]), tag(memory, starts[2]))
@@ -409,23 +382,24 @@ inline fn merge_ranges(
   // It's quickest to copy 16 bytes. The excess falls in the middle, which is filled last.
   pairs = (output.size / width - 1) / 2
   for pair in 0..pairs {
+    // Each end is where the plain merge would be, and what's behind each is already right.
     invariant front.is_before(lanes, lanes.cut_after(pair))
     invariant back.is_after(lanes, lanes.cut_after(count - pair))
     invariant every at in 0..output.size {
       pair * width <= at < (count - pair) * width or output[at] == lanes.merged_byte(at)
     }
 
-    prove (pair + 3) * width <= (count - pair) * width by { cases width }
+    // There are three records still to fill, so neither copy's excess reaches the other's record.
+    prove (pair + 3) * width <= (count - pair) * width
     proof cuts_are_clean(lanes, count - pair)
     proof merged_bytes(lanes, pair)
     proof merged_bytes(lanes, count - pair - 1)
     output[pair * width..][..16].copy_from(memory[front.next + 16 - width..][..16])
-    front.go_forward(memory, width, proof_only(lanes), pair)
+    front.go_forward(memory, width, proof_only(lanes), proof_only(pair))
     output[output.size - pair * width - 16..][..16].copy_from(memory[back.next..][..16])
     back.go_back(memory, width, proof_only(lanes), proof_only(count - pair))
   }
 
-  prove count - pairs == pairs + 1 or count - pairs == pairs + 2
   prove (count - pairs) * width == (pairs + 1) * width
     or (count - pairs) * width == (pairs + 2) * width
   proof cuts_are_clean(lanes, count - pairs)

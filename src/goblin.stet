@@ -142,8 +142,6 @@ proof fn turns(state: u64) {
   claim every turn in 0..9 {
     (state +% u64(turn) *% splitmix.increment) +% splitmix.increment
       == state +% u64(turn + 1) *% splitmix.increment
-  } by {
-    cases turn
   }
 }
 

@@ -122,11 +122,6 @@ proof fn others_are_intact(
     spans[other].goblins(now, job.width()) == spans[other].goblins(was, job.width())
   } by {
     prove job.capacity() * job.width() <= 1024 * 14
-    prove now[spans[other].start..spans[other].end(job.width())]
-        == was[spans[other].start..spans[other].end(job.width())] by {
-      cases rank
-      cases other
-    }
   }
 }
 

@@ -54,9 +54,6 @@ pub fn is_run(records: [u8], width: Width) -> Bool {
   }
 
   prove is_rising == record.is_rising([record.before_all] + all)
-  prove is_rising
-    == (record.is_rising(all) and (all.size == 0 or record.comes_before(record.before_all, all[0])))
-  proof if is_rising { record.rises_throughout(all) }
   count = records.size / width
   is_rising and (count == 0 or record.load(records, width, count - 1).name < names.code_limit)
 }
@@ -69,7 +66,6 @@ inline fn do_keys_rise(records: [u8], width: Width) -> Bool {
   spec all = [record.before_all] + all_in(records, width)
   count = records.size / width
   if count == 0 { return true }
-  proof keys_compare(records, width, 0)
   if key(records, width, 0) <= details(width) { return false }
 
   var done: Size = 1
@@ -80,8 +76,6 @@ inline fn do_keys_rise(records: [u8], width: Width) -> Bool {
     for k in 0..8 {
       invariant record.is_rising(all[..done + k + 1])
 
-      prove key(window, width, k) == key(records, width, done + k - 1) by { cases width }
-      prove key(window, width, k + 1) == key(records, width, done + k) by { cases width }
       proof keys_compare(records, width, done + k)
       if not rises_at(window, width, k + 1) { return false }
     }
@@ -90,8 +84,6 @@ inline fn do_keys_rise(records: [u8], width: Width) -> Bool {
   }
 
   for place in done..count {
-    invariant record.is_rising(all[..place + 1])
-
     proof keys_compare(records, width, place)
     if not rises_at(records, width, place) { return false }
   }
@@ -117,13 +109,11 @@ proof fn keys_compare(records: [u8], width: Width, place: Int) {
 
   spec all = [record.before_all] + all_in(records, width)
   claim record.comes_before(all[place], all[place + 1])
-      == if place == 0 {
-        key(records, width, 0) > details(width)
-      } else {
-        rises_at(records, width, place)
-      } by {
-    cases width
-  }
+    == if place == 0 {
+      key(records, width, 0) > details(width)
+    } else {
+      rises_at(records, width, place)
+    }
 
   spec previous = max(place - 1, 0)
   record.record_at(records, width, place)

@@ -109,20 +109,14 @@ pub simd fn add_lines(records: [u8], width: Width, edit text: List<u8>) {
 
     first = step * lines_per_step
     end = min(first + lines_per_step, count)
-    spec was = text
     text.grow_to(size + (end - first) * line_reach, 0)
-    prove text[..size] == was[..size]
     edit room = text[..]
     for place in first..end {
-      invariant is_name_part(code, name)
       invariant 0 <= size <= room.size and room[..size] == old text + all[..place].flat_map(line_of)
 
       next = record.load(records, width, place)
       if Int(next.name) != code { (code, name) = (next.name, name_part(next.name)) }
-      spec before = room[..size]
       added = put_line(edit room[size..][..line_reach], name, next)
-      prove room[..size + added] == before + line_of(next)
-      prove all[..place + 1] == all[..place] + [next]
       size += added
     }
   }
@@ -188,7 +182,6 @@ fn put_long_number(edit line: [u8], at: Size, number: u64) -> Size {
   var rest = number
   for k in reverse 0..count {
     invariant rest == shortened(number, count - k) and line.size == (old line).size
-    invariant every kept in 0..min(at, line.size) { line[kept] == (old line)[kept] }
     invariant every done in k..count { line.get(at + done) == decimal(number)[done] }
 
     line[at + k] = '0' + u8(rest % 10)
@@ -207,8 +200,7 @@ inline fn put_digits(edit line: [u8], at: Size, number: Size) -> Size {
   zeros = (digits | (u64(1) << 56)).trailing_zeros() / 8
   word = (digits | 0x3030_3030_3030_3030) >> (8 * zeros)
   line.store_le64(at, word)
-  prove digits == high + 0x1_0000_0000 * low
   proof the_word_has_the_digits(number, digits, zeros, word)
-  prove every k in 0..8 { line[at + k] == byte_of(word, k) } by { cases k }
+  prove every k in 0..8 { line[at + k] == byte_of(word, k) }
   at + 8 - zeros
 }

@@ -383,7 +383,6 @@ fn Machine.write_pending(edit self, drive: Drive, ends_run: Bool) -> Event {
   size = min(@pending.size, @blockful())
   index = tape.append(edit @ledger, drive, @pending[..size], ends_run)
   event = Event.wrote(drive, index, record.load(@pending, @ledger.job.width(), 0))
-  prove @pending == @pending[..size] + @pending[size..]
   proof record.all_in_joined(@pending[..size], @pending[size..], @ledger.job.width())
   @pending.remove_range(0, size)
   @blocks_until_checkpoint -= 1

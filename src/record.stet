@@ -59,14 +59,6 @@ pub fn pack(goblin: Goblin) -> Record? {
   )
 
   packed = Record { name: try names.code_of(name), number: goblin.number, details: u32(details) }
-  proof details_read_back(
-    Int(goblin.clan),
-    Int(goblin.trade),
-    goblin.age,
-    goblin.teeth,
-    goblin.shinies,
-    packed,
-  )
   packed
 }
 
@@ -179,14 +171,7 @@ pub fn store_all(records: [Record], width: Width) -> List<u8> {
   claim if records.all(record => record.fits(width)) { all_in(result, width) == records }
 
   var bytes = List.filled(records.size * width, u8(0))
-  for place, record in records {
-    invariant bytes.size == records.size * width
-    invariant every done in 0..place {
-      if records[done].fits(width) { all_in(bytes, width)[done] == records[done] }
-    }
-
-    record.store(edit bytes, width, place)
-  }
+  for place, record in records { record.store(edit bytes, width, place) }
 
   bytes
 }

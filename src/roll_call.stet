@@ -107,16 +107,6 @@ fn Reader.fill(edit self, edit sheet: Sheet) {
   while sheet.records.size < sheet_size * width
       and @index < @ledger.reels[drive].end
       and @damage is none {
-    invariant @ledger == old @ledger and sheet.discrepancy == old sheet.discrepancy
-    invariant sheet.records.size % width == 0
-      and sheet.before == old @heard
-      and sheet.after(width) == @heard
-    invariant @index == old @index + tape.read.calls.size
-    invariant if (old self).is_done() { @is_done() and @heard == old @heard }
-    invariant every blocks: List<List<Record>> {
-      if tape_holds(blocks, width) and (old self).has_heard(blocks) { @has_heard(blocks) }
-    }
-
     header = tape.read(@ledger, drive, @index, edit @block) catch tape.Damaged(damage) {
       @damage = damage
       return
@@ -124,10 +114,6 @@ fn Reader.fill(edit self, edit sheet: Sheet) {
 
     records = header.records(@block, width)
     proof record.all_in_joined(sheet.records, records, width)
-    prove all_in(records, width).size == header.count
-        and (sheet.records.size + records.size) % width == 0 by {
-      cases width
-    }
 
     sheet.records.extend(records)
     @heard = proof_only(@heard + all_in(records, width))
@@ -178,14 +164,7 @@ fn Sheet.call(edit self, job: Job, is_listed: Bool) {
   known = stranger else (@records.size / width)
   misplaced = record.find_misplaced(@previous, @records[..known * width], width)
   passed = misplaced else known
-  proof record.all_in_part(@records, width, 0, known)
-  prove if passed * width >= @records.size {
-    passed == @records.size / width and known == passed
-  } by {
-    cases width
-  }
 
-  prove if passed * width >= @records.size { @records[..known * width] == @records }
   proof one_more_sheet(job, @before, all_in(@records, width))
   if passed * width < @records.size {
     number = record.load(@records, width, passed).number
@@ -226,7 +205,6 @@ fn read_final_tape<E>(ledger: Ledger, is_listed: Bool, after_each_stack: fn() fa
   var near: Stack = [Sheet {}, Sheet {}, Sheet {}], far: Stack = [Sheet {}, Sheet {}, Sheet {}]
   reader.turn_over(edit far)
   while not far[0].records.is_empty() or not near[0].records.is_empty() {
-    invariant reader.ledger == ledger
     invariant all_pass(job, near[0].before) and is_stack(near, job.width(), far[0].before)
     invariant every at in 0..stack_size { near[at].is_called(job) }
     invariant is_stack(far, job.width(), reader.heard)

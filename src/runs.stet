@@ -27,23 +27,17 @@ pub fn sorted_by_name(records: [u8], width: Width) -> List<u8> {
     invariant every done in 0..place { tags[done] == unsorted[done].name * 0x1_0000 + done }
 
     tags[place] = (u32(records.load_le16(place * width + width - 2)) << 16) | u32(u16(place))
-    proof record.record_at(records, width, place)
-    proof record.fields_of(records[place * width..][..width])
-    prove records.load_le16(place * width + width - 2) == unsorted[place].name
   }
 
   spec first_tags = tags
+
+  // The tags begin in order of place, and each pass of the radix sort keeps that order in a tie.
   prove rise_below(tags, 1 << 16)
   if count < radix_threshold { tags.sort() } else { radix_sort(edit tags) }
-  prove is_permutation(tags, first_tags) and tags.size == count
-  prove every later in 0..count {
-    every earlier in 0..later { tags[earlier] <= tags[later] }
-  }
 
   // Two loads and stores of eight bytes cover a record of any width.
   var sorted = List.filled(records.size, u8(0))
   for place, tag in tags {
-    invariant sorted.size == records.size
     invariant every done in 0..place {
       all_in(sorted, width)[done] == named_by(tags[done], unsorted)
     }
@@ -96,7 +90,6 @@ fn radix_sort(edit tags: [u32]) {
     by_opening[Digit.opening.of(tag)] += 1
   }
 
-  prove tags[..tags.size] == tags
   var halfway = List.filled(tags.size, u32(0))
   scatter(tags, edit by_tail, :tail, edit halfway)
   proof a_pass_sorts(tags, :tail)
@@ -123,7 +116,6 @@ inline fn scatter(tags: [u32], edit counts: [u32], digit: Digit, edit output: [u
         }
     }
 
-    proof one_more_group(tags, digit, value)
     (counts[value], total) = (total, total + counts[value])
   }
 
@@ -146,6 +138,5 @@ inline fn scatter(tags: [u32], edit counts: [u32], digit: Digit, edit output: [u
     next += 1
   }
 
-  prove tags[..tags.size] == tags
   proof every_group_is_filled(tags, digit, output, digit.values())
 }

@@ -124,14 +124,6 @@ pub fn TapeFile.write(edit self, at: Size, bytes: [u8]) {
       and @is_writing
       and @needs_sync
       and @at + @piece.size == at + done
-    invariant every k, byte in @piece {
-      bytes.get(@at + k - at) == byte or (old self).held(@at + k) == byte
-    }
-
-    invariant every k in 0..done { @held(at + k) == bytes[k] or was_written(at + k, bytes[k]) }
-    invariant if old @is_writing {
-      every k, byte in old @piece { @held(old @at + k) == byte or was_written(old @at + k, byte) }
-    }
 
     part = bytes[done..].first_items(@piece_size - (at + done) % @piece_size)
     @piece.extend(part)

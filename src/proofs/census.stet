@@ -1,6 +1,39 @@
-// Why a choice of syllables gives the name that the plain code would. The build tries every one.
+// Why a goblin that's made up in vector lanes is the one that the plain code would make.
 part of census
 
+spec fn rolls_for(seed: u64, number: u64) -> u64 { rolled(first_state(seed, number)) }
+
+spec fn rolled(state: u64) -> u64 {
+  opaque
+
+  u64(choice_rolled(state) * 0x1_0000_0000 + details_rolled(state))
+}
+
+spec fn choice_rolled(state: u64) -> Int {
+  thrown(state, 1, openings.size) * (1 << tail_bits)
+    + thrown(state, 2, middles.size) * endings.size
+    + thrown(state, 3, endings.size)
+}
+
+spec fn details_rolled(state: u64) -> Int {
+  record.details_for(
+    thrown(state, 4, 8),
+    thrown(state, 5, 8),
+    1 + thrown(state, 6, 120),
+    thrown(state, 7, 48),
+    shinies_rolled(state),
+  )
+}
+
+spec fn shinies_rolled(state: u64) -> Int {
+  opaque
+
+  claim 0 <= result <= 99 * 99
+
+  thrown(state, 8, 100) * thrown(state, 9, 100)
+}
+
+// The build tries every choice of syllables.
 type Spelling { is_right: Bool }
   claim if @is_right {
     every opening in 0..openings.size {

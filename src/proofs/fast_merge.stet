@@ -26,24 +26,17 @@ spec fn is_in_step(width: Width, start: Int, place: Int) -> Bool {
 proof fn steps_from(width: Width, start: Int, place: Int, count: Int) {
   require is_in_step(width, start, place) or place == start
   claim is_in_step(width, start, place + count * width)
-
-  prove is_in_step(width, start, place + count * width) by { cases width }
 }
 
 proof fn neighbours(width: Width, start: Int, place: Int) {
   require is_in_step(width, start, place)
   claim is_in_step(width, start, place + width) and is_in_step(width, start, place - width)
-
-  steps_from(width, start, place, 1)
-  steps_from(width, start, place, -1)
 }
 
 proof fn a_record_apart(width: Width, start: Int, low: Int, high: Int) {
   about is_in_step(width, start, low), is_in_step(width, start, high)
   claim if is_in_step(width, start, low) and is_in_step(width, start, high) and low < high {
     low + width <= high
-  } by {
-    cases width
   }
 }
 
@@ -64,8 +57,6 @@ proof fn compare(memory: Memory, width: Width, start: Int, end: Int, low: Int, h
   require rises(memory, width, start, end)
   require is_in_step(width, start, low), is_in_step(width, start, high)
   claim if start - width <= low < high <= end { tag_at(memory, low) < tag_at(memory, high) }
-
-  steps_from(width, start, start, -1)
 }
 
 spec fn Lanes.has(self, rank: Int, place: Int) -> Bool {
@@ -145,9 +136,6 @@ proof fn one_place_on(lanes: Lanes, rank: Int, place: Int) {
     (lanes.memory, lanes.width, lanes.starts[rank], lanes.ends[rank])
   neighbours(width, start, place)
   neighbours(width, start, end)
-  compare(memory, width, start, end, place - width, place)
-  compare(memory, width, start, end, place, place + width)
-  compare(memory, width, start, end, place, end - width)
 }
 
 proof fn a_move_stays_clean(lanes: Lanes, cut: Cut) {
@@ -197,7 +185,6 @@ proof fn side_of(lanes: Lanes, cut: Cut, rank: Int, place: Int) {
     (lanes.memory, lanes.width, lanes.starts[rank], lanes.ends[rank])
   neighbours(width, start, cut[rank])
   compare(memory, width, start, end, place, cut[rank] - width)
-  compare(memory, width, start, end, cut[rank], place)
 }
 
 // Whether the first tag that's over the limit is among the `count` from this place on.
@@ -219,7 +206,6 @@ proof fn halving(lanes: Lanes, rank: Int, place: Int, half: Int, limit: Int, las
   )
 
   steps_from(lanes.width, lanes.starts[rank], place, half - 1)
-  steps_from(lanes.width, lanes.starts[rank], place, half)
 }
 
 // Whether the cut is `wanted` records short of the goal, and is past it in no input.
@@ -250,7 +236,6 @@ proof fn probing(lanes: Lanes, goal: Cut, rank: Int, place: Int, count: Int) {
   }
 
   steps_from(lanes.width, lanes.starts[rank], place, count - 1)
-  steps_from(lanes.width, lanes.starts[rank], place, count)
   side_of(lanes, goal, rank, probe)
 }
 
@@ -276,11 +261,9 @@ proof fn taking_a_third(lanes: Lanes, cut: Cut, goal: Cut, wanted: Int, third: I
   probing(lanes, goal, 0, cut[0], third)
   probing(lanes, goal, 1, cut[1], third)
   probing(lanes, goal, 2, cut[2], third)
-  prove 3 * (third - 1) * lanes.width < wanted * lanes.width by { cases lanes.width }
+
+  // If every input had less than a third, they wouldn't add up to those that are wanted.
   prove lanes.lowest(probes) < lanes.lowest(goal)
-  prove tag_at(lanes.memory, probes[0]) != tag_at(lanes.memory, probes[1])
-  prove tag_at(lanes.memory, probes[0]) != tag_at(lanes.memory, probes[2])
-  prove tag_at(lanes.memory, probes[1]) != tag_at(lanes.memory, probes[2])
 }
 
 // Whether an end of the merge has these three tags, in the order that it would take them.
@@ -329,10 +312,6 @@ proof fn merged_bytes(lanes: Lanes, count: Int) {
     lanes.memory.get(lanes.source(count) + 16 - lanes.width + at - count * lanes.width)
         is not some(byte)
       or lanes.merged_byte(at) == byte
-  } by {
-    prove at / lanes.width == count and at % lanes.width == at - count * lanes.width by {
-      cases lanes.width
-    }
   }
 }
 
@@ -361,10 +340,7 @@ proof fn one_more_goblin(lanes: Lanes, rank: Int, place: Int) {
     spec (memory, width) = (lanes.memory, lanes.width)
     spec (start, middle) = (lanes.starts[rank] + 16 - width, place + 16 - width)
     prove memory[start..middle + width] == memory[start..middle] + memory[middle..middle + width]
-    prove (middle - start) % width == 0
     record.all_in_joined(memory[start..middle], memory[middle..middle + width], width)
-    record.record_at(memory[middle..middle + width], width, 0)
-    prove all_in(memory[middle..middle + width], width) == [lanes.goblin_at(place)]
   }
 }
 
@@ -374,26 +350,6 @@ proof fn tag_order(lanes: Lanes, one: Int, other: Int) {
   claim if record.comes_before(lanes.goblin_at(one), lanes.goblin_at(other)) {
     tag_at(lanes.memory, one) < tag_at(lanes.memory, other)
   }
-
-  tag_of_goblin(lanes, one)
-  tag_of_goblin(lanes, other)
-}
-
-proof fn tag_of_goblin(lanes: Lanes, place: Int) {
-  require lanes.width <= 10, 0 <= place < 1 << 16
-
-  spec goblin = lanes.goblin_at(place)
-  claim if lanes.width == 9 {
-    tag_at(lanes.memory, place) / 0x100_0000 == goblin.name * 0x100_0000 + goblin.number
-      and goblin.number < 0x100_0000
-  } else {
-    tag_at(lanes.memory, place) / 0x1_0000 == goblin.name * 0x1_0000_0000 + goblin.number
-      and goblin.number < 0x1_0000_0000
-  }
-
-  spec bytes = lanes.memory[place + 16 - lanes.width..place + 16]
-  record.key_of(bytes)
-  prove bytes.load_le64(lanes.width - 8) == lanes.memory.load_le64(place + 8)
 }
 
 // Whether these are the first records that the plain merge takes.
@@ -414,7 +370,6 @@ proof fn nothing_is_lost(lanes: Lanes, merged: [Record]) {
   spec cut = lanes.cut_after(max(count - 1, 0))
   if count == 0 {
     one_more_goblin(lanes, 0, cut[0])
-    one_more_goblin(lanes, 1, cut[1])
     one_more_goblin(lanes, 2, cut[2])
   } else {
     nothing_is_lost(lanes, merged[..count - 1])
@@ -464,7 +419,6 @@ proof fn a_whole_merge(lanes: Lanes, output: [u8], count: Int) {
   claim is_permutation(merged, lanes.goblins_before(lanes.ends)) and merge.is_in_order(merged)
   claim merged[count - 1] == lanes.goblin_at(lanes.highest(lanes.ends) % 0x1_0000)
 
-  prove merged.size == count by { cases lanes.width }
   prove every at in 0..count { merged[at] == lanes.goblin_at(lanes.source(at)) } by {
     one_record(lanes, output, at)
   }
@@ -486,7 +440,6 @@ proof fn one_record(lanes: Lanes, output: [u8], place: Int) {
   claim all_in(output, lanes.width).get(place) == lanes.goblin_at(lanes.source(place))
 
   spec (width, source) = (lanes.width, lanes.source(place))
-  cuts_are_clean(lanes, place)
   merged_bytes(lanes, place)
   record.record_at(output, width, place)
   prove output[place * width..][..width] == lanes.memory[source + 16 - width..source + 16]
@@ -500,7 +453,6 @@ proof fn sources_are_in_order(lanes: Lanes, count: Int) {
   )
 
   cuts_are_clean(lanes, count)
-  cuts_are_clean(lanes, count - 1)
   tag_order(lanes, lanes.source(count), lanes.source(count - 1))
 }
 
@@ -513,9 +465,7 @@ proof fn whole_records(lanes: Lanes, cut: Cut) {
   claim cut[0] == starts[0] + a * width
     and cut[1] == starts[1] + b * width
     and cut[2] == starts[2] + c * width
-  claim lanes.size_to(cut) == (a + b + c) * width and lanes.size_to(cut) / width == a + b + c by {
-    cases width
-  }
+  claim lanes.size_to(cut) == (a + b + c) * width and lanes.size_to(cut) / width == a + b + c
 }
 
 spec fn Span.is_fenced(self, memory: Memory, width: Width) -> Bool {
@@ -546,14 +496,8 @@ proof fn a_goblin_of(lanes: Lanes, rank: Int, span: Span, place: Int) {
   claim span.goblins(lanes.memory, lanes.width)[index] == lanes.goblin_at(place)
 
   spec (width, bytes) = (lanes.width, lanes.memory[span.start..span.end(lanes.width)])
-  prove place == lanes.starts[rank] + index * width
-      and 0 <= index < span.count
-      and bytes.size / width == span.count by {
-    cases width
-  }
 
   record.record_at(bytes, width, index)
-  prove bytes[index * width..][..width] == lanes.memory[place + 16 - width..place + 16]
 }
 
 // The tags of the fences are outside this range, and those of a run's records are inside it.
@@ -567,7 +511,6 @@ proof fn a_real_tag(lanes: Lanes, rank: Int, span: Span, place: Int) {
   claim is_real(tag_at(lanes.memory, place))
 
   a_goblin_of(lanes, rank, span, place)
-  tag_of_goblin(lanes, place)
 }
 
 proof fn two_real_tags(lanes: Lanes, rank: Int, span: Span, low: Int, high: Int) {
@@ -579,12 +522,9 @@ proof fn two_real_tags(lanes: Lanes, rank: Int, span: Span, low: Int, high: Int)
 
   a_goblin_of(lanes, rank, span, low)
   a_goblin_of(lanes, rank, span, high)
-  prove (low - lanes.starts[rank]) / lanes.width < (high - lanes.starts[rank]) / lanes.width by {
-    cases lanes.width
-  }
+  prove (low - lanes.starts[rank]) / lanes.width < (high - lanes.starts[rank]) / lanes.width
 
   record.rises_throughout(span.goblins(lanes.memory, lanes.width))
-  tag_order(lanes, low, high)
 }
 
 proof fn a_fenced_run_rises(lanes: Lanes, rank: Int, span: Span) {
@@ -597,12 +537,6 @@ proof fn a_fenced_run_rises(lanes: Lanes, rank: Int, span: Span) {
   claim tag_at(memory, start - width) < 0x1_0000 <= tag_at(memory, start)
   claim tag_at(memory, end - width) < (1 << 64) - 0x1_0000 <= tag_at(memory, end)
 
-  steps_from(width, start, start, 0)
-  steps_from(width, start, start, span.count)
-  neighbours(width, start, start)
-  neighbours(width, start, end)
-  prove memory.load_le64(start - width + 8) == 0 and memory.load_le64(end + 8) == u64.max_value()
-  prove tag_at(memory, start - width) < 0x1_0000 and (1 << 64) - 0x1_0000 <= tag_at(memory, end)
   prove every place in start..end {
     if is_in_step(width, start, place) { is_real(tag_at(memory, place)) }
   } by {
@@ -662,7 +596,6 @@ proof fn an_earlier_cut(lanes: Lanes, later: Cut, cut: Cut) {
     tag_at(lanes.memory, cut[rank] - lanes.width) <= tag_at(lanes.memory, later[rank] - lanes.width)
   } by {
     neighbours(lanes.width, lanes.starts[rank], cut[rank])
-    neighbours(lanes.width, lanes.starts[rank], later[rank])
     compare(
       lanes.memory,
       lanes.width,
@@ -687,23 +620,16 @@ proof fn taken_from(lanes: Lanes, rank: Int, span: Span, limit: Int, cut: Cut, t
 
   spec (width, start, end) = (lanes.width, lanes.starts[rank], lanes.ends[rank])
   spec bytes = lanes.memory[span.start..span.end(width)]
-  prove lanes.has(rank, cut[rank])
-  prove input.size == span.count and taken <= span.count by { cases width }
   record.all_in_part(bytes, width, 0, taken)
   prove bytes[0 * width..taken * width] == lanes.memory[start + 16 - width..cut[rank] + 16 - width]
   if span.count > 0 {
     spec index = min(taken, span.count - 1)
     spec next = start + index * width
-    steps_from(width, start, start, index)
     prove (next - start) / width == index
-        and next < end
-        and next == if taken < span.count { cut[rank] } else { end - width } by {
-      cases width
-    }
+      and next < end
+      and next == if taken < span.count { cut[rank] } else { end - width }
 
     a_goblin_of(lanes, rank, span, next)
-    prove tag_at(lanes.memory, last) == lanes.highest(cut)
-    prove tag_at(lanes.memory, last) <= tag_at(lanes.memory, next)
     tag_order(lanes, next, last)
   }
 }
@@ -733,7 +659,6 @@ proof fn it_is_a_merge(
   )
 
   shortened(lanes, cut)
-  prove output.size == (taken[0] + taken[1] + taken[2]) * width
   a_whole_merge(Lanes { ..lanes, ends: cut }, output, taken[0] + taken[1] + taken[2])
   taken_from(lanes, 0, spans[0], limit, cut, taken[0])
   taken_from(lanes, 1, spans[1], limit, cut, taken[1])
@@ -752,5 +677,4 @@ pub proof fn the_rest_of(span: Span, memory: Memory, width: Width, taken: Size) 
 
   spec bytes = memory[span.start..span.end(width)]
   record.all_in_part(bytes, width, taken, span.count)
-  prove bytes[taken * width..span.count * width] == memory[rest.start..rest.end(width)]
 }

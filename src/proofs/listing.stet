@@ -25,26 +25,17 @@ proof fn digits_of_decimal(number: Int, count: Int) {
 
   prove every k in 0..count + 1 { shortened(number, k + 1) == shortened(number / 10, k) }
 
-  if count > 1 {
-    prove every k in 1..count {
-      shortened(number, k) <= number / 10 and shortened(number, k) >= 0
-    }
-
-    digits_of_decimal(number / 10, count - 1)
-  }
+  if count > 1 { digits_of_decimal(number / 10, count - 1) }
 }
 
 proof fn shifting_out_zeros(digits: u64, zeros: Int, word: u64) {
   require zeros == (digits | (u64(1) << 56)).trailing_zeros() / 8
   require 0 <= zeros < 8, word == (digits | 0x3030_3030_3030_3030) >> (8 * zeros)
   require every k in 0..8 { byte_of(digits, k) < 10 }
-  claim every k in 0..8 { k >= zeros or byte_of(digits, k) == 0 } by { cases k }
-  claim zeros == 7 or byte_of(digits, zeros) > 0 by { cases zeros }
+  claim every k in 0..8 { k >= zeros or byte_of(digits, k) == 0 }
+  claim zeros == 7 or byte_of(digits, zeros) > 0
   claim every k in 0..8 {
     k + zeros >= 8 or byte_of(word, k) == 48 + byte_of(digits, k + zeros)
-  } by {
-    cases zeros
-    cases k
   }
 }
 
@@ -66,15 +57,7 @@ proof fn eight_digits(number: Int, digits: u64) {
   require 0 <= number < 100_000_000
   require digits == digit_group(number / 10_000) + 0x1_0000_0000 * digit_group(number % 10_000)
   claim shortened(number, 8) == 0 and every k in 0..9 { shortened(number, k) >= 0 }
-  claim every k in 0..8 { byte_of(digits, k) == shortened(number, 7 - k) % 10 } by { cases k }
-
-  prove shortened(number, 1) == number / 10
-  prove shortened(number, 2) == number / 100
-  prove shortened(number, 3) == number / 1000
-  prove shortened(number, 4) == number / 10_000
-  prove shortened(number, 5) == number / 100_000
-  prove shortened(number, 6) == number / 1_000_000
-  prove shortened(number, 7) == number / 10_000_000
+  claim every k in 0..8 { byte_of(digits, k) == shortened(number, 7 - k) % 10 }
 }
 
 proof fn count_of_digits(number: u64, count: Int) {
@@ -83,8 +66,6 @@ proof fn count_of_digits(number: u64, count: Int) {
   claim every k in 0..count {
     decimal(number)[k] == 48 + shortened(number, count - 1 - k) % 10
   }
-
-  prove 10.power(count - 1) <= number < 10.power(count)
 
   shortened_to_nothing(number, count)
   digits_of_decimal(number, count)

@@ -16,8 +16,6 @@ pub proof fn fields_of(bytes: [u8]) {
     of_bytes(bytes).number == u64(bytes.load_le32(3) >> 8)
   } else {
     of_bytes(bytes).number == bytes.load_le64(bytes.size - 10) >> (8 * (14 - bytes.size))
-  } by {
-    cases bytes.size
   }
 }
 
@@ -29,12 +27,6 @@ pub proof fn others_stay(was: [u8], now: [u8], width: Width, place: Int) {
 
   claim every other in 0..now.size / width {
     other == place or all_in(now, width)[other] == all_in(was, width)[other]
-  } by {
-    record_at(now, width, other)
-    record_at(was, width, other)
-    prove other == place or now[other * width..][..width] == was[other * width..][..width] by {
-      cases width
-    }
   }
 }
 
@@ -50,15 +42,6 @@ pub proof fn all_in_joined(first: [u8], second: [u8], width: Width) {
   } by {
     record_at(first + second, width, place)
     record_at(first, width, place)
-    prove (first + second)[place * width..][..width] == first[place * width..][..width]
-  }
-
-  prove every place in count..count + second.size / width {
-    all_in(first + second, width)[place] == all_in(second, width)[place - count]
-  } by {
-    record_at(first + second, width, place)
-    record_at(second, width, place - count)
-    prove (first + second)[place * width..][..width] == second[(place - count) * width..][..width]
   }
 }
 
@@ -69,8 +52,6 @@ pub proof fn all_in_part(bytes: [u8], width: Width, start: Int, end: Int) {
 
   spec (before, inside, after) =
     (bytes[..start * width], bytes[start * width..end * width], bytes[end * width..])
-  prove bytes == before + (inside + after)
-  all_in_joined(inside, after, width)
   all_in_joined(before, inside + after, width)
 }
 

@@ -45,7 +45,5 @@ proof fn counting_is_enough(job: Job, goblins: [Record]) {
   require all_pass(job, goblins), goblins.size >= job.goblins
   claim is_sorted_census(job, goblins)
 
-  record.rises_throughout(goblins)
-  prove every one in goblins { census.is_member(job.seed, job.goblins, one) }
   pigeonhole_in_range(goblins, one => Int(one.number), 1, job.goblins + 1)
 }

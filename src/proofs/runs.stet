@@ -46,8 +46,6 @@ proof fn one_more_tag(tags: [u32], done: Int, digit: Digit) {
     group(tags[..done + 1], digit, value).size
       == group(tags[..done], digit, value).size + Int(digit.of(tags[done]) == value)
   }
-
-  prove tags[..done + 1] == tags[..done] + [tags[done]]
 }
 
 proof fn one_more_group(tags: [u32], digit: Digit, value: Int) {
@@ -70,10 +68,7 @@ proof fn groups_are_added_at_the_end(tags: [u32], digit: Digit, fewer: Int, more
   decreases more
   claim grouped(tags, digit, fewer).is_prefix_of(grouped(tags, digit, more))
 
-  if fewer < more {
-    groups_are_added_at_the_end(tags, digit, fewer, more - 1)
-    one_more_group(tags, digit, more - 1)
-  }
+  if fewer < more { groups_are_added_at_the_end(tags, digit, fewer, more - 1) }
 }
 
 proof fn where_it_goes(tags: [u32], done: Int, digit: Digit) {
@@ -84,10 +79,8 @@ proof fn where_it_goes(tags: [u32], done: Int, digit: Digit) {
       .get(grouped(tags, digit, value).size + group(tags[..done], digit, value).size)
     == tags[done]
 
-  prove tags == tags[..done] + [tags[done]] + tags[done + 1..]
   prove group(tags, digit, value)
     == group(tags[..done], digit, value) + [tags[done]] + group(tags[done + 1..], digit, value)
-  one_more_group(tags, digit, value)
   groups_are_added_at_the_end(tags, digit, value + 1, digit.values())
 }
 
@@ -108,10 +101,7 @@ proof fn every_group_is_filled(tags: [u32], digit: Digit, output: [u32], count: 
     at < output.size and output[at] == goal[at]
   }
 
-  if count > 0 {
-    every_group_is_filled(tags, digit, output, count - 1)
-    one_more_group(tags, digit, count - 1)
-  }
+  if count > 0 { every_group_is_filled(tags, digit, output, count - 1) }
 }
 
 proof fn copies_in_groups(tags: [u32], digit: Digit, count: Int, tag: u32) {
@@ -122,7 +112,6 @@ proof fn copies_in_groups(tags: [u32], digit: Digit, count: Int, tag: u32) {
 
   if count > 0 {
     copies_in_groups(tags, digit, count - 1, tag)
-    one_more_group(tags, digit, count - 1)
     prove group(tags, digit, count - 1).count_of(tag)
       == if digit.of(tag) == count - 1 { tags.count_of(tag) } else { 0 }
   }
@@ -154,15 +143,12 @@ spec fn Digit.limit(self) -> Int {
 proof fn groups_rise(tags: [u32], digit: Digit, count: Int) {
   require 0 <= count, rise_below(tags, digit.unit())
   decreases count
-  claim rise_below(grouped(tags, digit, count), digit.limit()) by { cases digit }
+  claim rise_below(grouped(tags, digit, count), digit.limit())
   claim every tag in grouped(tags, digit, count) { digit.of(tag) < count }
 
   if count > 0 {
     groups_rise(tags, digit, count - 1)
     one_more_group(tags, digit, count - 1)
-    prove every tag in group(tags, digit, count - 1) { digit.of(tag) == count - 1 }
-    prove rise_below(group(tags, digit, count - 1), digit.unit())
-    prove rise_below(group(tags, digit, count - 1), digit.limit()) by { cases digit }
   }
 }
 
@@ -193,15 +179,12 @@ proof fn sorted_tags_give_a_run(
   claim is_permutation(sorted, unsorted)
   claim if numbers_rise(unsorted) { record.is_rising(sorted) }
 
-  permutation_map(tags, first_tags, tag => named_by(tag, unsorted))
   prove sorted == tags.map(tag => named_by(tag, unsorted))
   prove unsorted == first_tags.map(tag => named_by(tag, unsorted))
+
   permutation_all(
     tags,
     first_tags,
     tag => tag % 0x1_0000 < unsorted.size and named_by(tag, unsorted).name == tag / 0x1_0000,
   )
-  prove first_tags.all_distinct(tag => tag)
-  permutation_distinct(tags, first_tags, tag => tag)
-  prove every at in 1..tags.size { tags[at - 1] < tags[at] }
 }
