@@ -357,8 +357,23 @@ fn Machine.merge_inputs(edit self) {
   proved require @half_punched is none, @ledger.stage is :merging
   claim every drive: Drive { @head(drive) == (old self).head(drive) }
 
+  // A block is passed once it's been emptied, and its run goes on unless the block was its last.
+  claim every rank in 0..3 {
+    drive = @ledger.tally.input_drive(rank)
+    reel = @ledger.reels[drive]
+    if (old @inputs).headers[rank] is some(header) and @inputs.goblins(rank).is_empty() {
+      reel.taken == 0 and reel.is_in_run == not header.ends_run
+    } else {
+      reel.is_in_run == (old @ledger).reels[drive].is_in_run
+    }
+  }
+
   held = @inputs.headers
   taken = @inputs.merge(edit @pending)
+  prove every rank in 0..3 {
+    @inputs.goblins(rank).size == (old @inputs).goblins(rank).size - taken[rank]
+  }
+
   for rank in 0..3 {
     edit reel = @ledger.reels[@ledger.tally.input_drive(rank)]
     reel.taken += taken[rank]

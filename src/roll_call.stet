@@ -179,12 +179,16 @@ fn Sheet.call(edit self, job: Job, is_listed: Bool) {
 
 // Fails unless the final tape is the census, in order. Returns its first and last goblins.
 pub fn call(ledger: Ledger) -> (Record, Record)? {
+  claim if succeeds { read_final_tape(ledger) returned _ }
+
   reader = read_final_tape(ledger, is_listed: false, after_each_stack: () => {})
   (try reader.first, try reader.last)
 }
 
 // Calls the roll, and prints the heading and the goblins that come before any fault.
 pub fn list(ledger: Ledger) {
+  claim if succeeds { read_final_tape(ledger) returned _ }
+
   io.with_stdout(add => {
     add(goblin.heading)
 
