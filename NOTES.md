@@ -33,6 +33,11 @@
 - A room from the first release, whose tapes have 32 bytes for each goblin, can be resumed and listed.
   The first release refuses a room once a later one has saved both of its cards.
 - A tape's file is written over when the tape is reused, so it may have stale blocks past its end.
+- A block with a good checksum is still damaged if its goblins are out of order or have no names, or if
+  it disagrees with the ledger. A forgery that looks sound is reported where it first shows, which may
+  be a later block, another tape or the roll call.
+- `sort` begins by saving each whole card again as a new file, so it needs a little room on the disk
+  even in a finished room.
 - A sort keeps every other command out of its room.
 - `list` checks the tape as it prints, so a damaged one gives part of a list and then an error.
 - The animation needs a terminal. Its bar charts read the tapes once, on entering, apart from the

@@ -19,7 +19,7 @@ pub fn sort(
   take tapes: List<io.File>,
   early_sync_size: Size = usual_early_sync_size,
 ) {
-  // It only says that the census is sorted, and only succeeds, once the roll call has passed.
+  // It only reports the roll call, and only succeeds, once that has passed.
   claim before report.roll_called(_) { roll_call.call returned _ }
   claim if succeeds { roll_call.call returned _ }
 
@@ -52,7 +52,7 @@ fn run_to_end(job: Job, power_cuts: Size, early_sync_size: Size) -> Ledger {
 
 // Returns the last ledger, or none if the power was cut. The machine is gone either way.
 fn run_until_cut(job: Job, edit gremlin: Gremlin, early_sync_size: Size) -> Ledger? {
-  // A card that has been begun isn't finished until every early sync is known to have worked.
+  // A card that has been begun isn't finished until the early syncs have been asked how they went.
   claim before machine.Machine.step {
     if last machine.Machine.step returned :began_checkpoint {
       after machine.Machine.step returned :began_checkpoint { early_sync.finish returned _ }
