@@ -1,12 +1,13 @@
 // The sorting machine. A Machine is all that the room loses when the power is cut, so cutting it is
 // just dropping one. It works in steps of at most one block, and may be dropped after any of them.
+import ./block { Header }
 import ./census
 import ./checkpoint { CardState, Checkpoint, Slot }
 import ./goblin { Goblin }
 import ./hardware { Hardware }
 import ./inputs { Inputs }
 import ./inspection
-import ./ledger { Job, Ledger, census_drive }
+import ./ledger { Job, Ledger, Reel, census_drive }
 import ./polyphase { Drive, Rank }
 import ./record { Record }
 import ./runs
@@ -374,13 +375,16 @@ fn Machine.merge_inputs(edit self) {
     @inputs.goblins(rank).size == (old @inputs).goblins(rank).size - taken[rank]
   }
 
-  for rank in 0..3 {
-    edit reel = @ledger.reels[@ledger.tally.input_drive(rank)]
-    reel.taken += taken[rank]
-    if held[rank] is some(header) and @inputs.headers[rank] is none {
-      reel.pass_block(header.ends_run)
-    }
-  }
+  prove every rank in 0..3 { held[rank] is not none or taken[rank] == 0 }
+  wind_on(edit @ledger.reels[@ledger.tally.input_drive(0)], taken[0], held[0], @inputs.headers[0])
+  wind_on(edit @ledger.reels[@ledger.tally.input_drive(1)], taken[1], held[1], @inputs.headers[1])
+  wind_on(edit @ledger.reels[@ledger.tally.input_drive(2)], taken[2], held[2], @inputs.headers[2])
+}
+
+// Counts the goblins that a merge took from a reel, and passes their block if it was given up.
+fn wind_on(edit reel: Reel, taken: Size, was_held: Header?, held: Header?) {
+  reel.taken += taken
+  if was_held is some(header) and held is none { reel.pass_block(header.ends_run) }
 }
 
 // Writes up to a block of the pending goblins.

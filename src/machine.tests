@@ -1,4 +1,3 @@
-import ./block
 import ./fakes { FakeHardware, final_tape, packed, plainly_sorted }
 import ./hardware { Hardware }
 import ./roll_call
