@@ -45,6 +45,25 @@ test "a card whose sync failed, and which was never wiped, doesn't lose the room
   }
 }
 
+test "a card that reached the disk though its sync failed, and was wiped, doesn't lose the room" {
+  with Hardware = open_to_sort("room") {
+    var running = run_until_punching(each(2..=12))
+    (Disk.failing_syncs, Disk.false_sync_failures) = (1, 1)
+    expect running.step() fails io.Error { .. }
+  }
+
+  // The next run goes back to the other card, and loses power as it does the work again.
+  with Hardware = open_to_sort("room") {
+    var running = machine.power_up(job)
+    _ = running.step()
+  }
+
+  Disk.restart(each(0..8))
+  with Hardware = open_to_sort("room") {
+    expect final_tape(run_until_punching(0).ledger) == plainly_sorted(job)
+  }
+}
+
 // Its tapes are several pages long, since a failed sync loses whole pages.
 const paged_job = Job { goblins: 1500, memory: 400, seed: 1 }
 
