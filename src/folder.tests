@@ -67,38 +67,69 @@ test "a card that reached the disk though its sync failed, and was wiped, doesn'
 // Its tapes are several pages long, since a failed sync loses whole pages.
 const paged_job = Job { goblins: 1500, memory: 400, seed: 1 }
 
-type Fault = nothing | failed_sync(after: u8) | failed_change(after: u8) | power_loss(after: u8)
+type Fault =
+  | nothing
+  | failed_sync(after: u8, saves_anyway: Bool)
+  | failed_change(after: u8)
+  | power_loss(after: u8)
 
 // A run of the program, which is killed after these steps if its fault hasn't stopped it first.
-data Run { steps: u8, fault: Fault, restart_seed: u8? }
+data Run { steps: u8, fault: Fault, can_wipe: Bool, restart_seed: u8? }
 
 fn run_briefly(run: Run) {
   match run.fault {
     :nothing => {}
-    :failed_sync(after) => Disk.syncs_before_failure = Int(after % 16)
+    :failed_sync(after, saves_anyway) => {
+      Disk.syncs_before_failure = Int(after % 32)
+      Disk.false_sync_failures = Int(saves_anyway)
+    }
     :failed_change(after) => Disk.failing_changes = [Int(after)]
     :power_loss(after) => Disk.power_loss_after = Int(after)
   }
 
   with Hardware = open_to_sort("room", piece_size: 1024) {
-    with Hardware = Unwiped {} {
-      var running = machine.power_up(paged_job)
-      for _ in 0..Int(run.steps) {
-        if not running.is_finished() { _ = running.step() }
-      }
+    if run.can_wipe {
+      take_steps(run.steps)
+    } else {
+      with Hardware = Unwiped {} { take_steps(run.steps) }
     }
   }
 }
 
-test "a room survives one disk fault after another" (runs: [Run; 6]) {
-  for run in runs {
-    run_briefly(run) catch io.Error(_) {}
-    Disk.syncs_before_failure = none
-    Disk.failing_changes = []
-    if run.restart_seed is not none or run.fault is :power_loss(_) {
-      Disk.restart(Int(run.restart_seed else 0))
-    }
+fn take_steps(steps: Int) {
+  var running = machine.power_up(paged_job)
+  for _ in 0..steps {
+    if not running.is_finished() { _ = running.step() }
   }
+}
+
+// Runs the program, and then mends the disk.
+fn suffer(run: Run) {
+  run_briefly(run) catch io.Error(_) {}
+  Disk.syncs_before_failure = none
+  Disk.false_sync_failures = 0
+  Disk.failing_changes = []
+  if run.restart_seed is not none or run.fault is :power_loss(_) {
+    Disk.restart(Int(run.restart_seed else 0))
+  }
+}
+
+fn checkpoint_in_room() -> checkpoint.Checkpoint? {
+  with Hardware = open_to_sort("room") { machine.latest_checkpoint() }
+}
+
+// The machine only spares what the checkpoint that it found relies on, so no other may turn up.
+test "whatever failed before, the checkpoint that a sort finds is the one that the disk has" {
+  after = u8(each(0..32))
+  fault = each(Fault.failed_sync(after, false), :failed_sync(after, true), :failed_change(after))
+  suffer(Run { steps: 255, fault, can_wipe: each(false, true), restart_seed: none })
+  found = checkpoint_in_room() else return
+  Disk.restart(each(0..4))
+  expect checkpoint_in_room() == found
+}
+
+test "a room survives one disk fault after another" (runs: [Run; 6]) {
+  for run in runs { suffer(run) }
 
   with Hardware = open_to_sort("room") {
     var running = machine.power_up(paged_job)
