@@ -36,7 +36,7 @@
 - A block with a good checksum is still damaged if its goblins are out of order or have no names, or if
   it disagrees with the ledger. A forgery that looks sound is reported where it first shows, which may
   be a later block, another tape or the roll call.
-- `sort` begins by saving each whole card again as a new file, so it needs a little room on the disk
+- A `sort` that resumes begins by saving both cards again as new files, so it needs a little room on the disk
   even in a finished room.
 - A sort keeps every other command out of its room.
 - `list` checks the tape as it prints, so a damaged one gives part of a list and then an error.

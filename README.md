@@ -94,7 +94,7 @@ The proofs are about calls that return. They don't say that a sort ends, or that
 - That a tape has been read to its end is checked at run time, before it's reused.
 - **That the files survive** a simulated kill, power loss or failing disk is tested at each file
   operation of a small sort, with and without early syncs, and with one fault after another. That
-  includes a card whose sync failed and which was never wiped. Reading a tape's file is only tested.
+  includes a card whose sync failed, whether or not the disk got it. Reading a tape's file is only tested.
 - That `list` prints the lines of just those goblins who passed the roll call is only tested. A script
   checks that the built program prints what the first release did, byte for byte.
 - Tapes in the first release's format, and the animation, are only tested.

@@ -27,17 +27,22 @@ pub fn open_to_sort(path: Path, piece_size: PieceSize = tape_file.usual_piece_si
   room = io.Folder.open_or_create(path)
   lock = room.lock(wait: 0s) catch io.Error { reason: :busy, .. } { fail InUse {} }
   tapes = tape_names.map(name => TapeFile.new(room.open_to_write(name), piece_size))
-  for name in card_names { renew_card(room, name) }
+  renew_cards(room)
   cards = card_names.map(name => room.open_to_write(name))
   Folder { room, tapes, cards, lock }
 }
 
-// If an earlier program was killed after a card's sync had failed, the card reads as whole though
-// the disk doesn't have it, and syncing it again would succeed and save nothing. So a whole card is
+// After a failed sync, a card may read as whole though the disk doesn't have it, or as wiped though
+// the disk does, and syncing it again may save nothing. So before a sort is resumed, each card is
 // swapped for a copy that's known to be on the disk.
-fn renew_card(room: io.Folder, name: Str) {
-  card = room.read(name) catch io.Error { reason: :missing, .. } { return }
-  if checkpoint.from_card(card) is not none { room.save(name, card) }
+fn renew_cards(room: io.Folder) {
+  cards = card_names.map(name => read_or_blank(room, name))
+  if checkpoint.latest(cards[0], cards[1]) is none { return }
+  for slot, name in card_names { room.save(name, cards[slot]) }
+}
+
+fn read_or_blank(room: io.Folder, name: Str) -> List<u8> {
+  room.read(name) catch io.Error { reason: :missing, .. } { [] }
 }
 
 // Returns none if the room hasn't been set up. Its cards are the last files to be created.
