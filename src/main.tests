@@ -3,7 +3,7 @@ import tasks
 import extra/tui
 import server/scenarios {
   HostProcess, main_host, start_command, CommandResult, check_all_or_nothing, check_concurrent,
-  read_file_bytes, run_command, write_file,
+  read_file, read_file_bytes, run_command, write_file,
 }
 
 fn with_tool(scene: fn()) { scenarios.run(main, autostart: false, scene) }
@@ -96,6 +96,24 @@ test "damage is reported" with scenarios {
     for card in ["room/checkpoint-1", "room/checkpoint-2"] { write_file(card, "soup stain") }
     expect run_command(small_sort)
       == refused("the tapes have been written, but neither checkpoint can be read")
+  })
+}
+
+test "someone's own file isn't taken for a torn card" with scenarios {
+  with_tool(() => {
+    write_file("room/checkpoint-1", "a week of training")
+    sorted = run_command(small_sort)
+    expect read_file("room/checkpoint-1") == "a week of training"
+    expect sorted
+      == refused("this folder isn't a whole room, and a sort would overwrite checkpoint-1")
+  })
+}
+
+test "a room that has lost both its cards is left as it is" with scenarios {
+  with_tool(() => {
+    write_file("room/tape-a", "goblins")
+    expect run_command(small_sort).exit_code == 1
+    expect read_file("room/checkpoint-1") is none and read_file("room/tape-b") is none
   })
 }
 
