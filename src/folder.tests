@@ -142,3 +142,25 @@ test "a room survives one disk fault after another" (runs: [Run; 6]) {
     expect finished.is_finished() and final_tape(finished.ledger) == plainly_sorted(paged_job)
   }
 }
+
+type Found = missing | empty | unknown
+
+test "with no whole card, a sort only starts where a sort may have left all that's there" {
+  found = List.filled_by(6, _ => each(Found.all))
+  for at, name in tape_names[..] + card_names {
+    if found[at] is :empty { Disk.write_file("room/{name}", "") }
+    if found[at] is :unknown { Disk.write_file("room/{name}", "someone's own") }
+  }
+
+  // A sort makes all of its files, and then punches a card, before it writes on a tape.
+  may_start = not found.has(:unknown) or not (found.has(:missing) or found[..4].has(:unknown))
+  files = copy Fs.files
+  has_started = {
+    with Hardware = open_to_sort("room") { run_until_punching(2).saved?.serial == 1 }
+  } catch _ {
+    false
+  }
+
+  expect has_started == may_start
+  expect has_started or Fs.files == files
+}
