@@ -8,6 +8,10 @@ import ./tape_file { PieceSize, TapeFile, sync_contents }
 
 const tape_names = ["tape-a", "tape-b", "tape-c", "tape-d"]
 const card_names = ["checkpoint-1", "checkpoint-2"]
+const file_names = tape_names[..] + card_names
+
+// A card is about a hundred bytes, so a file that's larger than this is something else.
+const max_card_size = 1 << 20
 
 pub shared type Folder {
   room: io.Folder,
@@ -22,12 +26,26 @@ pub InUse is Shown {
   fn text(self) -> LogLine { "someone else is in this room" }
 }
 
+pub data NotARoom { file_name: Text }
+
+pub NotARoom is Shown {
+  fn text(self) -> LogLine {
+    "this folder isn't a whole room, and a sort would overwrite {@file_name}"
+  }
+}
+
 // Creates whatever is missing, and keeps everyone else out until the result is dropped.
 pub fn open_to_sort(path: Path, piece_size: PieceSize = tape_file.usual_piece_size) -> Folder {
   room = io.Folder.open_or_create(path)
   lock = room.lock(wait: 0s) catch io.Error { reason: :busy, .. } { fail InUse {} }
+  found = card_names.map(name => read_or_blank(room, name))
+  if checkpoint.latest(found[0], found[1]) is none {
+    refuse_strange_files(room)
+  } else {
+    renew_cards(room, found)
+  }
+
   tapes = tape_names.map(name => TapeFile.new(room.open_to_write(name), piece_size))
-  renew_cards(room)
   cards = card_names.map(name => room.open_to_write(name))
   Folder { room, tapes, cards, lock }
 }
@@ -35,14 +53,28 @@ pub fn open_to_sort(path: Path, piece_size: PieceSize = tape_file.usual_piece_si
 // After a failed sync, a card may read as whole though the disk doesn't have it, or as wiped though
 // the disk does, and syncing it again may save nothing. So before a sort is resumed, each card is
 // swapped for a copy that's known to be on the disk.
-fn renew_cards(room: io.Folder) {
-  cards = card_names.map(name => read_or_blank(room, name))
-  if checkpoint.latest(cards[0], cards[1]) is none { return }
+fn renew_cards(room: io.Folder, cards: [List<u8>]) {
   for slot, name in card_names { room.save(name, cards[slot]) }
 }
 
 fn read_or_blank(room: io.Folder, name: Str) -> List<u8> {
-  room.read(name) catch io.Error { reason: :missing, .. } { [] }
+  room.read(name, max_card_size) catch io.Error { reason: :missing, .. } { [] }
+}
+
+// A sort makes all of a room's files before it writes in any. So while one is missing, whatever is
+// in another may be someone's own.
+fn refuse_strange_files(room: io.Folder) {
+  if file_names.all(name => room.exists(name)) { return }
+  if first_written(room) is some(file_name) { fail NotARoom { file_name } }
+}
+
+// The name of the first of a room's files that has anything in it.
+fn first_written(room: io.Folder) -> Text? {
+  for name in file_names {
+    if room.stat(name) is some(stat) and stat.size > 0 { return name }
+  }
+
+  none
 }
 
 // Returns none if the room hasn't been set up. Its cards are the last files to be created.

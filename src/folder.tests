@@ -147,7 +147,7 @@ type Found = missing | empty | unknown
 
 test "with no whole card, a sort only starts where a sort may have left all that's there" {
   found = List.filled_by(6, _ => each(Found.all))
-  for at, name in tape_names[..] + card_names {
+  for at, name in file_names {
     if found[at] is :empty { Disk.write_file("room/{name}", "") }
     if found[at] is :unknown { Disk.write_file("room/{name}", "someone's own") }
   }
