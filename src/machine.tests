@@ -124,6 +124,20 @@ test "tapes are left alone if both checkpoints are lost" {
   expect power_up(job) fails NoCheckpoint {}
 }
 
+fn run_until_punching(job: Job) {
+  var machine = power_up(job)
+  while machine.half_punched is none { _ = machine.step() }
+}
+
+test "the only whole card isn't punched over, even if it's been moved to the other slot" {
+  job = Job { goblins: 75, memory: 8, seed: 3 }
+  saved = run_for(job, each(20, 30)).saved else panic("a checkpoint has been saved")
+  Hardware.cards = [[], []]
+  Hardware.cards[1 - saved.slot()] = saved.card()
+  run_until_punching(job) catch _ {}
+  expect latest_checkpoint() == saved
+}
+
 test "a checkpoint that couldn't be synced isn't used" {
   job = Job { goblins: 75, memory: 8, seed: 3 }
   var machine = run_for(job, 100)
