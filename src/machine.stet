@@ -149,6 +149,13 @@ pub fn power_up(job: Job) -> Machine {
     result.ledger == saved.ledger and Hardware.sync_card(saved.slot()) returned :ok(:synced)
   }
 
+  // The card that `step` will spare really has that checkpoint on it.
+  claim if succeeds and result.saved is some(saved) {
+    any Hardware.read_card(slot) returned card {
+      slot == saved.slot() and checkpoint.from_card(card) == saved
+    }
+  }
+
   claim never uses Hardware except [Hardware.read_card, Hardware.is_blank, Hardware.sync_card]
 
   // It only starts afresh if every tape is blank.
