@@ -33,6 +33,8 @@
 - A file that only has a tape's or a card's name isn't overwritten: with no readable checkpoint, a
   folder that lacks one of the six files and has anything in another is refused and left as it is. So
   is one with a card of over 1 MB.
+- Odd checkpoints go in `checkpoint-2`, and even ones in `checkpoint-1`. `sort` refuses a room whose
+  latest has been moved to the other file.
 - A room from the first release, whose tapes have 32 bytes for each goblin, can be resumed and listed.
   The first release refuses a room once a later one has saved both of its cards.
 - A tape's file is written over when the tape is reused, so it may have stale blocks past its end.

@@ -114,6 +114,12 @@ pub NoCheckpoint is Shown {
   }
 }
 
+pub data WrongCard { serial: Size }
+
+pub WrongCard is Shown {
+  fn text(self) -> LogLine { "checkpoint {@serial} belongs on the other card" }
+}
+
 pub fn cards() -> [CardState; 2] {
   [checkpoint.state_of(Hardware.read_card(0)), checkpoint.state_of(Hardware.read_card(1))]
 }
@@ -166,6 +172,10 @@ pub fn power_up(job: Job) -> Machine {
 
   saved = latest_checkpoint()
     else return Machine { ledger: Ledger.new(job), inputs: Inputs.new(job) }
+
+  if checkpoint.from_card(Hardware.read_card(saved.slot())) != saved {
+    fail WrongCard { serial: saved.serial }
+  }
 
   // A program that was killed may have punched this card without syncing it.
   hardware.sync_card(saved.slot())

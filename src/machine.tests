@@ -134,8 +134,15 @@ test "the only whole card isn't punched over, even if it's been moved to the oth
   saved = run_for(job, each(20, 30)).saved else panic("a checkpoint has been saved")
   Hardware.cards = [[], []]
   Hardware.cards[1 - saved.slot()] = saved.card()
-  run_until_punching(job) catch _ {}
+  expect run_until_punching(job) fails WrongCard { serial: saved.serial }
   expect latest_checkpoint() == saved
+}
+
+test "a sort is resumed from a card that's been copied over the other" {
+  job = Job { goblins: 75, memory: 8, seed: 3 }
+  saved = run_for(job, each(20, 30)).saved else panic("a checkpoint has been saved")
+  Hardware.cards = [saved.card(), saved.card()]
+  expect_sorted_in_the_end(job)
 }
 
 test "a checkpoint that couldn't be synced isn't used" {
