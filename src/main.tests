@@ -1,6 +1,7 @@
 // These tests run the real main on a simulated machine.
 import tasks
 import extra/tui
+import ./checkpoint
 import server/scenarios {
   HostProcess, main_host, start_command, CommandResult, check_all_or_nothing, check_concurrent,
   read_file, read_file_bytes, run_command, write_file,
@@ -96,6 +97,18 @@ test "damage is reported" with scenarios {
     for card in ["room/checkpoint-1", "room/checkpoint-2"] { write_file(card, "soup stain") }
     expect run_command(small_sort)
       == refused("the tapes have been written, but neither checkpoint can be read")
+  })
+}
+
+test "a card that no sort could have saved is reported, despite a good checksum" with scenarios {
+  with_tool(() => {
+    var forged = ledger.Ledger.new(Job { goblins: 9, memory: 4, seed: 1 })
+    forged.reels[ledger.census_drive].end = 10
+    _ = run_command(small_sort)
+    write_file("room/checkpoint-1", "")
+    write_file("room/checkpoint-2", checkpoint.following(none, forged).card())
+    expect run_command(each(small_sort, "sort room", "list room"))
+      == refused("checkpoint 1 is damaged: no sort could have saved it")
   })
 }
 
