@@ -41,6 +41,8 @@
 - A block with a good checksum is still damaged if its goblins are out of order or have no names, or if
   it disagrees with the ledger. A forgery that looks sound is reported where it first shows, which may
   be a later block, another tape or the roll call.
+- If the latest card has a good checksum, but says what no sort could have, the room is refused.
+  Emptying that card's file goes back to the previous one.
 - A `sort` that resumes begins by saving both cards again as new files, so it needs a little room on the disk
   even in a finished room.
 - A sort keeps every other command out of its room.

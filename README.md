@@ -89,8 +89,9 @@ The proofs are about calls that return. They don't say that a sort ends, or that
   a small sort, after repeated cuts, and after killing the built program again and again as it sorts a
   million.
 - **Damage** is checked for at run time. Each block has a checksum, and the sort also checks that its
-  goblins are in order and that it agrees with the ledger. Tests garble cards and blocks, and forge
-  blocks with good checksums. A card that's forged with a good checksum can still cause a panic.
+  goblins are in order and that it agrees with the ledger. A card's positions and run counts have to
+  fit the census and each other. Tests garble cards and blocks, forge both with good checksums, and
+  check that every card of a real sort is accepted.
 - That a tape has been read to its end is checked at run time, before it's reused.
 - **That the files survive** a simulated kill, power loss or failing disk is tested at each file
   operation of a small sort, with and without early syncs, and with one fault after another. That
@@ -106,7 +107,7 @@ The proofs are about calls that return. They don't say that a sort ends, or that
 | names, record, block, checkpoint | The formats of a name, a packed goblin, a tape block and a card |
 | polyphase, ledger | Run counts and tape positions |
 | machine, inputs, tape | The sort, a step at a time |
-| inspection | The checks on a block that the sort has read |
+| inspection | The checks on a card or a block that the sort has read |
 | runs, merge, fast_merge | Sorting a run, and the plain and fast merge loops |
 | hardware, folder, tape_file, early_sync | Tapes and cards, and the files that stand for them |
 | roll_call, listing | The final check, and the lines of a list |

@@ -1,6 +1,5 @@
 // A card with a good checksum may still say anything. These tests use a room's real files, since
 // the fake hardware would object to what such a card makes the machine do.
-import io
 import system { FakeDisk }
 import ./checkpoint { Checkpoint }
 import ./fakes { final_tape, plainly_sorted }

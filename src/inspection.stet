@@ -1,10 +1,47 @@
-// Checks that a block is one that the sort could have written. A checksum only catches accidents,
-// and the sort relies on all of this.
+// Checks that a card or a block is one that the sort could have written. A checksum only catches
+// accidents, and the sort relies on all of this.
 import ./block { Header }
-import ./ledger { Job, Ledger }
+import ./checkpoint { Checkpoint }
+import ./ledger { Job, Ledger, census_drive }
 import ./names
-import ./polyphase { Rank }
+import ./polyphase { Drive, Rank }
 import ./record { Width, all_in }
+
+// No sort comes near these, which leave room to count on. The second is in bytes.
+const max_serial = 1 << 32
+const max_tape_size = 1 << 53
+
+// Whether the sort can carry on from this checkpoint. If it only has the wrong place on a tape,
+// that shows in the blocks or the roll call.
+pub fn is_checkpoint(saved: Checkpoint) -> Bool {
+  tally = saved.ledger.tally
+  is_tally_in_stage = match saved.ledger.stage {
+    :counting | :dealing => tally.output_drive == census_drive and tally.output.total() == 0
+    :merging => tally.level > 0
+    :finished => tally.level == 0
+  }
+
+  // Each phase begins with a checkpoint.
+  saved.ledger.phase <= saved.serial <= max_serial
+    and is_tally_in_stage
+    and [0, 1, 2, 3].all(drive => does_reel_fit(saved.ledger, drive))
+}
+
+// Whether a tape's positions and its runs fit the census, and each other.
+fn does_reel_fit(ledger: Ledger, drive: Drive) -> Bool {
+  (reel, pile) = (ledger.reels[drive], ledger.tally.pile_on(drive))
+  most_blocks = min(ledger.job.blocks(), max_tape_size / ledger.job.shape().size())
+  if not (reel.start <= reel.end <= most_blocks) { return false }
+  if pile.total() > max(most_blocks, 1) { return false }
+
+  // A run that's being merged has been taken off its input's pile, and put on the output's.
+  if reel.is_in_run {
+    return ledger.stage is :merging and not ledger.is_output(drive) and ledger.tally.output.real > 0
+  }
+
+  has_census = drive == census_drive and ledger.stage is :counting | :dealing
+  reel.is_spent() or pile.real > 0 or has_census
+}
 
 // Whether the records are numbered as this block of the census should be, and all have names.
 pub fn is_census_block(job: Job, index: Size, records: [u8]) -> Bool {

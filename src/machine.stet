@@ -114,6 +114,14 @@ pub NoCheckpoint is Shown {
   }
 }
 
+pub data DamagedCard { serial: Size }
+
+pub DamagedCard is Shown {
+  fn text(self) -> LogLine {
+    "checkpoint {@serial} is damaged: no sort could have saved it"
+  }
+}
+
 pub data WrongCard { serial: Size }
 
 pub WrongCard is Shown {
@@ -142,6 +150,10 @@ pub fn latest_checkpoint() -> Checkpoint? {
   // The first checkpoint is saved before any tape is written, so no power cut leads to this.
   if latest is none and [0, 1, 2, 3].any(drive => not Hardware.is_blank(drive)) {
     fail NoCheckpoint {}
+  }
+
+  if latest is some(saved) and not inspection.is_checkpoint(saved) {
+    fail DamagedCard { serial: saved.serial }
   }
 
   latest

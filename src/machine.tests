@@ -13,6 +13,7 @@ fn run_to_end(edit machine: Machine) {
   while not machine.is_finished() {
     _ = machine.step()
     expect machine.goblins_stored() <= machine.ledger.job.memory
+    if machine.half_punched is some(next) { expect inspection.is_checkpoint(next) }
   }
 }
 
