@@ -1,6 +1,6 @@
 import ./fakes { FakeHardware }
 import ./hardware { Hardware }
-import ./ledger { Job }
+import ./ledger { Job, Ledger, Reel }
 
 with Hardware = FakeHardware {}
 
@@ -45,4 +45,28 @@ test "the room is centered on a large screen, and a small one says what it needs
   shown = room.enter(job, 0)
   expect picture(shown, (100, 30)).lines()[3].starts_with("{" ".repeat(11)}GOBLIN")
   expect picture(shown, each((79, 24), (80, 23))).starts_with("The room needs 80 by 24.")
+}
+
+// Hardware whose tapes are only on the ledger.
+type CardsOnly {}
+
+CardsOnly is Hardware {
+  forward is_blank, write_block, sync_tapes, read_card, punch_card, sync_card, wipe_card
+
+  fn read_block(self, _drive: Drive, _index: Size, edit _bytes: [u8]) -> Bool { false }
+}
+
+// A room that has dealt this many runs, each of four blocks.
+fn having_dealt(runs: Int) -> Room {
+  var dealt = Ledger { ..Ledger.new(Job { ..job, goblins: 16 * runs }), stage: :dealing }
+  dealt.reels[3] = Reel { start: 4 * runs, end: 4 * runs }
+  for _ in 0..runs { dealt.reels[dealt.tally.deal()].end += 4 }
+  Hardware.cards[1] = checkpoint.following(none, dealt).card()
+  with Hardware = CardsOnly {} { room.enter(dealt.job, 0) }
+}
+
+test "a card's run counts aren't cut short by the next tape's" {
+  lines = picture(having_dealt(125_000)).lines().map(line => copy line)
+  expect lines[card_row + 2].trim_end()
+    == " No. 1 latest       A 220976: …    B 178540: …    C 100484: …    D 500000: 0+0"
 }
