@@ -70,3 +70,35 @@ test "a card's run counts aren't cut short by the next tape's" {
   expect lines[card_row + 2].trim_end()
     == " No. 1 latest       A 220976: …    B 178540: …    C 100484: …    D 500000: 0+0"
 }
+
+fn numbers_in(text: Str) -> List<Int> {
+  text.replace(",", "").split_in(not_digits).filter_map(word => word.to_int())
+}
+
+const not_digits = ascii_set_where(c => c is not '0'..='9')
+
+fn counts_in(shown: Ledger) -> List<Int> {
+  piles = [0, 1, 2, 3].map(drive => shown.tally.pile_on(drive))
+  piles.flat_map(pile => [pile.real, pile.dummies]) + shown.heads()
+}
+
+test "however large the sort, each number that's drawn is drawn whole" {
+  var shown = having_dealt(3.pow(each(1..=14)))
+  while shown.machine?.ledger.stage != :merging { shown.run_for(100ms) }
+  running = shown.machine else panic("the power is on")
+  saved = shown.latest_card() else panic("a checkpoint has been saved")
+
+  // Only ASCII can part two numbers.
+  lines = picture(shown).lines().map(line => {
+    line.char_list().map(c => if Int(c) < 128 { "{c}" } else { " " }).join("")
+  })
+
+  for (row, numbers) in [
+    (cabinet_row + 6, counts_in(running.ledger)),
+    (card_row + 1 + saved.slot(), counts_in(saved.ledger) + [saved.serial]),
+    (teletype_row + 1, numbers_in(shown.teletype[1])),
+  ] {
+    drawn = numbers_in(lines[row])
+    expect drawn.size >= 3 and drawn.filter(number => not numbers.has(number)) == []
+  }
+}
