@@ -49,4 +49,5 @@
 - `list` checks the tape as it prints, so a damaged one gives part of a list and then an error.
 - The animation needs a terminal. Its bar charts read the tapes once, on entering, apart from the
   machine and its memory.
+- On the screen, a count that doesn't fit is left out, and "…" marks the place.
 - The exit code is 2 for a wrong command line, and 1 for any other failure.

@@ -44,6 +44,14 @@ fn centered(text: Str, width: Size, fill: Str) -> Text {
   "{fill.repeat(spare / 2)}{text}{fill.repeat(spare - spare / 2)}"
 }
 
+// Ends text that's too long with an ellipsis. It's never cut in a number, which would give another.
+fn fitted(text: Str, width: Size) -> Text {
+  if text.size <= width { return text }
+  kept = text.first_bytes(width - 1)
+  last = kept.bytes.find_last_where(c => not c.is_digit() and c != ',') else return "…"
+  "{kept[..last + 1]}…"
+}
+
 pub fn draw(room: Room, edit screen: Frame) {
   if screen.columns < columns or screen.rows < rows {
     screen.put(0, 0, "The room needs {columns} by {rows}.", Style {})
@@ -119,15 +127,17 @@ fn draw_cabinet(room: Room, drive: Drive, edit frame: Frame) {
 
   frame.put(left, cabinet_row + 5, "│   ╰──   ──╯   │", case)
   frame.put(left + 7, cabinet_row + 5, "▟█▙", ink(if is_active { shown.color } else { shadow }))
-  frame.put(left, cabinet_row + 6, "╰{centered(runs_label(room, drive), inside, "─")}╯", case)
+  label = fitted(runs_label(room, drive), inside)
+  spaced = if 0 < label.size <= inside - 2 { " {label} " } else { label }
+  frame.put(left, cabinet_row + 6, "╰{centered(spaced, inside, "─")}╯", case)
 }
 
 fn runs_label(room: Room, drive: Drive) -> Text {
   running = room.machine else return ""
   if running.ledger.stage is :counting { return "" }
   pile = running.ledger.tally.pile_on(drive)
-  if pile.dummies > 0 { return " {pile.real} + {pile.dummies} dummy " }
-  if pile.real > 0 { " {pile.real.with_noun("run", "runs")} " } else { "" }
+  if pile.dummies > 0 { return "{pile.real} + {pile.dummies} dummy" }
+  if pile.real > 0 { pile.real.with_noun("run", "runs") } else { "" }
 }
 
 const switch_up = [" ▄█████▄ ", " ▀▀███▀▀ ", "   ▐█▌   ", "   ▐ ▌   ", "   ▐ ▌   "]
@@ -254,14 +264,15 @@ fn draw_checkpoint(saved: Checkpoint, is_latest: Bool, row: Int, edit frame: Fra
   frame.put(1, row, "No. {saved.serial} {if is_latest { "latest" } else { "previous" }}", style)
   for drive, head in saved.ledger.heads() {
     pile = saved.ledger.tally.pile_on(drive)
-    frame.put(19 + 15 * drive, row, " {letter(drive)} {head}: {pile.real}+{pile.dummies}", style)
+    entry = fitted("{letter(drive)} {head}: {pile.real}+{pile.dummies}", 14)
+    frame.put(20 + 15 * drive, row, entry, style)
   }
 }
 
 fn draw_teletype(room: Room, edit frame: Frame) {
   paper = ink(:numbered(236), :numbered(187))
   for row in 0..teletype_lines {
-    line = room.teletype.get(row) else ""
+    line = fitted(room.teletype.get(row) else "", columns - 1)
     frame.put(0, teletype_row + row, " {line}".pad_end(columns), paper)
   }
 }
