@@ -87,6 +87,22 @@ test "there's no list until a sort has finished" with scenarios {
   })
 }
 
+fn remove_file(path: Str) {
+  main_host().edit_disk(disk => _ = disk.files.swap_remove(path))
+}
+
+test "a finished room that has lost its previous card isn't called unfinished" with scenarios {
+  with_tool(() => {
+    _ = run_command(small_sort)
+    cards = ["room/checkpoint-1", "room/checkpoint-2"]
+    previous = cards.min_by(
+      card => checkpoint.from_card(read_file_bytes(card) else [])?.serial else 0
+    ) else panic("there are two")
+    remove_file(previous)
+    expect run_command("list room") == refused("\"{previous}\": no such file or folder")
+  })
+}
+
 test "damage is reported" with scenarios {
   with_tool(() => {
     _ = run_command(small_sort)
