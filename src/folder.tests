@@ -164,3 +164,11 @@ test "with no whole card, a sort only starts where a sort may have left all that
   expect has_started == may_start
   expect has_started or Fs.files == files
 }
+
+test "whichever files a used room has lost, a reader is told of one" {
+  with Hardware = open_to_sort("room") { _ = run_until_punching(0) }
+  lost = file_names.filter(_ => each(false, true)).map(name => "room/{name}")
+  if lost.is_empty() or lost.size == file_names.size { return }
+  for path in lost { _ = Fs.files.swap_remove(path) }
+  expect open_to_read("room") fails io.Error { reason: :missing, .. }
+}
