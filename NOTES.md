@@ -46,6 +46,7 @@
 - A `sort` that resumes begins by saving both cards again as new files, so it needs a little room on the disk
   even in a finished room.
 - A sort keeps every other command out of its room.
+- `list` needs all six of a room's files, and names one that's missing. `sort` makes it again, empty.
 - `list` checks the tape as it prints, so a damaged one gives part of a list and then an error.
 - The animation needs a terminal. Its bar charts read the tapes once, on entering, apart from the
   machine and its memory.

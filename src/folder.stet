@@ -77,14 +77,12 @@ fn first_written(room: io.Folder) -> Text? {
   none
 }
 
-// Returns none if the room hasn't been set up. Its cards are the last files to be created.
+// Returns none if nothing has been written in the room, which may not have all its files yet.
 pub fn open_to_read(path: Path) -> Folder? {
   room = io.Folder.open_to_read(path) catch io.Error { reason: :missing, .. } { return none }
   lock = room.lock(wait: 0s, shared: true) catch io.Error { reason: :busy, .. } { fail InUse {} }
-  cards = card_names.map(name => room.open(name)) catch io.Error { reason: :missing, .. } {
-    return none
-  }
-
+  if first_written(room) is none { return none }
+  cards = card_names.map(name => room.open(name))
   tapes = tape_names.map(name => TapeFile.new(room.open(name)))
   Folder { room, tapes, cards, lock }
 }
