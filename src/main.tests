@@ -258,6 +258,19 @@ test "the animation says so if there's no terminal" with scenarios {
   })
 }
 
+test "it says the same if only its input or its output isn't the terminal" with scenarios {
+  with_tool(() => {
+    visit = if each(false, true) {
+      start_command("sort room", has_piped_output: true, has_terminal: true)
+    } else {
+      start_command("sort room", piped_input: "q", has_terminal: true)
+    }
+
+    expect visit.wait_for_exit(1s) == 1
+    expect (visit.terminal_output() + visit.stderr()).contains("the animation needs a terminal")
+  })
+}
+
 // The first release made these rooms, and was killed at a different stage in all but one.
 const old_rooms = embed "old-rooms/"
 
