@@ -48,7 +48,7 @@
 - A sort keeps every other command out of its room.
 - `list` needs all six of a room's files, and names one that's missing. `sort` makes it again, empty.
 - `list` checks the tape as it prints, so a damaged one gives part of a list and then an error.
-- The animation needs a terminal. Its bar charts read the tapes once, on entering, apart from the
-  machine and its memory.
+- The animation needs a terminal for its input and its output. Its bar charts read the tapes once, on
+  entering, apart from the machine and its memory.
 - On the screen, a count that doesn't fit is left out, and "…" marks the place.
 - The exit code is 2 for a wrong command line, and 1 for any other failure.

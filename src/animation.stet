@@ -16,7 +16,10 @@ pub Breakdown is Shown {
   fn text(self) -> LogLine { @message }
 }
 
+const no_terminal = Breakdown { message: "the animation needs a terminal, so try --no-animation" }
+
 pub fn sort(job: Job, power_cuts: Size) {
+  if not Terminal.is_terminal(:input) { fail no_terminal }
   var visited = room.enter(job, power_cuts), breakdown: Breakdown? = none
   options = ui.Options { uses_mouse: false }
   (_, received) = terminal.full_screen(5s, screen => with ScreenIo = screen.io() {
@@ -31,7 +34,7 @@ pub fn sort(job: Job, power_cuts: Size) {
       ui.canvas((edit frame) => view.draw(visited, edit frame))
     })
   }) catch terminal.NoTerminal(_) {
-    fail Breakdown { message: "the animation needs a terminal, so try --no-animation" }
+    fail no_terminal
   }
 
   // This takes effect when main returns.
