@@ -8,7 +8,9 @@
   a folder, so killing the program, or a real power cut, is one more way to throw the switch.
 - **Is working memory only the sorting machine's?** It's taken to be. The file that stands for each
   tape is read and written through a buffer of 64 KB, which counts as part of the drive: the machine
-  still gets one block at a time. The roll call has six sheets of about 2,000 goblins in hand.
+  still gets one block at a time. The roll call has six sheets of about 2,000 goblins in hand. So the
+  whole program holds some 40,000 goblins, whatever the census's size. If "a few thousand" is meant
+  of the whole program, the buffers and the sheets have to shrink, which would make it slower.
 
 ## Rules that must always hold
 1. However often the power fails, the final tape is in order and holds every goblin exactly once.
@@ -30,9 +32,9 @@
   that disagree with it are refused.
 - A room whose tapes have been written, but which has no readable checkpoint, is refused and left as
   it is.
-- A file that only has a tape's or a card's name isn't overwritten: with no readable checkpoint, a
-  folder that lacks one of the six files and has anything in another is refused and left as it is. So
-  is one with a card of over 1 MB.
+- A folder with no readable checkpoint is also refused and left as it is if it lacks one of a room's
+  six files and has anything in another, which may be someone's own.
+- `sort` refuses a folder in which a card's file is over 1 MB.
 - Odd checkpoints go in `checkpoint-2`, and even ones in `checkpoint-1`. `sort` refuses a room whose
   latest has been moved to the other file.
 - A room from the first release, whose tapes have 32 bytes for each goblin, can be resumed and listed.
@@ -43,8 +45,8 @@
   be a later block, another tape or the roll call.
 - If the latest card has a good checksum, but says what no sort could have, the room is refused.
   Emptying that card's file goes back to the previous one.
-- A `sort` that resumes begins by saving both cards again as new files, so it needs a little room on the disk
-  even in a finished room.
+- A `sort` that resumes begins by saving both cards again as new files, so it needs a little room on
+  the disk even in a finished room. `list` needs none.
 - A sort keeps every other command out of its room.
 - `list` needs all six of a room's files, and names one that's missing. `sort` makes it again, empty.
 - `list` checks the tape as it prints, so a damaged one gives part of a list and then an error.

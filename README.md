@@ -68,8 +68,10 @@ The proofs are about calls that return. They don't say that a sort ends, or that
   checkpoint's tape positions, or its card. The tapes are synced before a card is begun, and the card
   is synced before it counts as the latest. A card isn't finished until the early syncs have been
   asked whether any failed.
-- **Power-up takes the newest whole card,** and only starts afresh if every tape is blank. A card
-  that's cut short at any byte is rejected in favour of the previous one.
+- **Power-up only resumes from the newest whole card,** and only if that's in the slot that the
+  machine will spare. It only starts afresh if every tape is blank. A card that's cut short at any
+  byte is rejected in favour of the previous one. That power-up never refuses a sound room is only
+  tested.
 - **A card, a block and a record each read back as they were written.** No bytes on a tape can crash
   the check of a block's checksum and header.
 - **A tape's file is only given the bytes that were written, each in its place.** Each is written or
@@ -90,12 +92,13 @@ The proofs are about calls that return. They don't say that a sort ends, or that
   million.
 - **Damage** is checked for at run time. Each block has a checksum, and the sort also checks that its
   goblins are in order and that it agrees with the ledger. A card's positions and run counts have to
-  fit the census and each other. Tests garble cards and blocks, forge both with good checksums, and
-  check that every card of a real sort is accepted.
+  fit the census and each other. Tests garble cards and blocks, and forge both with good checksums.
 - That a tape has been read to its end is checked at run time, before it's reused.
 - **That the files survive** a simulated kill, power loss or failing disk is tested at each file
   operation of a small sort, with and without early syncs, and with one fault after another. That
-  includes a card whose sync failed, whether or not the disk got it. Reading a tape's file is only tested.
+  includes a card whose sync failed, whether or not the disk got it.
+- Reading a tape's file is only tested, and so is opening a room: that it spares someone's own files,
+  and that the checkpoint which it finds is the one on the disk.
 - That `list` prints the lines of just those goblins who passed the roll call is only tested. A script
   checks that the built program prints what the first release did, byte for byte.
 - Tapes in the first release's format, and the animation, are only tested.
