@@ -1,16 +1,9 @@
 # Notes
 
 ## Open questions about the spec
-- **Where does the census come from?** The spec only speaks of made-up goblins, so the program makes
-  them up from a seed, and doesn't read a census of the user's. They're first written on the fourth
-  tape, which is then reused, so that there are only ever four tapes.
-- **Does the room outlive the program?** The spec doesn't say. The tapes and checkpoints are files in
-  a folder, so killing the program, or a real power cut, is one more way to throw the switch.
-- **Is working memory only the sorting machine's?** It's taken to be. The file that stands for each
-  tape is read and written through a buffer of 64 KB, which counts as part of the drive: the machine
-  still gets one block at a time. The roll call has six sheets of about 2,000 goblins in hand. So the
-  whole program holds some 40,000 goblins, whatever the census's size. If "a few thousand" is meant
-  of the whole program, the buffers and the sheets have to shrink, which would make it slower.
+- **Should `--census` be allowed to name a file that's gone,** once the whole census is on tape? It's
+  refused, like any file that can't be read, since there are no bytes to check against the room's.
+  Leave `--census` out to resume without the file.
 
 ## Rules that must always hold
 1. However often the power fails, the final tape is in order and holds every goblin exactly once.
@@ -18,11 +11,20 @@
 3. A checkpoint that was torn while it was being written is rejected, and the previous one is used.
 4. Runs are dealt in generalised Fibonacci proportions, padded with dummies, so that each phase
    empties an input and the last one leaves a single run.
-5. Working memory holds a few thousand goblins at most, and tapes are only read in sequence.
+5. Working memory holds a few thousand goblins at most, and tapes are only read in sequence. Working
+   memory is the sorting machine's alone. The program's other buffers never grow with the census,
+   and the sort gains nothing from them.
 6. A damaged tape is reported. It's never passed off as a sorted census.
+7. However often the power fails, a sort of the user's own census that succeeds lists just the lines
+   of the file, in order, each as often as the file had it, and never a mix of two versions.
+8. The user's file is never changed.
+
+Rules 1 to 6 hold for a made-up census and the user's own alike.
 
 ## Other rules
-- Goblins are sorted by name, and namesakes by their census number.
+- Made-up goblins are sorted by name, and namesakes by their census number.
+- The tapes and checkpoints are files in a folder, so killing the program, or a real power cut, is
+  one more way to throw the switch.
 - Working memory is four blocks, so `--memory` is a multiple of 4, and at most 4,096. It doesn't count
   the block that's passing a head, or the scratch space for sorting one run.
 - A checkpoint is saved about six times for each census's worth of blocks written, even in the middle
@@ -54,3 +56,19 @@
   entering, apart from the machine and its memory.
 - On the screen, a count that doesn't fit is left out, and "…" marks the place.
 - The exit code is 2 for a wrong command line, and 1 for any other failure.
+
+## Other rules for a census of the user's own
+- The whole file is checked before the room is touched, so a bad file is reported as bad even if the
+  room has another sort.
+- The control characters are U+0000 to U+001F and U+007F to U+009F. A CR only ends a line if an LF
+  follows it. An empty file, or one that begins with an empty line, is bad at line 1.
+- `--by name` is the usual order. If `--by` is left out, a room keeps the order that it has.
+- `--goblins` or `--seed` in a file's room, and `--census` in a made-up one, are another sort.
+- A file that's one of the room's own six, by any name, is refused.
+- No checkpoint relies on a line from a changed file. So after "changed while it was being read",
+  putting the first version back lets the sort resume.
+- The gremlin is the one that a made-up census has with seed 1.
+- A forged line that's well formed and in order only shows at the end of the roll call, so `list`
+  prints it, and then fails.
+- A bar's height is its goblin's rank among all those on the chart, so bars may shift as tapes are
+  written. A name that doesn't fit ends in "…".
