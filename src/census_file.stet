@@ -1,0 +1,138 @@
+// Reads the file that has the user's own census, a piece at a time.
+import io
+import sha256 { Sha256 }
+import system { Disk }
+import ./fingerprint { Fingerprint }
+import ./goblin
+import ./own_goblin { Flaw, max_line_size }
+
+const byte_order_mark = "\u{feff}"
+
+// A line that hasn't ended within this many bytes is too long.
+const line_reach = max_line_size + "\r\n".size
+
+const usual_piece_size = 64 * 1024
+
+pub type LineSize = Int where 0 <= it <= max_line_size
+
+// What a room remembers of a file. `digest` is the SHA-256 of its bytes.
+pub data Contents { longest_line: LineSize, digest: [u8; 32], fingerprint: Fingerprint }
+
+pub type BadFile = heading | line(number: Size, Flaw)
+
+pub BadFile is Shown {
+  fn text(self) -> LogLine {
+    match self {
+      :heading => "line 1 of the census: it isn't the heading that `census` prints"
+      :line(number, flaw) => "line {number} of the census: {flaw}"
+    }
+  }
+}
+
+pub data Changed {}
+
+pub Changed is Shown {
+  fn text(self) -> LogLine { "the census changed while it was being read" }
+}
+
+// A place in the file. `hash` has had all that's been read, which ends with `buffer`. `lines` and
+// `goblins` count those that come before `buffer[at..]`.
+type Cursor {
+  piece_size: Size,
+  hash: Sha256 = Sha256.new(),
+  buffer: List<u8> = [],
+  at: Size = 0,
+  has_ended: Bool = false,
+  lines: Size = 0,
+  goblins: Size = 0,
+}
+
+// This reads as a tape's file does, without a wait.
+fn Cursor.read_piece(edit self, file: io.File) {
+  @buffer.remove_range(0, @at)
+  @at = 0
+  kept = @buffer.size
+  @buffer.grow_by(@piece_size, 0)
+  match Disk.read_at(file.handle, @hash.size(), edit @buffer[kept..]) {
+    :ok(size) => {
+      @buffer.truncate(kept + size)
+      @hash.add(@buffer[kept..])
+      @has_ended = size == 0
+    }
+    :failed(reason) => {
+      @buffer.truncate(kept)
+      fail file.error(reason)
+    }
+  }
+}
+
+// Passes the next line, and returns where it is in the buffer, without its ending. One that's too
+// long may be cut short, but is still too long.
+fn Cursor.pass_line(edit self, file: io.File) -> (Size, Size)? {
+  while @buffer.size - @at < line_reach and not @has_ended { @read_piece(file) }
+  start = @at
+  ahead = @buffer[start..].first_items(line_reach)
+  if ahead.is_empty() { return none }
+  (line, after) = ahead.cut('\n')
+  @at += line.size + Int(after is not none)
+  @lines += 1
+  (start, start + line.size - Int(after is not none and line.ends_with("\r")))
+}
+
+fn Cursor.after_heading(file: io.File, piece_size: Size) -> Cursor {
+  var cursor = Cursor { piece_size }
+  (start, end) = cursor.pass_line(file) else fail BadFile.heading
+  first = cursor.buffer[start..end]
+  if (first.strip_prefix(byte_order_mark) else first) != goblin.heading.trim_end().bytes {
+    fail BadFile.heading
+  }
+
+  cursor
+}
+
+// Gives `use` each goblin's place and line, up to the end of the file or the place `until`.
+fn Cursor.read_goblins<E>(edit self, file: io.File, until: Size, use: fn(u64, [u8]) fails E) {
+  while @goblins < until {
+    (start, end) = @pass_line(file) else return
+    line = @buffer[start..end]
+    if line.is_empty() { continue }
+    if own_goblin.find_flaw(line) is some(flaw) { fail BadFile.line(@lines, flaw) }
+    use(u64(@goblins), line)
+    @goblins += 1
+  }
+}
+
+// A file that has been read through, and found to be a census.
+pub type CensusFile {
+  file: io.File,
+  pub readonly stat: system.Stat,
+  pub readonly goblins: Size,
+  pub readonly contents: Contents,
+}
+
+pub fn open(path: Path, piece_size: Size = usual_piece_size) -> CensusFile {
+  file = io.open(path)
+  stat = file.stat()
+  if stat.kind is not :file { fail file.error(:not_file) }
+
+  // Only the file's size and time can tell of a change to a part that hasn't been read yet. A line
+  // that was torn by such a change isn't the one to blame.
+  (goblins, contents) = survey(file, piece_size) catch BadFile(bad) {
+    if file.stat() != stat { fail Changed {} }
+    fail bad
+  }
+
+  if file.stat() != stat { fail Changed {} }
+  CensusFile { file, stat, goblins, contents }
+}
+
+fn survey(file: io.File, piece_size: Size) -> (Size, Contents) {
+  var cursor = Cursor.after_heading(file, piece_size)
+  var longest_line: LineSize = 0, fingerprint = Fingerprint {}
+  cursor.read_goblins(file, Size.largest(), (place, line) => {
+    longest_line = max(longest_line, line.size)
+    fingerprint.add(place, line)
+  })
+
+  (cursor.goblins, Contents { longest_line, digest: cursor.hash.digest(), fingerprint })
+}

@@ -1,0 +1,55 @@
+import system { FakeDisk }
+
+with Fs, Disk, FileInfo, FileControl = FakeDisk.new()
+
+const heading = goblin.heading.trim_end()
+const snag = "Snag\t10\tBogwater\tlurker\t30\t12\t5"
+const longest = "Gr{"u".repeat(174)}b\t3\tRatchet\ttinker\t1\t7\t1"
+
+fn opened(bytes: [u8], piece_size: Size = usual_piece_size) -> CensusFile {
+  Disk.write_file("census", bytes)
+  open("census", piece_size)
+}
+
+fn fingerprint_of(lines: [Str]) -> Fingerprint {
+  var sum = Fingerprint {}
+  for place, line in reverse lines { sum.add(u64(place), line) }
+  sum
+}
+
+test "the endings, a byte order mark and empty lines are no part of the goblins" {
+  (mark, ending, gap) = (each("", byte_order_mark), each("\n", "\r\n"), each("", "\n\r\n"))
+  lines = [snag, longest, byte_order_mark + snag, snag, longest].first_items(each(0, 1, 5))
+  text = mark + heading + lines.map(line => ending + gap + line).join("") + each("", ending + gap)
+  census = opened(text, piece_size: each(1, 7, 4096))
+  expect census.goblins == lines.size
+  expect census.contents == Contents {
+    longest_line: lines.map(line => line.size).max() else 0,
+    digest: sha256.sha256(text),
+    fingerprint: fingerprint_of(lines.map(line => line[..])),
+  }
+}
+
+test "the first line has to be just the heading" {
+  first = each("", "\n" + heading, snag, heading + "\t", heading + "\r", heading.upper_ascii())
+  expect opened(each("", byte_order_mark) + first) fails :heading
+  expect opened(byte_order_mark.repeat(2) + heading) fails :heading
+}
+
+test "the first bad line is named, counting the empty ones" {
+  start = "{heading}\n{snag}\r\n\r\n\n"
+  expect longest.size == 200
+  expect opened(start + "Muck\t4\nMuck\n") fails :line(5, :field_count(2))
+  expect opened(start + " \n") fails :line(5, :field_count(1))
+  expect opened(start + snag + each("\r", "\r\r\n")) fails :line(5, :not_digits(:shinies))
+  expect opened(
+    start + longest + each("1", "1\n", "1\r\n", "\r", "\r\r\n", "1".repeat(99_999))
+  ) fails :line(5, :too_long)
+}
+
+test "only a regular file is read" {
+  io.make_folders("folder")
+  expect open("folder") fails io.Error { reason: :not_file, .. }
+  expect open("/dev/null") fails io.Error { reason: :not_file, .. }
+  expect open("missing") fails io.Error { reason: :missing, .. }
+}
