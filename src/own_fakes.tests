@@ -1,0 +1,45 @@
+// Censuses of a user's own, and a plain sort of them that shares no code with the machine's.
+import random
+import ./own_goblin { Column }
+
+const texts = ["Snag", "Snagg", "Sna", "agg", "Élbow", "Zog the 2nd", "小鬼", "10", "9", " "]
+const numbers = ["0", "00", "7", "007", "9", "10", "100", "999999999999999999"]
+
+// These are full of ties, prefixes and leading zeros, and some lines are repeated.
+pub fn awkward_lines(count: Size, seed: u64) -> List<Text> {
+  var rng = random.new(seed), lines = List<Text>()
+  for _ in 0..count {
+    if rng.below(8) == 0 and rng.choice(lines) is some(twin) {
+      lines.push(copy twin)
+      continue
+    }
+
+    fields = [true, false, true, true, false, false, false].map(is_text => {
+      if is_text { texts[rng.below(texts.size)] } else { numbers[rng.below(numbers.size)] }
+    })
+
+    lines.push(fields.join("\t"))
+  }
+
+  lines
+}
+
+// The sort is stable, so goblins that tie stay as they were in the file.
+pub fn plainly_sorted(lines: [Text], order: Column) -> List<Text> {
+  lines.sorted_by(line => {
+    fields = line.split('\t').map(field => copy field)
+    (text, value) = match order {
+      :name => (fields[0], 0)
+      :number => ("", value_of(fields[1]))
+      :clan => (fields[2], 0)
+      :trade => (fields[3], 0)
+      :age => ("", value_of(fields[4]))
+      :teeth => ("", value_of(fields[5]))
+      :shinies => ("", value_of(fields[6]))
+    }
+
+    (text, value, fields[0], value_of(fields[1]))
+  })
+}
+
+fn value_of(digits: Str) -> Int { digits.to_int() else panic("it's a number") }

@@ -1,0 +1,89 @@
+// One of the user's own goblins, as it's kept on tape and in working memory.
+//
+//   8 bytes    its place in the file, little-endian
+//   the rest   its line, padded with zeros to the size of the census's longest
+import ./own_goblin { Column, Key, max_line_size }
+
+const place_size = 8
+
+// How many bytes each record of a census has.
+pub type RecordSize = Int where place_size <= it <= max_size
+
+pub const max_size = place_size + max_line_size
+
+pub fn size_for(longest_line: Size) -> RecordSize { place_size + longest_line }
+
+pub fn add(place: u64, line: [u8], size: RecordSize, edit records: List<u8>) {
+  require size_for(line.size) <= size
+
+  records.put_le64(place)
+  records.extend(line)
+  records.grow_by(size - size_for(line.size), 0)
+}
+
+pub fn place_in(record: [u8]) -> u64 { record.load_le64(0) }
+
+pub fn line_in(record: [u8]) -> [u8] { record[place_size..].cut(0).0 }
+
+pub fn is_sound(record: [u8]) -> Bool { own_goblin.find_flaw(line_in(record)) is none }
+
+pub fn key_of(record: [u8], order: Column) -> Key {
+  own_goblin.key(line_in(record), place_in(record), order)
+}
+
+// Whether the records are all goblins, and are strictly in order.
+pub fn is_run(records: [u8], size: RecordSize, order: Column) -> Bool {
+  var last: Key? = none
+  for record in records.chunks(size) {
+    next = key_of(record, order)
+    if not is_sound(record) or (last is some(previous) and previous >= next) { return false }
+    last = next
+  }
+
+  true
+}
+
+// Sorts a memoryful of the census into a run.
+pub fn sorted(records: [u8], size: RecordSize, order: Column) -> List<u8> {
+  records.chunks(size).list().sorted_by(record => key_of(record, order)).join([])
+}
+
+// Adds up to `room` records from the fronts of three runs to `output`, in order, and returns how
+// many it took from each. Like the merge of made-up goblins, it stops as soon as it empties one.
+pub fn merge(
+  inputs: [[u8]; 3],
+  size: RecordSize,
+  order: Column,
+  room: Size,
+  edit output: List<u8>,
+) -> [Size; 3] {
+  var taken: [Size; 3] = [0; 3], fronts: [Key?; 3] = [none; 3]
+  for rank, input in inputs {
+    if not input.is_empty() { fronts[rank] = key_of(input[..size], order) }
+  }
+
+  for _ in 0..room {
+    rank = lowest(fronts)
+    rest = inputs[rank][taken[rank] * size..]
+    output.extend(rest[..size])
+    taken[rank] += 1
+    if rest.size == size { break }
+    fronts[rank] = key_of(rest[size..][..size], order)
+  }
+
+  taken
+}
+
+fn lowest(keys: [Key?; 3]) -> Int {
+  if leads(keys[0], keys[1]) and leads(keys[0], keys[2]) {
+    0
+  } else if leads(keys[1], keys[2]) {
+    1
+  } else {
+    2
+  }
+}
+
+fn leads(one: Key?, other: Key?) -> Bool {
+  one is some(key) and (other is not some(rival) or key <= rival)
+}
