@@ -1,10 +1,12 @@
-// Reads the file that has the user's own census, a piece at a time.
+// Reads the file that has the user's own census, a piece at a time. It's read once to be checked,
+// and again as the machine writes it on tape.
 import io
 import sha256 { Sha256 }
 import system { Disk }
 import ./fingerprint { Fingerprint }
 import ./goblin
 import ./own_goblin { Flaw, max_line_size }
+import ./own_record { RecordSize }
 
 const byte_order_mark = "\u{feff}"
 
@@ -35,9 +37,36 @@ pub Changed is Shown {
   fn text(self) -> LogLine { "the census changed while it was being read" }
 }
 
-// A place in the file. `hash` has had all that's been read, which ends with `buffer`. `lines` and
-// `goblins` count those that come before `buffer[at..]`.
+pub data NoFile {}
+
+pub NoFile is Shown {
+  fn text(self) -> LogLine {
+    "the census isn't all on tape yet, so resuming needs --census again"
+  }
+}
+
+// Where the machine gets the user's own goblins from.
+pub port Source {
+  // Returns the records of `count` goblins, from place `first` on.
+  records(first: Size, count: Size, size: RecordSize) -> List<u8> fails io.Error | Changed | NoFile
+    guarded claim if succeeds { result.size == count * size }
+
+  // Fails unless the goblins that were last given for each place are those that the file first had.
+  confirm() fails io.Error | Changed | NoFile
+}
+
+default Source = NoFile {}
+
+pub NoFile is Source {
+  fn records(self, _first: Size, _count: Size, _size: RecordSize) -> List<u8> { fail NoFile {} }
+
+  fn confirm(self) { fail NoFile {} }
+}
+
+// A place in a file of `file_size` bytes. `hash` has had all that's been read, which ends with
+// `buffer`. `lines` and `goblins` count those that come before `buffer[at..]`.
 type Cursor {
+  file_size: Size,
   piece_size: Size,
   hash: Sha256 = Sha256.new(),
   buffer: List<u8> = [],
@@ -58,6 +87,7 @@ fn Cursor.read_piece(edit self, file: io.File) {
       @buffer.truncate(kept + size)
       @hash.add(@buffer[kept..])
       @has_ended = size == 0
+      if @hash.size() > @file_size { fail Changed {} }
     }
     :failed(reason) => {
       @buffer.truncate(kept)
@@ -80,7 +110,7 @@ fn Cursor.pass_line(edit self, file: io.File) -> (Size, Size)? {
 }
 
 fn Cursor.after_heading(file: io.File, piece_size: Size) -> Cursor {
-  var cursor = Cursor { piece_size }
+  var cursor = Cursor { file_size: file.size(), piece_size }
   (start, end) = cursor.pass_line(file) else fail BadFile.heading
   first = cursor.buffer[start..end]
   if (first.strip_prefix(byte_order_mark) else first) != goblin.heading.trim_end().bytes {
@@ -102,12 +132,16 @@ fn Cursor.read_goblins<E>(edit self, file: io.File, until: Size, use: fn(u64, [u
   }
 }
 
-// A file that has been read through, and found to be a census.
+// A file that has been read through, and found to be a census. `cursor` is where the second reading
+// has got to. After a power cut, it goes back to where it was last confirmed, or else to the start.
 pub type CensusFile {
   file: io.File,
   pub readonly stat: system.Stat,
   pub readonly goblins: Size,
   pub readonly contents: Contents,
+  start: Cursor,
+  confirmed: Cursor,
+  cursor: Cursor,
 }
 
 pub fn open(path: Path, piece_size: Size = usual_piece_size) -> CensusFile {
@@ -117,22 +151,55 @@ pub fn open(path: Path, piece_size: Size = usual_piece_size) -> CensusFile {
 
   // Only the file's size and time can tell of a change to a part that hasn't been read yet. A line
   // that was torn by such a change isn't the one to blame.
-  (goblins, contents) = survey(file, piece_size) catch BadFile(bad) {
+  (start, goblins, contents) = survey(file, piece_size) catch BadFile(bad) {
     if file.stat() != stat { fail Changed {} }
     fail bad
   }
 
   if file.stat() != stat { fail Changed {} }
-  CensusFile { file, stat, goblins, contents }
+  CensusFile { file, stat, goblins, contents, start, confirmed: start, cursor: start }
 }
 
-fn survey(file: io.File, piece_size: Size) -> (Size, Contents) {
-  var cursor = Cursor.after_heading(file, piece_size)
-  var longest_line: LineSize = 0, fingerprint = Fingerprint {}
+// Returns where the goblins start, and how many there are.
+fn survey(file: io.File, piece_size: Size) -> (Cursor, Size, Contents) {
+  start = Cursor.after_heading(file, piece_size)
+  var cursor = copy start, longest_line: LineSize = 0, fingerprint = Fingerprint {}
   cursor.read_goblins(file, Size.largest(), (place, line) => {
     longest_line = max(longest_line, line.size)
     fingerprint.add(place, line)
   })
 
-  (cursor.goblins, Contents { longest_line, digest: cursor.hash.digest(), fingerprint })
+  (start, cursor.goblins, Contents { longest_line, digest: cursor.hash.digest(), fingerprint })
+}
+
+pub CensusFile is Source {
+  fn records(edit self, first: Size, count: Size, size: RecordSize) -> List<u8> {
+    if @cursor.goblins > first {
+      @cursor = if @confirmed.goblins <= first { @confirmed } else { @start }
+    }
+
+    var records = List<u8>()
+    @cursor.read_goblins(@file, first + count, (place, line) => {
+      if own_record.size_for(line.size) > size { fail Changed {} }
+      if place >= u64(first) { own_record.add(place, line, size, edit records) }
+    }) catch BadFile(_) {
+      fail Changed {}
+    }
+
+    if @cursor.goblins < first + count { fail Changed {} }
+    records
+  }
+
+  // If what has been read and the rest of the file make up the first digest, then what has been
+  // read is the start of the first version, whatever has happened to the file in between.
+  fn confirm(edit self) {
+    var rest = copy @cursor
+    while not rest.has_ended {
+      rest.at = rest.buffer.size
+      rest.read_piece(@file)
+    }
+
+    if rest.hash.digest() != @contents.digest { fail Changed {} }
+    @confirmed = @cursor
+  }
 }

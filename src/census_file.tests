@@ -1,4 +1,5 @@
 import system { FakeDisk }
+import ./own_fakes { awkward_lines, file_of }
 
 with Fs, Disk, FileInfo, FileControl = FakeDisk.new()
 
@@ -52,4 +53,51 @@ test "only a regular file is read" {
   expect open("folder") fails io.Error { reason: :not_file, .. }
   expect open("/dev/null") fails io.Error { reason: :not_file, .. }
   expect open("missing") fails io.Error { reason: :missing, .. }
+}
+
+fn given(first: Size, count: Size) -> List<(u64, Text)> {
+  Source.records(first, count, own_record.max_size).chunks(own_record.max_size).map(record => {
+    (own_record.place_in(record), own_record.line_in(record).utf8_lossy())
+  })
+}
+
+test "goblins are given from any place, again and again" (requests: List<(u8, u8, Bool)>) {
+  lines = awkward_lines(40, 1)
+  with Source = opened(file_of(lines), piece_size: 64) {
+    for (place, size, is_confirmed) in requests {
+      (first, count) = (Int(place) % 32, Int(size) % 10)
+      expect given(first, count) == List.filled_by(count, k => (u64(first + k), lines[first + k]))
+      if is_confirmed { Source.confirm() }
+    }
+  }
+}
+
+// Changes the file in place, as seen through a handle that's already open.
+fn rewrite(bytes: [u8]) {
+  file = io.open_to_write("census")
+  file.resize(bytes.size)
+  file.write_at(0, bytes)
+}
+
+test "a goblin from another version isn't confirmed, even once the file has been put back" {
+  lines = List.filled(40, copy snag)
+  with Source = opened(file_of(lines), piece_size: 64) {
+    _ = given(0, 10)
+    Source.confirm()
+    rewrite(file_of(lines).replace("Snag", "Snug"))
+    expect given(10, 20).any(((_, line)) => line.starts_with("Snug"))
+    rewrite(file_of(lines))
+    expect Source.confirm() fails Changed {}
+
+    expect given(10, 30).all(((_, line)) => line == snag)
+    Source.confirm()
+  }
+}
+
+test "a file that has shrunk, grown or gone bad since it was checked has changed" {
+  lines = List.filled(40, copy snag)
+  with Source = opened(file_of(lines), piece_size: 64) {
+    rewrite(file_of(lines[..30] + each(List<Text>(), lines, ["Muck"], [longest] + lines[..9])))
+    expect Source.records(0, 40, own_record.size_for(snag.size)) fails Changed {}
+  }
 }

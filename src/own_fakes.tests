@@ -1,5 +1,6 @@
 // Censuses of a user's own, and a plain sort of them that shares no code with the machine's.
 import random
+import ./goblin
 import ./own_goblin { Column }
 
 const texts = ["Snag", "Snagg", "Sna", "agg", "Élbow", "Zog the 2nd", "小鬼", "10", "9", " "]
@@ -23,6 +24,8 @@ pub fn awkward_lines(count: Size, seed: u64) -> List<Text> {
 
   lines
 }
+
+pub fn file_of(lines: [Text]) -> Text { goblin.heading + lines.map(line => "{line}\n").join("") }
 
 // The sort is stable, so goblins that tie stay as they were in the file.
 pub fn plainly_sorted(lines: [Text], order: Column) -> List<Text> {
