@@ -9,6 +9,7 @@
 // The label isn't stored. A reader says which block it expects, so one that's left over from an
 // earlier pass, or is on the wrong tape or in the wrong place, fails its checksum.
 import crc
+import ./own_record
 import ./polyphase { Drive }
 
 pub const header_size = 8
@@ -18,7 +19,7 @@ pub type Capacity = Int where 1 <= it <= max_capacity
 
 pub const max_capacity = 1024
 
-type RecordSize = Int where 1 <= it <= 32
+pub type RecordSize = Int where 1 <= it <= own_record.max_size
 
 // What all of a tape's blocks have in common.
 pub data Shape { capacity: Capacity, record_size: RecordSize }

@@ -69,7 +69,10 @@ pub fn final_tape(ledger: Ledger) -> List<Goblin> {
   drive = ledger.final_drive()
   var goblins = List<Goblin>()
   for index in 0..ledger.reels[drive].end {
-    goblins.extend(tape.read_records(ledger, drive, index).map(one => one.goblin()))
+    for found in tape.read_goblins(ledger, drive, index) {
+      :made_up(one) = found else panic("the census is made up")
+      goblins.push(one.goblin())
+    }
   }
 
   goblins

@@ -4,16 +4,22 @@ import ./fast_merge { Span, margin }
 import ./inspection
 import ./ledger { Job, Ledger }
 import ./merge
+import ./own_goblin { Column }
+import ./own_record
 import ./polyphase { Rank }
 import ./record { Record, all_in }
 import ./tape
 
 // `bytes` has a slot for each input, in order of rank. An input has a header while its slot holds
 // the block at the start of its tape, and its span has the records that are still to be merged.
+//
+// The user's own goblins are too large for those slots. So their spans stay empty, and `own` has
+// each input's records that are still to be merged.
 pub type Inputs {
   pub readonly job: Job,
   bytes: Box<fast_merge.Memory>,
   spans: [Span; 3],
+  own: [List<u8>; 3] = [[], [], []],
   pub readonly headers: [Header?; 3] = [none; 3],
 }
   claim every rank in 0..3 { is_in_slot(@job, rank, @spans[rank], @headers[rank]) }
@@ -50,7 +56,13 @@ pub spec fn Inputs.goblins(self, rank: Rank) -> [Record] {
   @spans[rank].goblins(@bytes, @job.width())
 }
 
-pub fn Inputs.waiting(self, rank: Rank) -> [u8] { @spans[rank].records(@bytes, @job.width()) }
+pub spec fn Inputs.count(self, rank: Rank) -> Int {
+  if @job.own is none { @spans[rank].count } else { @own[rank].size / @job.record_size() }
+}
+
+pub fn Inputs.waiting(self, rank: Rank) -> [u8] {
+  if @job.own is none { @spans[rank].records(@bytes, @job.width()) } else { @own[rank] }
+}
 
 // Reads the block at the start of an input's tape. After a power cut, some of it may be merged
 // already.
@@ -80,6 +92,7 @@ pub fn Inputs.read(edit self, ledger: Ledger, rank: Rank) {
       and @goblins(rank).size == header.count - ledger.reels[ledger.tally.input_drive(rank)].taken
   }
 
+  if @job.own is some(own) { return @read_own(ledger, rank, own.order) }
   (drive, width, start) = (ledger.tally.input_drive(rank), @job.width(), slot_start(@job, rank))
   reel = ledger.reels[drive]
   spec was = @bytes
@@ -101,6 +114,21 @@ pub fn Inputs.read(edit self, ledger: Ledger, rank: Rank) {
   prove whole.records(@bytes, width) == @bytes[whole.start..whole.end(width)]
   @spans[rank] = whole.without(reel.taken, width)
   proof fast_merge.the_rest_of(whole, @bytes, width, reel.taken)
+  @headers[rank] = header
+}
+
+fn Inputs.read_own(edit self, ledger: Ledger, rank: Rank, order: Column) {
+  (drive, size) = (ledger.tally.input_drive(rank), @job.record_size())
+  reel = ledger.reels[drive]
+  var bytes = List.filled(@job.shape().size(), u8(0))
+  header = tape.read(ledger, drive, reel.start, edit bytes)
+  records = header.records(bytes, size)
+  if not (inspection.fits_ledger(header, ledger, rank)
+      and own_record.is_run(records, size, order)) {
+    fail tape.Damaged { drive, index: reel.start }
+  }
+
+  @own[rank].extend(records[reel.taken * size..])
   @headers[rank] = header
 }
 
@@ -145,7 +173,8 @@ pub fn Inputs.merge(edit self, edit output: List<u8>) -> [Size; 3] {
   claim output.size == (old output).size + (result[0] + result[1] + result[2]) * width
   claim if (old output).size % width == 0 { output.size <= @job.capacity() * width }
 
-  room = @job.capacity() - output.size / @job.width()
+  room = @job.capacity() - output.size / @job.record_size()
+  if @job.own is some(own) { return @merge_own(own.order, room, edit output) }
   prove @job.capacity() * width <= 1024 * 14
   prove fast_merge.are_apart(width, @spans)
   taken = fast_merge.merge_spans(edit @bytes, @job.width(), @spans, room, edit output)
@@ -168,5 +197,16 @@ pub fn Inputs.merge(edit self, edit output: List<u8>) -> [Size; 3] {
   }
 
   prove output.size <= (old output).size + room * width by { cases width }
+  taken
+}
+
+fn Inputs.merge_own(edit self, order: Column, room: Size, edit output: List<u8>) -> [Size; 3] {
+  size = @job.record_size()
+  taken = own_record.merge([@own[0], @own[1], @own[2]], size, order, room, edit output)
+  for rank in 0..3 {
+    @own[rank].remove_range(0, taken[rank] * size)
+    if @own[rank].is_empty() { @headers[rank] = none }
+  }
+
   taken
 }

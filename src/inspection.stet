@@ -4,6 +4,7 @@ import ./block { Header }
 import ./checkpoint { Checkpoint }
 import ./ledger { Job, Ledger, census_drive }
 import ./names
+import ./own_record
 import ./polyphase { Drive, Rank }
 import ./record { Width, all_in }
 
@@ -34,6 +35,9 @@ fn does_reel_fit(ledger: Ledger, drive: Drive) -> Bool {
   if not (reel.start <= reel.end <= most_blocks) { return false }
   if pile.total() > max(most_blocks, 1) { return false }
 
+  // The first release only had made-up goblins.
+  if ledger.job.own is not none and not reel.is_packed { return false }
+
   // A run that's being merged has been taken off its input's pile, and put on the output's.
   if reel.is_in_run {
     return ledger.stage is :merging and not ledger.is_output(drive) and ledger.tally.output.real > 0
@@ -61,6 +65,21 @@ pub fn is_census_block(job: Job, index: Size, records: [u8]) -> Bool {
   for place in 0..count {
     one = record.load(records, width, place)
     if Int(one.number) != counted + 1 + place or one.name >= names.code_limit { return false }
+  }
+
+  true
+}
+
+// The same, for a census of the user's own.
+pub fn is_own_census_block(job: Job, index: Size, records: [u8]) -> Bool {
+  (size, counted) = (job.record_size(), index * job.capacity())
+  count = min(job.capacity(), job.goblins - counted)
+  if records.size != count * size { return false }
+  for at in 0..count {
+    one = records.chunk(at, size)
+    if own_record.place_in(one) != u64(counted + at) or not own_record.is_sound(one) {
+      return false
+    }
   }
 
   true

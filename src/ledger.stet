@@ -1,5 +1,8 @@
 // Where a sort has got to: its tape positions and run counts. This is what a checkpoint saves.
-import ./block { Capacity, Label, Shape }
+import ./block { Capacity, Label, RecordSize, Shape }
+import ./census_file { Contents }
+import ./own_goblin { Column }
+import ./own_record
 import ./polyphase { Drive, Tally }
 import ./record { Width }
 
@@ -8,13 +11,22 @@ import ./record { Width }
 pub type Memory = Int
   where 4 <= it <= 4096 and it % 4 == 0, "must be a multiple of 4, from 4 to 4096"
 
-pub data Job { goblins: Size, memory: Memory, seed: u64 }
+// A census from the user's file, and the column that it's sorted by first.
+pub data OwnCensus { contents: Contents, order: Column }
+
+// The goblins are made up from the seed, unless they're the user's own.
+pub data Job { goblins: Size, memory: Memory, seed: u64, own: OwnCensus? = none }
 
 pub fn Job.capacity(self) -> Capacity { @memory / 4 }
 
+// The size of a record, if the goblins are made up.
 pub fn Job.width(self) -> Width { record.width_for(@goblins) }
 
-pub fn Job.shape(self) -> Shape { Shape { capacity: @capacity(), record_size: @width() } }
+pub fn Job.record_size(self) -> RecordSize {
+  if @own is some(own) { own_record.size_for(own.contents.longest_line) } else { @width() }
+}
+
+pub fn Job.shape(self) -> Shape { Shape { capacity: @capacity(), record_size: @record_size() } }
 
 // How many blocks the whole census fills.
 pub fn Job.blocks(self) -> Size { @goblins.ceil_div(@capacity()) }

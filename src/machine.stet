@@ -1,13 +1,15 @@
 // The sorting machine. A Machine is all that the room loses when the power is cut, so cutting it is
 // just dropping one. It works in steps of at most one block, and may be dropped after any of them.
+import ./any_goblin { AnyGoblin }
 import ./block { Header }
 import ./census
+import ./census_file { Source }
 import ./checkpoint { CardState, Checkpoint, Slot }
-import ./goblin { Goblin }
 import ./hardware { Hardware }
 import ./inputs { Inputs }
 import ./inspection
 import ./ledger { Job, Ledger, Reel, census_drive }
+import ./own_record
 import ./polyphase { Drive, Rank }
 import ./record { Record }
 import ./runs
@@ -19,7 +21,7 @@ const checkpoints_per_pass = 6
 // What a step did.
 pub type Event =
   | read(drive: Drive, index: Size)
-  | wrote(drive: Drive, index: Size, first: Record)
+  | wrote(drive: Drive, index: Size, first: AnyGoblin)
   | sorted_run
   | merged
   | merged_dummies
@@ -52,16 +54,17 @@ pub type Machine {
   claim if @half_punched is some(next) { next.ledger == @ledger and is_spare(next.slot(), @saved) }
 
   // Working memory never holds more goblins than it has room for.
-  claim @pending.size / @ledger.job.width() + blocks_held(@inputs) <= @ledger.job.memory
+  claim @pending.size / @ledger.job.record_size() + blocks_held(@inputs) <= @ledger.job.memory
 
   // That's a run while runs are being dealt, and otherwise at most a block for each drive.
-  claim @pending.size % @ledger.job.width() == 0
-  claim @ledger.stage is :dealing or @pending.size <= @ledger.job.capacity() * @ledger.job.width()
+  claim @pending.size % @ledger.job.record_size() == 0
+  claim @ledger.stage is :dealing
+    or @pending.size <= @ledger.job.capacity() * @ledger.job.record_size()
   claim @inputs.job == @ledger.job
   claim every rank in 0..3 { is_in_step(@inputs, @ledger, rank) }
 
   // Each run that's dealt is in order. Until it's sorted, it's in the order of the census.
-  claim if @ledger.stage is :dealing {
+  claim if @ledger.stage is :dealing and @ledger.job.own is none {
     pending = record.all_in(@pending, @ledger.job.width())
     if @dealing_to is none { are_gathered(pending, @ledger) } else { record.is_rising(pending) }
   }
@@ -84,9 +87,7 @@ spec fn blocks_held(inputs: Inputs) -> Int {
 spec fn is_in_step(inputs: Inputs, ledger: Ledger, rank: Rank) -> Bool {
   header = inputs.headers[rank] else return true
   reel = ledger.reels[ledger.tally.input_drive(rank)]
-  ledger.stage is :merging
-    and reel.is_in_run
-    and reel.taken + inputs.goblins(rank).size == header.count
+  ledger.stage is :merging and reel.is_in_run and reel.taken + inputs.count(rank) == header.count
 }
 
 // The next block that a drive will read.
@@ -205,24 +206,22 @@ fn Machine.is_saved(self) -> Bool { @saved is some(saved) and saved.ledger == @l
 
 pub fn Machine.is_finished(self) -> Bool { @ledger.stage is :finished and @is_saved() }
 
-fn Machine.goblins_in(self, records: [u8]) -> List<Goblin> {
-  record.load_all(records, @ledger.job.width()).map(one => one.goblin())
+pub fn Machine.pending_goblins(self) -> List<AnyGoblin> {
+  any_goblin.load_all(@ledger.job, @pending)
 }
 
-pub fn Machine.pending_goblins(self) -> List<Goblin> { @goblins_in(@pending) }
-
 // The goblins that have been read from this drive, and are waiting to be merged.
-pub fn Machine.waiting(self, drive: Drive) -> List<Goblin> {
+pub fn Machine.waiting(self, drive: Drive) -> List<AnyGoblin> {
   rank = @ledger.tally.rank_of(drive) else return []
-  @goblins_in(@inputs.waiting(rank))
+  any_goblin.load_all(@ledger.job, @inputs.waiting(rank))
 }
 
 pub fn Machine.goblins_held(self) -> Int {
-  (@pending.size + [0, 1, 2].sum(rank => @inputs.waiting(rank).size)) / @ledger.job.width()
+  (@pending.size + [0, 1, 2].sum(rank => @inputs.waiting(rank).size)) / @ledger.job.record_size()
 }
 
 // How many bytes of records fill a block.
-fn Machine.blockful(self) -> Size { @ledger.job.capacity() * @ledger.job.width() }
+fn Machine.blockful(self) -> Size { @ledger.job.capacity() * @ledger.job.record_size() }
 
 // After a failure, drop the machine.
 pub fn Machine.step(edit self) -> Event {
@@ -287,6 +286,7 @@ pub fn Machine.step(edit self) -> Event {
 
 // A card is punched in two steps, so that the power can fail halfway.
 fn Machine.begin_checkpoint(edit self) -> Event {
+  if @ledger.job.own is not none and @ledger.stage is :counting { Source.confirm() }
   hardware.sync_tapes()
   next = checkpoint.following(@saved, @ledger)
   card = next.card()
@@ -320,7 +320,12 @@ fn Machine.count_step(edit self) -> Event {
   counted = @ledger.reels[census_drive].end * job.capacity()
   count = min(job.capacity(), job.goblins - counted)
   @pending.clear()
-  census.add_records(job.seed, u64(counted + 1), count, job.width(), edit @pending)
+  if job.own is none {
+    census.add_records(job.seed, u64(counted + 1), count, job.width(), edit @pending)
+  } else {
+    @pending = Source.records(counted, count, job.record_size())
+  }
+
   @write_pending(census_drive, ends_run: false)
 }
 
@@ -336,22 +341,32 @@ fn Machine.deal_step(edit self) -> Event {
   }
 
   unsorted = @ledger.reels[census_drive]
-  width = @ledger.job.width()
-  if @pending.size + @blockful() <= @ledger.job.memory * width and not unsorted.is_spent() {
+  size = @ledger.job.record_size()
+  if @pending.size + @blockful() <= @ledger.job.memory * size and not unsorted.is_spent() {
     var bytes = List.filled(@ledger.job.shape().size(), u8(0))
     header = tape.read(@ledger, census_drive, unsorted.start, edit bytes)
-    records = header.records(bytes, width)
-    if not inspection.is_census_block(@ledger.job, unsorted.start, records) {
+    records = header.records(bytes, size)
+    is_sound = if @ledger.job.own is none {
+      proof record.all_in_joined(@pending, records, @ledger.job.width())
+      inspection.is_census_block(@ledger.job, unsorted.start, records)
+    } else {
+      inspection.is_own_census_block(@ledger.job, unsorted.start, records)
+    }
+
+    if not is_sound {
       fail tape.Damaged { drive: census_drive, index: unsorted.start }
     }
 
-    proof record.all_in_joined(@pending, records, width)
     @pending.extend(records)
     @ledger.reels[census_drive].start += 1
     return :read(census_drive, unsorted.start)
   }
 
-  @pending = runs.sorted_by_name(@pending, width)
+  @pending = match @ledger.job.own {
+    none => runs.sorted_by_name(@pending, @ledger.job.width())
+    some(own) => own_record.sorted(@pending, size, own.order)
+  }
+
   @dealing_to = @ledger.tally.deal()
   :sorted_run
 }
@@ -391,7 +406,7 @@ fn Machine.merge_inputs(edit self) {
   claim every rank in 0..3 {
     drive = @ledger.tally.input_drive(rank)
     reel = @ledger.reels[drive]
-    if (old @inputs).headers[rank] is some(header) and @inputs.goblins(rank).is_empty() {
+    if (old @inputs).headers[rank] is some(header) and @inputs.count(rank) == 0 {
       reel.taken == 0 and reel.is_in_run == not header.ends_run
     } else {
       reel.is_in_run == (old @ledger).reels[drive].is_in_run
@@ -401,7 +416,7 @@ fn Machine.merge_inputs(edit self) {
   held = @inputs.headers
   taken = @inputs.merge(edit @pending)
   prove every rank in 0..3 {
-    @inputs.goblins(rank).size == (old @inputs).goblins(rank).size - taken[rank]
+    @inputs.count(rank) == (old @inputs).count(rank) - taken[rank]
   }
 
   prove every rank in 0..3 { held[rank] is not none or taken[rank] == 0 }
@@ -430,8 +445,11 @@ fn Machine.write_pending(edit self, drive: Drive, ends_run: Bool) -> Event {
 
   size = min(@pending.size, @blockful())
   index = tape.append(edit @ledger, drive, @pending[..size], ends_run)
-  event = Event.wrote(drive, index, record.load(@pending, @ledger.job.width(), 0))
-  proof record.all_in_joined(@pending[..size], @pending[size..], @ledger.job.width())
+  event = Event.wrote(drive, index, any_goblin.load(@ledger.job, @pending, 0))
+  if @ledger.job.own is none {
+    proof record.all_in_joined(@pending[..size], @pending[size..], @ledger.job.width())
+  }
+
   @pending.remove_range(0, size)
   @blocks_until_checkpoint -= 1
   event

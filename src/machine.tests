@@ -1,8 +1,12 @@
+import system { FakeDisk }
 import ./fakes { FakeHardware, final_tape, packed, plainly_sorted }
 import ./hardware { Hardware }
+import ./own_fakes { awkward_lines, census_of, final_lines, job_for }
+import ./own_goblin { Column }
 import ./roll_call
+import ./goblin
 
-with Hardware = FakeHardware {}
+with Hardware = FakeHardware {}, Fs, Disk, FileInfo, FileControl = FakeDisk.new()
 
 // Unlike `goblins_held`, this counts those in a buffer that have been merged already.
 fn Machine.goblins_stored(self) -> Int {
@@ -270,4 +274,46 @@ test "no forged blocks crash the sort, stall it or pass the roll call" (
   }
 
   expect is_sorted_or_reported(forged_job)
+}
+
+// Sorts the lines as the user's own census, and cuts the power after each of these lifetimes.
+fn expect_own_sorted(lines: [Text], memory: ledger.Memory, order: Column, lifetimes: [Int]) {
+  file = census_of(lines)
+  job = job_for(file, memory, order)
+  with Source = take file {
+    for steps in lifetimes { _ = run_for(job, steps) }
+    var machine = power_up(job)
+    run_to_end(edit machine)
+    expect final_lines(machine.ledger) == own_fakes.plainly_sorted(lines, order)
+  }
+}
+
+test "every small census of the user's own is sorted, within memory and reading in sequence" {
+  expect_own_sorted(awkward_lines(each(0..=40), 1), each(4, 12), each(Column.all), [])
+}
+
+test "the power may fail after any step of the user's own sort" {
+  expect_own_sorted(awkward_lines(75, 2), 8, :age, [each(0..=longest_sort)])
+}
+
+test "it may fail there again and again" (
+  goblins: CensusSize,
+  capacity: BlockSize,
+  seed: u64,
+  order: Column,
+  lifetimes: List<Lifetime>,
+) {
+  expect_own_sorted(awkward_lines(goblins, seed), 4 * capacity, order, lifetimes.map(n => Int(n)))
+}
+
+test "the file is needed just until a checkpoint has the whole census on tape" {
+  lines = awkward_lines(each(0, 1, 13), 3)
+  file = census_of(lines)
+  job = job_for(file, 8, :name)
+  saved = (with Source = take file { run_for(job, each(2..40)).saved }) else panic("one is saved")
+  if saved.ledger.stage is :counting and saved.ledger.reels[census_drive].end * 2 < lines.size {
+    expect run_for(job, longest_sort) fails census_file.NoFile {}
+  } else {
+    expect final_lines(run_for(job, longest_sort).ledger) == own_fakes.plainly_sorted(lines, :name)
+  }
 }

@@ -67,6 +67,7 @@ fn choose_job(options: SortOptions, begun: Job?) -> Job {
     goblins: options.goblins else usual.goblins,
     memory: options.memory else usual.memory,
     seed: options.seed else usual.seed,
+    own: usual.own,
   }
 
   if begun is some(other) and other != job { fail Refusal.other_job(other) }

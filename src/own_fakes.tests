@@ -1,7 +1,11 @@
 // Censuses of a user's own, and a plain sort of them that shares no code with the machine's.
+import io
 import random
+import ./census_file { CensusFile }
 import ./goblin
+import ./ledger { Job, Ledger, Memory, OwnCensus }
 import ./own_goblin { Column }
+import ./tape
 
 const texts = ["Snag", "Snagg", "Sna", "agg", "Élbow", "Zog the 2nd", "小鬼", "10", "9", " "]
 const numbers = ["0", "00", "7", "007", "9", "10", "100", "999999999999999999"]
@@ -26,6 +30,30 @@ pub fn awkward_lines(count: Size, seed: u64) -> List<Text> {
 }
 
 pub fn file_of(lines: [Text]) -> Text { goblin.heading + lines.map(line => "{line}\n").join("") }
+
+// Saves the lines as a file, and opens that with a buffer of a few lines.
+pub fn census_of(lines: [Text]) -> CensusFile {
+  io.save("census", file_of(lines), durable: false)
+  census_file.open("census", piece_size: 64)
+}
+
+pub fn job_for(census: CensusFile, memory: Memory, order: Column) -> Job {
+  own = OwnCensus { contents: census.contents, order }
+  Job { goblins: census.goblins, memory, seed: 1, own }
+}
+
+pub fn final_lines(ledger: Ledger) -> List<Text> {
+  drive = ledger.final_drive()
+  var lines = List<Text>()
+  for index in 0..ledger.reels[drive].end {
+    for found in tape.read_goblins(ledger, drive, index) {
+      :own(_, line) = found else panic("the census is the user's own")
+      lines.push(line.utf8_lossy())
+    }
+  }
+
+  lines
+}
 
 // The sort is stable, so goblins that tie stay as they were in the file.
 pub fn plainly_sorted(lines: [Text], order: Column) -> List<Text> {

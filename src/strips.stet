@@ -1,7 +1,7 @@
 // A picture of what's on each tape, for the visitor. The machine never sees it.
+import ./any_goblin { AnyGoblin }
 import ./ledger { Ledger }
 import ./polyphase { Drive }
-import ./record { Record }
 import ./tape
 
 pub const cell_count = 60
@@ -18,7 +18,7 @@ pub fn survey(ledger: Ledger) -> Strips {
       index = strips.block_at(cell)
       if next <= index < ledger.reels[drive].end {
         // A block that has been merged may be gone. Damage to any other is the machine's to report.
-        found = tape.read_records(ledger, drive, index) catch tape.Damaged(_) { continue }
+        found = tape.read_goblins(ledger, drive, index) catch tape.Damaged(_) { continue }
         strips.record_write(drive, index, found[0])
         next = index + 1
       }
@@ -30,9 +30,9 @@ pub fn survey(ledger: Ledger) -> Strips {
 
 pub fn Strips.block_at(self, cell: Size) -> Size { cell * @blocks / cell_count }
 
-pub fn Strips.record_write(edit self, drive: Drive, index: Size, first: Record) {
+pub fn Strips.record_write(edit self, drive: Drive, index: Size, first: AnyGoblin) {
   for cell in 0..cell_count {
-    if @block_at(cell) == index { @cells[drive][cell] = first.goblin().initial() }
+    if @block_at(cell) == index { @cells[drive][cell] = first.name()[0] }
     if @block_at(cell) > index { @cells[drive][cell] = none }
   }
 }

@@ -2,12 +2,13 @@
 //
 // The first release wrote goblins unpacked. A tape that it began stays that way until it's reused,
 // so its goblins are packed as they're read, and unpacked as they're written.
+import ./any_goblin { AnyGoblin }
 import ./block { Header, Shape }
 import ./goblin
 import ./hardware { Hardware }
 import ./ledger { Job, Ledger }
 import ./polyphase { Drive, letter }
-import ./record { Record }
+import ./record
 
 pub data Damaged { drive: Drive, index: Size }
 
@@ -60,10 +61,10 @@ fn read_unpacked(ledger: Ledger, drive: Drive, index: Size, edit bytes: [u8]) ->
 }
 
 // A slower way to read a block, for a caller with no buffer of its own.
-pub fn read_records(ledger: Ledger, drive: Drive, index: Size) -> List<Record> {
+pub fn read_goblins(ledger: Ledger, drive: Drive, index: Size) -> List<AnyGoblin> {
   var bytes = List.filled(ledger.job.shape().size(), u8(0))
   header = read(ledger, drive, index, edit bytes)
-  record.load_all(header.records(bytes, ledger.job.width()), ledger.job.width())
+  any_goblin.load_all(ledger.job, header.records(bytes, ledger.job.record_size()))
 }
 
 // Writes a block after the last one that the ledger knows of, and returns its index.

@@ -18,7 +18,7 @@ test "a tape that the first release began is written as it would have been" {
   one = goblin.made_up(1, 1)
   _ = append(edit ledger, 0, record.store_all([packed(one)], job.width()), true)
   expect Hardware.tapes[0] == [first_release_block(one)]
-  expect read_records(ledger, 0, 0) == [packed(one)]
+  expect read_goblins(ledger, 0, 0) == [:made_up(packed(one))]
 }
 
 test "an unpacked goblin who can't be in the census is damage" {
@@ -30,5 +30,5 @@ test "an unpacked goblin who can't be in the census is damage" {
   )
 
   Hardware.tapes[0].push(first_release_block(odd))
-  expect read_records(first_release_ledger(), 0, 0) fails Damaged { drive: 0, index: 0 }
+  expect read_goblins(first_release_ledger(), 0, 0) fails Damaged { drive: 0, index: 0 }
 }

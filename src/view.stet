@@ -1,7 +1,7 @@
 // Draws the room, on 80 columns by 24 rows.
 import extra/tui { Color, Frame, Style }
+import ./any_goblin { AnyGoblin }
 import ./checkpoint { Checkpoint }
-import ./goblin { Goblin }
 import ./machine { Machine }
 import ./polyphase { Drive, letter }
 import ./reels
@@ -157,7 +157,7 @@ fn draw_switch(room: Room, edit frame: Frame) {
 }
 
 // In a merge, each column is the buffer of the drive above it. Before that, memory holds one run.
-fn memory_column(running: Machine, drive: Drive) -> List<Goblin> {
+fn memory_column(running: Machine, drive: Drive) -> List<AnyGoblin> {
   ledger = running.ledger
   if ledger.stage is :merging {
     return if ledger.is_output(drive) { running.pending_goblins() } else { running.waiting(drive) }
