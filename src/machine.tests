@@ -285,6 +285,8 @@ fn expect_own_sorted(lines: [Text], memory: ledger.Memory, order: Column, lifeti
     var machine = power_up(job)
     run_to_end(edit machine)
     expect final_lines(machine.ledger) == own_fakes.plainly_sorted(lines, order)
+    Hardware.heads = [none; 4]
+    _ = roll_call.call(machine.ledger)
   }
 }
 

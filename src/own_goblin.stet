@@ -73,6 +73,11 @@ pub fn field(line: [u8], column: Column) -> [u8] {
   rest.cut('\t').0
 }
 
+// The value of a sound line's digits.
+pub fn number(line: [u8], column: Column) -> Int {
+  field(line, column).parse_digits(10) else panic("the line has been checked")
+}
+
 // A field as it's compared. Without its leading zeros, a number that has more digits is larger.
 data Value { digit_count: Size, bytes: [u8] }
 

@@ -1,8 +1,9 @@
 // What the room tells its operator. Each report is one line.
+import ./any_goblin { AnyGoblin }
 import ./checkpoint { CardState }
-import ./goblin { Goblin }
 import ./ledger { Job, Ledger, census_drive }
 import ./machine { Machine }
+import ./own_goblin { field, number }
 import ./polyphase { letter }
 
 fn goblins(count: Int) -> Text { count.with_noun("goblin", "goblins") }
@@ -60,9 +61,21 @@ pub fn roll_called(job: Job) -> Text {
   "Roll call: {goblins(job.goblins)}, in order, and each exactly once."
 }
 
-pub fn portrait(goblin: Goblin) -> Text {
-  teeth = Int(goblin.teeth).with_noun("tooth", "teeth")
-  "{goblin.name()} of {goblin.clan.title}, {goblin.trade.title}, aged {goblin.age}, with {teeth}."
+pub fn portrait(shown: AnyGoblin) -> Text {
+  match shown {
+    :made_up(packed) => {
+      one = packed.goblin()
+      describe(one.name(), one.clan.title, one.trade.title, one.age, one.teeth)
+    }
+    :own(_, line) => {
+      (clan, trade) = (field(line, :clan).utf8_lossy(), field(line, :trade).utf8_lossy())
+      describe(shown.name(), clan, trade, number(line, :age), number(line, :teeth))
+    }
+  }
+}
+
+fn describe(name: Str, clan: Str, trade: Str, age: Int, teeth: Int) -> Text {
+  "{name} of {clan}, {trade}, aged {age}, with {teeth.with_noun("tooth", "teeth")}."
 }
 
 pub const left_early =

@@ -1,16 +1,19 @@
 // Reads the final tape, and checks it without relying on how it was sorted.
 //
 // If each goblin is one of the census and comes strictly after the last, then none is repeated. So
-// counting them is enough to show that none is missing, and it takes no memory.
+// counting them is enough to show that none is missing, and it takes no memory. That needs
+// a census that can be made up again, so own_roll_call has another way for the user's own.
 part proofs/roll_call
 
 import io
 import parallel
+import ./any_goblin { AnyGoblin }
 import ./block
 import ./census
 import ./goblin
 import ./ledger { Job, Ledger }
 import ./listing
+import ./own_roll_call
 import ./record { Record, all_in }
 import ./tape
 
@@ -19,7 +22,11 @@ import ./tape
 const sheet_size = 2000
 const stack_size = 3
 
-pub type Discrepancy = stranger(number: u64) | out_of_order(number: u64) | missing(count: Int)
+pub type Discrepancy =
+  | stranger(number: u64)
+  | out_of_order(number: u64)
+  | missing(count: Int)
+  | altered
 
 pub Discrepancy is Shown {
   fn text(self) -> LogLine {
@@ -27,6 +34,7 @@ pub Discrepancy is Shown {
       :stranger(number) => "goblin {number} on the final tape isn't in the census"
       :out_of_order(number) => "goblin {number} on the final tape is repeated or out of order"
       :missing(count) => "the final tape is {count} short of the census"
+      :altered => "the goblins on the final tape aren't those of the census"
     }
   }
 }
@@ -177,20 +185,40 @@ fn Sheet.call(edit self, job: Job, is_listed: Bool) {
   }
 }
 
+spec fn has_passed(ledger: Ledger) -> Bool {
+  if ledger.job.own is some(own) {
+    own_roll_call.call(ledger, own) returned _
+  } else {
+    read_final_tape(ledger) returned _
+  }
+}
+
 // Fails unless the final tape is the census, in order. Returns its first and last goblins.
-pub fn call(ledger: Ledger) -> (Record, Record)? {
-  claim if succeeds { read_final_tape(ledger) returned _ }
+pub fn call(ledger: Ledger) -> (AnyGoblin, AnyGoblin)? {
+  claim if succeeds { has_passed(ledger) }
+
+  if ledger.job.own is some(own) {
+    return own_roll_call.call(ledger, own, _ => {})
+  }
 
   reader = read_final_tape(ledger, is_listed: false, after_each_stack: () => {})
-  (try reader.first, try reader.last)
+  (:made_up(try reader.first), :made_up(try reader.last))
 }
 
 // Calls the roll, and prints the heading and the goblins that come before any fault.
 pub fn list(ledger: Ledger) {
-  claim if succeeds { read_final_tape(ledger) returned _ }
+  claim if succeeds { has_passed(ledger) }
 
   io.with_stdout(add => {
     add(goblin.heading)
+    if ledger.job.own is some(own) {
+      _ = own_roll_call.call(ledger, own, line => {
+        add(line)
+        add("\n")
+      })
+
+      return
+    }
 
     // `add` can't be called beside other cores, but it fails if any output has been lost.
     _ = read_final_tape(ledger, is_listed: true, after_each_stack: () => add([]))

@@ -24,7 +24,8 @@ fn called(goblins: [Goblin]) -> Text {
 
 test "the sorted census passes" {
   goblins = plainly_sorted(job)
-  expect call(finished_with(job, goblins)) == (packed(goblins[0]), packed(goblins[4]))
+  expect call(finished_with(job, goblins))
+    == (:made_up(packed(goblins[0])), :made_up(packed(goblins[4])))
   expect called(goblins) == lines_of(goblins)
 }
 

@@ -156,8 +156,8 @@ fn Room.call_roll(edit self, ledger: Ledger) {
   ends = roll_call.call(ledger)
   @print(report.roll_called(@job))
   if ends is some((first, last)) {
-    @print("First: {report.portrait(first.goblin())}")
-    @print("Last: {report.portrait(last.goblin())}")
+    @print("First: {report.portrait(first)}")
+    @print("Last: {report.portrait(last)}")
   }
 
   @is_roll_called = true
