@@ -53,6 +53,8 @@ pub fn Goblin.name(self) -> Text {
   padded[..padded.find_or_end(0)].utf8_lossy()
 }
 
+pub fn Goblin.initial(self) -> u8 { u8(@name_start >> 56) }
+
 pub const heading = "name\tnumber\tclan\ttrade\tage\tteeth\tshinies\n"
 
 // One line of a listing, under `heading`.

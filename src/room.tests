@@ -18,7 +18,7 @@ test "left alone, the room sorts the census and calls the roll" {
   expect room.teletype[0] == "Roll call: 60 goblins, in order, and each exactly once."
   expect room.teletype[1].starts_with("First: {plainly_sorted(job)[0].name()} of ")
 
-  initials = room.strips.cells[room.ledger().final_drive()].filter_map(cell => cell)
+  initials = room.strips.heights(room.ledger().final_drive(), 26).filter_map(cell => cell)
   expect initials.size == strips.cell_count and initials.is_sorted()
 }
 

@@ -46,10 +46,20 @@ fn centered(text: Str, width: Size, fill: Str) -> Text {
 
 // Ends text that's too long with an ellipsis. It's never cut in a number, which would give another.
 fn fitted(text: Str, width: Size) -> Text {
-  if text.size <= width { return text }
-  kept = text.first_bytes(width - 1)
+  if tui.display_width(text) <= width { return text }
+  shortened = tui.truncate(text, width)
+  kept = shortened.trim_suffix("…")
   last = kept.bytes.find_last_where(c => not c.is_digit() and c != ',') else return "…"
   "{kept[..last + 1]}…"
+}
+
+// Fills a row of this width. The text may be the user's, which some terminals draw wider than
+// others, so it has a frame of its own.
+fn put_boxed(column: Size, row: Size, width: Size, text: Str, style: Style, edit frame: Frame) {
+  var box = Frame.new((width, 1))
+  box.put(0, 0, " ".repeat(width), style)
+  box.put(0, 0, tui.truncate(text, width), style)
+  frame.put_frame(column, row, box)
 }
 
 pub fn draw(room: Room, edit screen: Frame) {
@@ -189,7 +199,14 @@ fn draw_memory(room: Room, edit frame: Frame) {
     for row, goblin in goblins.first_items(memory_rows) {
       is_crowded = row == memory_rows - 1 and goblins.size > memory_rows
       text = if is_crowded { "and {goblins.size - row} more" } else { goblin.name() }
-      frame.put(drive * cabinet_width + 2, memory_row + row, text, style)
+      put_boxed(
+        drive * cabinet_width + 2,
+        memory_row + row,
+        cabinet_width - 2,
+        text,
+        style,
+        edit frame,
+      )
     }
   }
 }
@@ -222,13 +239,18 @@ fn use_of(room: Room, drive: Drive, index: Size) -> Use {
 const bars = ["▁", "▂", "▃", "▄", "▅", "▆", "▇"]
 
 fn draw_strips(room: Room, edit frame: Frame) {
-  draw_rule(strip_row, "Tapes, with names from A (low) to Z (high)", edit frame)
+  title = match room.job.own {
+    none => "Tapes, with names from A (low) to Z (high)"
+    some(own) => "Tapes, in order of {own.order.name} from first (low) to last (high)"
+  }
+
+  draw_rule(strip_row, title, edit frame)
   for drive in 0..4 {
     row = strip_row + 1 + drive
     frame.put(0, row, " {letter(drive)} ", ink(steel))
-    for cell, initial in room.strips.cells[drive] {
-      bar = if initial is some(first) { bars[Int(first - 'A') * bars.size / 26] } else { "·" }
-      color = if initial is none {
+    for cell, height in room.strips.heights(drive, bars.size) {
+      bar = if height is some(level) { bars[level] } else { "·" }
+      color = if height is none {
         shadow
       } else {
         use_of(room, drive, room.strips.block_at(cell)).color
@@ -273,7 +295,7 @@ fn draw_teletype(room: Room, edit frame: Frame) {
   paper = ink(:numbered(236), :numbered(187))
   for row in 0..teletype_lines {
     line = fitted(room.teletype.get(row) else "", columns - 1)
-    frame.put(0, teletype_row + row, " {line}".pad_end(columns), paper)
+    put_boxed(0, teletype_row + row, columns, " {line}", paper, edit frame)
   }
 }
 

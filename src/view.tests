@@ -1,8 +1,13 @@
+import system { FakeDisk }
+import ./census_file { Source }
 import ./fakes { FakeHardware }
 import ./hardware { Hardware }
 import ./ledger { Job, Ledger, Reel }
+import ./own_fakes { awkward_lines, census_of, job_for }
+import ./own_goblin { Column }
+import ./goblin
 
-with Hardware = FakeHardware {}
+with Hardware = FakeHardware {}, Fs, Disk, FileInfo, FileControl = FakeDisk.new()
 
 const job = Job { goblins: 240, memory: 16, seed: 1 }
 
@@ -101,4 +106,76 @@ test "however large the sort, each number that's drawn is drawn whole" {
     drawn = numbers_in(lines[row])
     expect drawn.size >= 3 and drawn.filter(number => not numbers.has(number)) == []
   }
+}
+
+// Sorts the lines as the user's own census, and looks at the room as it goes. Returns it at the
+// end.
+fn watch(lines: [Text], order: Column, look: fn(Room)) -> Room {
+  file = census_of(lines)
+  own_job = job_for(file, 16, order)
+  with Source = take file {
+    var shown = room.enter(own_job, 2)
+    while not shown.is_roll_called {
+      shown.run_for(1s)
+      look(shown)
+    }
+
+    shown
+  }
+}
+
+// The picture without its bar charts.
+fn without_strips(shown: Room) -> List<Text> {
+  lines = picture(shown).lines().map(line => copy line)
+  lines[..strip_row] + lines[card_row..]
+}
+
+test "the user's goblins appear just as the same made-up ones do" {
+  lines = List.filled_by(40, at => copy goblin.made_up(1, u64(at + 1)).line().trim_end())
+  var own = List<List<Text>>()
+  _ = watch(lines, :name, shown => own.push(without_strips(shown)))
+
+  with Hardware = FakeHardware {} {
+    var shown = room.enter(Job { ..job, goblins: 40 }, 2)
+    for expected in own {
+      shown.run_for(1s)
+      expect without_strips(shown) == expected
+    }
+  }
+}
+
+test "a run slopes upward in any order, however alike its goblins are" {
+  alike = List.filled_by(90, at => "Ёжик {at % 7}\t1\tБолото\tвор\t{1000 + at % 3}\t0\t0")
+  shown = watch(each(awkward_lines(90, 1), alike), each(Column.all), _ => {})
+  drive = shown.latest_card()?.ledger.final_drive() else panic("the sort has finished")
+  strip = picture(shown).lines()[strip_row + 1 + drive].char_list()[3..63].map(bar => "{bar}")
+  expect strip.is_sorted() and strip[0] == "▁" and strip[59] == "▇"
+  expect room.enter(shown.job, 0).strips == shown.strips
+}
+
+test "no long or wide name spoils the picture" {
+  name = each(
+    "G".repeat(180),
+    "小鬼".repeat(30),
+    "x" + "👺".repeat(40),
+    "e\u{301}".repeat(60),
+    "\u{202e}gob",
+  )
+  lines = List.filled_by(20, at => "{name}\t{at}\t小\t鬼\t007\t1\t0")
+  cut = tui.truncate(name, 15).replace("\u{202e}", "")
+  var times_seen = 0
+  ended = watch(lines, :name, shown => {
+    drawn = picture(shown).lines().map(line => copy line)
+    expect drawn.size == 24 and drawn.all(line => tui.display_width(line) <= 80)
+    (names, label) = drawn[memory_row].cut_text("Working")
+    expect tui.display_width(names) == 70 and label is not none
+    expect names.words().all(word => word == cut)
+    times_seen += names.count(cut)
+  })
+
+  expect times_seen > 0
+  expect ended.teletype[1] == "First: {name} of 小, 鬼, aged 7, with 1 tooth."
+  first = copy picture(ended).lines()[teletype_row + 1].trim_end()
+  expect first.starts_with(" First: {cut.trim_suffix("…")}")
+  expect first.ends_with(if name.size > 100 { "…" } else { "tooth." })
 }
