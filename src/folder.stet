@@ -1,7 +1,7 @@
 // Keeps a room's hardware in a folder, with a file for each tape and each card.
 import io
 import system { Disk }
-import ./checkpoint { Slot }
+import ./checkpoint { Checkpoint, Slot }
 import ./hardware { Hardware }
 import ./polyphase { Drive }
 import ./tape_file { PieceSize, TapeFile, sync_contents }
@@ -34,17 +34,24 @@ pub NotARoom is Shown {
   }
 }
 
-// Creates whatever is missing, and keeps everyone else out until the result is dropped.
-pub fn open_to_sort(path: Path, piece_size: PieceSize = tape_file.usual_piece_size) -> Folder {
+// A room that's about to be sorted in. None of its files has been made or changed yet.
+pub type Locked { room: io.Folder, lock: io.Lock, cards: List<List<u8>> }
+
+// Keeps everyone else out until the result is dropped, or the Folder that it opens.
+pub fn lock_to_sort(path: Path) -> Locked {
   room = io.Folder.open_or_create(path)
   lock = room.lock(wait: 0s) catch io.Error { reason: :busy, .. } { fail InUse {} }
-  found = card_names.map(name => read_or_blank(room, name))
-  if checkpoint.latest(found[0], found[1]) is none {
-    refuse_strange_files(room)
-  } else {
-    renew_cards(room, found)
-  }
+  cards = card_names.map(name => read_or_blank(room, name))
+  Locked { room, lock, cards }
+}
 
+pub fn Locked.latest(self) -> Checkpoint? { checkpoint.latest(@cards[0], @cards[1]) }
+
+// Creates whatever is missing.
+pub fn Locked.open(take self, piece_size: PieceSize = tape_file.usual_piece_size) -> Folder {
+  if @latest() is none { refuse_strange_files(@room) } else { renew_cards(@room, @cards) }
+
+  Locked { room, lock, .. } = take self
   tapes = tape_names.map(name => TapeFile.new(room.open_to_write(name), piece_size))
   cards = card_names.map(name => room.open_to_write(name))
   Folder { room, tapes, cards, lock }

@@ -7,6 +7,10 @@ with Fs, Disk, FileInfo, FileControl = FakeDisk.new()
 
 const job = Job { goblins: 9, memory: 4, seed: 1 }
 
+fn open_to_sort(path: Path, piece_size: PieceSize = tape_file.usual_piece_size) -> Folder {
+  lock_to_sort(path).open(piece_size)
+}
+
 // Runs the sort until the card with this serial number is half punched, or else to its end.
 fn run_until_punching(serial: Int) -> Machine {
   var running = machine.power_up(job)

@@ -82,7 +82,7 @@ fn run_for(steps: Int) -> Machine {
 
 // Leaves a room with just its latest card, which has these forgeries.
 fn forge_room(steps: Int, forgeries: [Forgery]) {
-  with Hardware = folder.open_to_sort("room") {
+  with Hardware = folder.lock_to_sort("room").open() {
     var saved = run_for(steps).saved else panic("a checkpoint has been saved")
     for forgery in forgeries { forge(edit saved, forgery) }
     Hardware.wipe_card(1 - saved.slot())
@@ -92,7 +92,7 @@ fn forge_room(steps: Int, forgeries: [Forgery]) {
 
 // Fails if the damage is reported.
 fn is_sorted_in_good_time() -> Bool {
-  with Hardware = folder.open_to_sort("room") {
+  with Hardware = folder.lock_to_sort("room").open() {
     _ = strips.survey(machine.power_up(job).ledger)
     ended = run_for(longest_sort)
     if not ended.is_finished() { return ended.ledger.job.goblins > most_goblins }

@@ -153,11 +153,12 @@ pub fn latest_checkpoint() -> Checkpoint? {
     fail NoCheckpoint {}
   }
 
-  if latest is some(saved) and not inspection.is_checkpoint(saved) {
-    fail DamagedCard { serial: saved.serial }
-  }
-
+  if latest is some(saved) { inspect(saved) }
   latest
+}
+
+pub fn inspect(saved: Checkpoint) {
+  if not inspection.is_checkpoint(saved) { fail DamagedCard { serial: saved.serial } }
 }
 
 // Resumes from the latest checkpoint, or begins `job` if there's none.

@@ -75,8 +75,14 @@ fn choose_job(options: SortOptions, begun: Job?) -> Job {
 }
 
 fn sort(room: Path, options: SortOptions) {
-  with Hardware = folder.open_to_sort(room) {
-    job = choose_job(options, machine.latest_checkpoint()?.ledger.job)
+  locked = folder.lock_to_sort(room)
+
+  // This comes first, so that a room which is refused is left just as it was.
+  latest = locked.latest()
+  if latest is some(saved) { machine.inspect(saved) }
+  job = choose_job(options, latest?.ledger.job)
+  with Hardware = locked.open() {
+    _ = machine.latest_checkpoint()  // This refuses written tapes that have no checkpoint.
     if options.no_animation {
       batch.sort(job, options.power_cuts, folder.open_tapes_to_sync(room))
     } else {

@@ -174,7 +174,7 @@ Unhurried is Hardware {
 fn main_syncing_early() -> u8 {
   if Env.args()[0] != "sort" { return main() }
   {
-    with Hardware = folder.open_to_sort("room", piece_size: 16) {
+    with Hardware = folder.lock_to_sort("room").open(piece_size: 16) {
       with Hardware = Unhurried {} {
         job = Job { goblins: 18, memory: 4, seed: 1 }
         batch.sort(job, 0, folder.open_tapes_to_sync("room"), early_sync_size: 32)
@@ -282,5 +282,15 @@ test "a room from the first release is resumed and listed" with scenarios {
     report = run_command("sort {stage} --no-animation --power-cuts {each(0, 9)}").stdout
     expect report.starts_with("Power on: resuming") and report.contains("Roll call: 40 goblins")
     expect run_command("list {stage}") == run_command("list new")
+  })
+}
+
+test "a room that has another sort isn't touched, even to make a file that it has lost"
+    with scenarios {
+  with_tool(() => {
+    _ = run_command(small_sort)
+    remove_file("room/tape-a")
+    expect run_command("sort room --no-animation -n 10").exit_code == 1
+    expect read_file_bytes("room/tape-a") is none
   })
 }
