@@ -134,7 +134,7 @@ fn Cursor.read_goblins<E>(edit self, file: io.File, until: Size, use: fn(u64, [u
 
 // A file that has been read through, and found to be a census. `cursor` is where the second reading
 // has got to. After a power cut, it goes back to where it was last confirmed, or else to the start.
-pub type CensusFile {
+pub shared type CensusFile {
   file: io.File,
   pub readonly stat: system.Stat,
   pub readonly goblins: Size,
@@ -173,7 +173,8 @@ fn survey(file: io.File, piece_size: Size) -> (Cursor, Size, Contents) {
 }
 
 pub CensusFile is Source {
-  fn records(edit self, first: Size, count: Size, size: RecordSize) -> List<u8> {
+  fn records(edit self, first: Size, count: Size, size: RecordSize) -> List<u8>
+      fails Changed | io.Error {
     if @cursor.goblins > first {
       @cursor = if @confirmed.goblins <= first { @confirmed } else { @start }
     }
@@ -192,7 +193,7 @@ pub CensusFile is Source {
 
   // If what has been read and the rest of the file make up the first digest, then what has been
   // read is the start of the first version, whatever has happened to the file in between.
-  fn confirm(edit self) {
+  fn confirm(edit self) fails Changed | io.Error {
     var rest = copy @cursor
     while not rest.has_ended {
       rest.at = rest.buffer.size

@@ -34,6 +34,14 @@ pub NotARoom is Shown {
   }
 }
 
+pub data CensusInRoom { file_name: Text }
+
+pub CensusInRoom is Shown {
+  fn text(self) -> LogLine {
+    "the census is this room's {@file_name}, which a sort would overwrite"
+  }
+}
+
 // A room that's about to be sorted in. None of its files has been made or changed yet.
 pub type Locked { room: io.Folder, lock: io.Lock, cards: List<List<u8>> }
 
@@ -46,6 +54,15 @@ pub fn lock_to_sort(path: Path) -> Locked {
 }
 
 pub fn Locked.latest(self) -> Checkpoint? { checkpoint.latest(@cards[0], @cards[1]) }
+
+// Fails if the census is one of the room's files, by whatever name or link it was reached.
+pub fn Locked.refuse_own_file(self, census: system.Stat) {
+  for name in file_names {
+    if @room.stat(name) is some(stat) and stat.is_same_file(census) {
+      fail CensusInRoom { file_name: name }
+    }
+  }
+}
 
 // Creates whatever is missing.
 pub fn Locked.open(take self, piece_size: PieceSize = tape_file.usual_piece_size) -> Folder {

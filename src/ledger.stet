@@ -115,6 +115,11 @@ pub fn Ledger.is_stage_over(self) -> Bool {
   }
 }
 
+// Whether some of the user's own census has still to be written on tape.
+pub fn Ledger.needs_file(self) -> Bool {
+  @job.own is not none and @stage is :counting and not @is_stage_over()
+}
+
 // Goes on to the next stage or phase. A new phase takes the emptied tape as its output.
 pub fn Ledger.advance(edit self) {
   // It only gives up a tape that has been read to its end.

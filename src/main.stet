@@ -4,12 +4,14 @@ import io
 import ./animation
 import ./batch
 import ./census
+import ./census_file { CensusFile, Source }
 import ./folder
 import ./goblin
 import ./hardware { Hardware }
-import ./ledger { Job, Memory }
+import ./ledger { Job, Ledger, Memory, OwnCensus }
 import ./listing
 import ./machine
+import ./own_goblin { Column }
 import ./record
 import ./roll_call
 
@@ -24,9 +26,14 @@ data SortOptions {
   goblins: Size?,  // how many goblins to make up (default 240, or a million with no animation)
   memory: Memory?,  // how many fit in working memory (default 16, or 2000 with no animation)
   seed: u64?,  // which census to make up (default 1)
+  census: cli.File?,  // sort the goblins in this file, which has the form that `census` prints
+  order: Column?,  // sort the file by this column first (default name)
   power_cuts: Size = 0,  // let a gremlin throw the switch up to N times
   no_animation: Bool,  // sort at full speed, and print a line for each phase
 }
+  where census is none or (goblins is none and seed is none),
+    "--census can't be used with --goblins or --seed",
+    order is none or census is not none, "--by needs --census"
 
 data CensusOptions {
   goblins: Size = 240,  // how many goblins to make up
@@ -39,6 +46,8 @@ SortOptions is cli.Cli {
   goblins as "-n --goblins N",
   memory as "--memory N",
   seed as "--seed N",
+  census as "--census FILE",
+  order as "--by COLUMN",
   power_cuts as "--power-cuts N"
 }
 
@@ -52,6 +61,9 @@ type Refusal = other_job(Job) | unfinished
 Refusal is Shown {
   fn text(self) -> LogLine {
     match self {
+      :other_job(job) if job.own is some(own) => {
+        "this room has another sort: a file's, with --by {own.order} --memory {job.memory}"
+      }
       :other_job(job) => {
         "this room has another sort: --goblins {job.goblins} --memory {job.memory} --seed {job.seed}"
       }
@@ -61,33 +73,54 @@ Refusal is Shown {
 }
 
 // A room that has begun one job is never given another, which would overwrite its tapes.
-fn choose_job(options: SortOptions, begun: Job?) -> Job {
-  usual = begun else (if options.no_animation { full_size_job } else { watchable_job })
-  job = Job {
-    goblins: options.goblins else usual.goblins,
-    memory: options.memory else usual.memory,
-    seed: options.seed else usual.seed,
-    own: usual.own,
+fn choose_job(options: SortOptions, file: CensusFile?, begun: Ledger?) -> Job {
+  usual = begun?.job else (if options.no_animation { full_size_job } else { watchable_job })
+  own: OwnCensus? = if file is some(given) {
+    OwnCensus { contents: given.contents, order: options.order else usual.own?.order else :name }
+  } else if options.goblins is none and options.seed is none {
+    usual.own
+  } else {
+    none
   }
 
-  if begun is some(other) and other != job { fail Refusal.other_job(other) }
+  job = Job {
+    goblins: file?.goblins else options.goblins else usual.goblins,
+    memory: options.memory else usual.memory,
+    seed: options.seed else usual.seed,
+    own,
+  }
+
+  if begun is some(other) {
+    if other.job != job { fail Refusal.other_job(other.job) }
+    if other.needs_file() and file is none { fail census_file.NoFile {} }
+  }
+
   job
 }
 
 fn sort(room: Path, options: SortOptions) {
+  // These checks come first, so that a refusal leaves the room just as it was.
+  file = if options.census is some(path) { census_file.open(path.path()) } else { none }
   locked = folder.lock_to_sort(room)
-
-  // This comes first, so that a room which is refused is left just as it was.
+  if file is some(given) { locked.refuse_own_file(given.stat) }
   latest = locked.latest()
   if latest is some(saved) { machine.inspect(saved) }
-  job = choose_job(options, latest?.ledger.job)
+  job = choose_job(options, file, latest?.ledger)
+
   with Hardware = locked.open() {
     _ = machine.latest_checkpoint()  // This refuses written tapes that have no checkpoint.
-    if options.no_animation {
-      batch.sort(job, options.power_cuts, folder.open_tapes_to_sync(room))
-    } else {
-      animation.sort(job, options.power_cuts)
+    match take file {
+      some(given) => with Source = take given { run_job(job, room, options) }
+      none => run_job(job, room, options)
     }
+  }
+}
+
+fn run_job(job: Job, room: Path, options: SortOptions) {
+  if options.no_animation {
+    batch.sort(job, options.power_cuts, folder.open_tapes_to_sync(room))
+  } else {
+    animation.sort(job, options.power_cuts)
   }
 }
 

@@ -1,0 +1,153 @@
+// These tests run the real main on a simulated machine, with a census of the user's own.
+import server/scenarios { CommandResult, read_file, run_command, write_file }
+import ./goblin { heading }
+import ./main
+
+fn with_tool(scene: fn()) { scenarios.run(main.main, autostart: false, scene) }
+
+fn refused(message: Str) -> CommandResult {
+  CommandResult { exit_code: 1, stderr: "tape-room: {message}\n" }
+}
+
+// The heading and these lines, with a tab for each bar.
+fn census(lines: Str) -> Text { "{heading}{lines.replace("|", "\t")}\n" }
+
+const sort = "sort room --no-animation"
+
+const goblins = census("""
+  Snag|10|Bogwater|lurker|30|12|5
+  Snag|007|Zedhollow|beetle racer|41|9|0
+  Élbow|4|Toadspit|soup taster|200|64|999999999999999999
+  Grimble the Younger|1|Dripstone|sock thief|19|31|12
+  agg|0|Gnawbone|rat catcher|0|0|0
+  Snag|9|Ratchet|lurker|22|20|80
+  Zog|5|Mouldwarp|tunneller|7|3|1
+  Snag|7|Marshgas|lurker|8|2|3
+  Grimble the Younger's Aunt|1|Dripstone|census clerk|77|4|300
+  Gru{"b".repeat(167)}|3|Ratchet|tunneller|12|7|1000
+  Zog|5|Mouldwarp|tunneller|7|3|1
+  Grimble the Younge|2|Dripstone|lurker|18|30|11
+  Snag|7|Ashpit|lurker|9|2|3
+  Grimble|99|Dripstone|trap tinker|60|15|4000
+  """)
+
+const sorted_goblins = census("""
+  Grimble|99|Dripstone|trap tinker|60|15|4000
+  Grimble the Younge|2|Dripstone|lurker|18|30|11
+  Grimble the Younger|1|Dripstone|sock thief|19|31|12
+  Grimble the Younger's Aunt|1|Dripstone|census clerk|77|4|300
+  Gru{"b".repeat(167)}|3|Ratchet|tunneller|12|7|1000
+  Snag|007|Zedhollow|beetle racer|41|9|0
+  Snag|7|Marshgas|lurker|8|2|3
+  Snag|7|Ashpit|lurker|9|2|3
+  Snag|9|Ratchet|lurker|22|20|80
+  Snag|10|Bogwater|lurker|30|12|5
+  Zog|5|Mouldwarp|tunneller|7|3|1
+  Zog|5|Mouldwarp|tunneller|7|3|1
+  agg|0|Gnawbone|rat catcher|0|0|0
+  Élbow|4|Toadspit|soup taster|200|64|999999999999999999
+  """)
+
+test "a file is sorted by name, then by number, and then as it was" with scenarios {
+  with_tool(() => {
+    write_file("goblins.tsv", goblins)
+    expect run_command("{sort} --census goblins.tsv --memory 4").stdout.lines() == [
+      "Power on: 14 goblins to sort, with room in memory for 4.",
+      "Dealing sorted runs onto A, B and C.",
+      "Phase 1 of 2: merging A, B and C onto D (2 + 2 + 1 runs, 1 dummy).",
+      "Phase 2 of 2: merging D, A and B onto C (1 + 1 + 1 runs).",
+      "The sorted census is on C.",
+      "Roll call: 14 goblins, in order, and each exactly once.",
+    ]
+
+    write_file("edited.tsv", goblins.replace("lurker\t30", "lurker\t31"))
+    expect run_command("{sort} --census edited.tsv")
+      == refused("this room has another sort: a file's, with --by name --memory 4")
+    expect run_command("list room") == CommandResult { stdout: sorted_goblins }
+    expect read_file("goblins.tsv") == goblins
+  })
+}
+
+test "a spreadsheet's export is sorted by another column" with scenarios {
+  with_tool(() => {
+    export = census("""
+      Wort|1|Bogwater|lurker|100|1|1
+      Nib|12|Ratchet|lurker|9|2|2
+
+      Nib|3|Toadspit|tunneller|09|3|3
+      Muck|4|Ratchet|sock thief|10|4|4
+      Ash|50|Gnawbone|lurker|9|5|5
+      Nib|3|Bogwater|lurker|9|6|6
+      """)
+
+    write_file("export.tsv", "\u{feff}" + export.trim_end().replace("\n", "\r\n"))
+    expect run_command("{sort} --census export.tsv --by age --memory 4").stdout.lines() == [
+      "Power on: 6 goblins to sort, with room in memory for 4.",
+      "Dealing sorted runs onto A, B and C.",
+      "Phase 1 of 1: merging A, B and C onto D (1 + 1 + 1 runs, 1 dummy).",
+      "The sorted census is on D.",
+      "Roll call: 6 goblins, in order, and each exactly once.",
+    ]
+
+    expect run_command("list room").stdout == census("""
+      Ash|50|Gnawbone|lurker|9|5|5
+      Nib|3|Toadspit|tunneller|09|3|3
+      Nib|3|Bogwater|lurker|9|6|6
+      Nib|12|Ratchet|lurker|9|2|2
+      Muck|4|Ratchet|sock thief|10|4|4
+      Wort|1|Bogwater|lurker|100|1|1
+      """)
+  })
+}
+
+test "the heading alone is a census of no goblins" with scenarios {
+  with_tool(() => {
+    write_file("nobody.tsv", heading)
+    expect run_command("{sort} --census nobody.tsv").stdout.lines() == [
+      "Power on: 0 goblins to sort, with room in memory for 2,000.",
+      "Dealing sorted runs onto A, B and C.",
+      "The sorted census is on A.",
+      "Roll call: 0 goblins, in order, and each exactly once.",
+    ]
+
+    expect run_command("list room") == CommandResult { stdout: heading }
+  })
+}
+
+test "a bad or missing file is refused, and no room is made" with scenarios {
+  with_tool(() => {
+    write_file("bad.tsv", census("""
+      Snag|10|Bogwater|lurker|30|12|5
+
+      Nib|3|Toadspit|tunneller|nine|3|3
+      Muck|4
+      """))
+
+    expect run_command("{sort} --census bad.tsv")
+      == refused("line 4 of the census: the age field isn't 1 to 18 digits")
+    expect run_command("{sort} --census gone.tsv")
+      == refused("\"gone.tsv\": no such file or folder")
+    scenarios.main_host().edit_disk(disk => expect not disk.is_folder("room"))
+  })
+}
+
+test "options that don't go together are refused" with scenarios {
+  with_tool(() => {
+    write_file("nobody.tsv", heading)
+    given = "--census nobody.tsv"
+    options = each("{given} --seed 2", "{given} -n 0", "{given} --by height", "--by age")
+    result = run_command("{sort} {options}")
+    expect result.exit_code == 2 and result.stdout == ""
+  })
+}
+
+test "what `census` prints sorts just as the made-up goblins do, power cuts and all"
+    with scenarios {
+  options = "--no-animation --memory 8 --power-cuts {each(0, 60)}"
+  with_tool(() => {
+    write_file("printed.tsv", run_command("census -n 60").stdout)
+    expect run_command("sort own --census printed.tsv {options}")
+      == run_command("sort made-up -n 60 {options}")
+    expect run_command("list own") == run_command("list made-up")
+  })
+}
