@@ -1,3 +1,4 @@
+import io
 import system { FakeDisk }
 import ./fakes { FakeHardware, final_tape, packed, plainly_sorted }
 import ./hardware { Hardware }
@@ -316,6 +317,27 @@ test "the file is needed just until a checkpoint has the whole census on tape" {
   if saved.ledger.stage is :counting and saved.ledger.reels[census_drive].end * 2 < lines.size {
     expect run_for(job, longest_sort) fails census_file.NoFile {}
   } else {
+    expect final_lines(run_for(job, longest_sort).ledger) == own_fakes.plainly_sorted(lines, :name)
+  }
+}
+
+test "no checkpoint has a goblin from a changed file, even one that's soon put back" {
+  lines = awkward_lines(30, 4)
+  file = census_of(lines)
+  job = job_for(file, 8, :name)
+  (first, handle) = (own_fakes.file_of(lines), io.open_to_write("census"))
+  (changed_at, changed_for) = (each(0..36), each(1, 2, 5, longest_sort))
+  with Source = take file {
+    var machine = power_up(job), steps = 0
+    while not machine.is_finished() {
+      if steps == changed_at { handle.write_at(0, first.replace("00", "11")) }
+      if steps == changed_at + changed_for { handle.write_at(0, first) }
+      _ = machine.step() catch census_file.Changed(_) { break }
+      steps += 1
+    }
+
+    if changed_at == 0 { expect not machine.is_finished() }
+    handle.write_at(0, first)
     expect final_lines(run_for(job, longest_sort).ledger) == own_fakes.plainly_sorted(lines, :name)
   }
 }

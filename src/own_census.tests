@@ -1,7 +1,13 @@
 // These tests run the real main on a simulated machine, with a census of the user's own.
-import server/scenarios { CommandResult, read_file, run_command, write_file }
+import sim
+import server/scenarios {
+  CommandResult, check_all_or_nothing, check_concurrent, main_host, read_file, read_file_bytes,
+  run_command, write_file,
+}
+import ./checkpoint
 import ./goblin { heading }
 import ./main
+import ./own_fakes { file_of, plainly_sorted }
 
 fn with_tool(scene: fn()) { scenarios.run(main.main, autostart: false, scene) }
 
@@ -127,7 +133,7 @@ test "a bad or missing file is refused, and no room is made" with scenarios {
       == refused("line 4 of the census: the age field isn't 1 to 18 digits")
     expect run_command("{sort} --census gone.tsv")
       == refused("\"gone.tsv\": no such file or folder")
-    scenarios.main_host().edit_disk(disk => expect not disk.is_folder("room"))
+    main_host().edit_disk(disk => expect not disk.is_folder("room"))
   })
 }
 
@@ -149,5 +155,122 @@ test "what `census` prints sorts just as the made-up goblins do, power cuts and 
     expect run_command("sort own --census printed.tsv {options}")
       == run_command("sort made-up -n 60 {options}")
     expect run_command("list own") == run_command("list made-up")
+  })
+}
+
+const room_files = ["tape-a", "tape-b", "tape-c", "tape-d", "checkpoint-1", "checkpoint-2"]
+
+fn room_contents() -> List<List<u8>?> { room_files[..].map(name => read_file_bytes("room/{name}")) }
+
+test "a room keeps its census and its order, wherever it's stopped" with scenarios {
+  changes = each(0..=50) * 4
+  with_tool(() => {
+    write_file("goblins.tsv", goblins)
+    write_file("same.tsv", goblins)
+    write_file("other.tsv", goblins + "\n")
+    _ = run_command("sort steady --no-animation --census goblins.tsv --by age")
+    main_host().edit_disk(disk => disk.failing_changes = [changes])
+    stopped = run_command("{sort} --census goblins.tsv --by age --memory 8")
+    main_host().edit_disk(disk => disk.failing_changes = [])
+    if changes == 200 { expect stopped.exit_code == 0 }  // So no stage was left out.
+
+    before = room_contents()
+    saved = checkpoint.latest(before[4] else [], before[5] else []) else return
+    for other in [
+      "--census other.tsv",
+      "--census same.tsv --by name",
+      "--census same.tsv --memory 4",
+      "-n 14",
+      "--seed 1",
+    ] {
+      expect run_command("{sort} {other}")
+        == refused("this room has another sort: a file's, with --by age --memory 8")
+    }
+
+    expect room_contents() == before
+    if saved.ledger.stage is :counting and saved.ledger.reels[3].end < 7 {
+      expect run_command(sort)
+        == refused("the census isn't all on tape yet, so resuming needs --census again")
+      expect room_contents() == before
+      expect run_command("{sort} --census same.tsv").exit_code == 0
+    }
+
+    expect run_command(sort).exit_code == 0
+    expect run_command("list room") == run_command("list steady")
+  })
+}
+
+test "a made-up room doesn't take a file, even of the same goblins" with scenarios {
+  with_tool(() => {
+    write_file("printed.tsv", run_command("census -n 9").stdout)
+    _ = run_command("{sort} -n 9 --memory 4")
+    expect run_command("{sort} --census printed.tsv")
+      == refused("this room has another sort: --goblins 9 --memory 4 --seed 1")
+  })
+}
+
+test "a file that's one of the room's own isn't sorted over" with scenarios {
+  own = each(room_files)
+  with_tool(() => {
+    for name in room_files {
+      write_file("room/{name}", if name == own { goblins } else { "" })
+    }
+
+    expect run_command("{sort} --census room/{own}")
+      == refused("the census is this room's {own}, which a sort would overwrite")
+    expect read_file("room/{own}") == goblins
+  })
+}
+
+// The file is longer than the piece that's read at a time.
+fn long_lines(trade: Str) -> List<Text> {
+  List.filled_by(700, at => "{"Grub".repeat(40)}\t{at * 37 % 101}\tRatchet\t{trade}\t1\t2\t3")
+}
+
+test "a file that changes is sorted as it first was, or the sort says so" with scenarios {
+  set_time_limit(120s)
+  (first, second) = (long_lines("lurker"), long_lines("tinker"))
+  operation = each(3..=90)
+  with_tool(() => {
+    command = "{sort} --census goblins.tsv --memory 1000"
+    write_file("goblins.tsv", file_of(first))
+    (result, _) = sim.pause_at_file_operation(
+      operation,
+      1m,
+      () => run_command(command),
+      _ => write_file("goblins.tsv", file_of(second)),
+    )
+
+    // It's early enough to matter at first, and too late in the end.
+    if operation is 3 | 90 { expect (result.exit_code == 0) == (operation == 90) }
+    if result.exit_code != 0 {
+      expect result.exit_code == 1
+      expect result.stderr == "tape-room: the census changed while it was being read\n"
+      write_file("goblins.tsv", file_of(first))
+      expect run_command(command).exit_code == 0
+    }
+
+    expect run_command("list room").stdout == file_of(plainly_sorted(first, :name))
+  })
+}
+
+const small_sort = "{sort} --census small.tsv --by teeth --memory 4"
+const small_file = goblins.lines()[..7].join("\n")
+
+test "a kill, a power loss or a failing disk loses nothing of a file's sort" with scenarios {
+  set_time_limit(120s)
+  with_tool(() => {
+    write_file("small.tsv", small_file)
+    check_all_or_nothing(small_sort, reads: ["list room"])
+  })
+}
+
+test "two files aren't sorted in one room at once" with scenarios {
+  with_tool(() => {
+    write_file("small.tsv", small_file)
+    write_file("goblins.tsv", goblins)
+    check_concurrent(small_sort, "{sort} --census goblins.tsv", reads: ["list room"], busy: [
+      "someone else is in this room",
+    ])
   })
 }
