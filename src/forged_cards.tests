@@ -1,12 +1,15 @@
 // A card with a good checksum may still say anything. These tests use a room's real files, since
 // the fake hardware would object to what such a card makes the machine do.
 import system { FakeDisk }
+import ./census_file { LineSize, Source }
 import ./checkpoint { Checkpoint }
 import ./fakes { final_tape, plainly_sorted }
 import ./folder
 import ./hardware { Hardware }
 import ./ledger { Job, Memory, Stage }
 import ./machine { Machine }
+import ./own_fakes
+import ./own_goblin { Column }
 import ./polyphase { Drive, Tally }
 import ./roll_call
 import ./strips
@@ -71,8 +74,8 @@ fn forge(edit saved: Checkpoint, forgery: Forgery) {
   }
 }
 
-fn run_for(steps: Int) -> Machine {
-  var running = machine.power_up(job)
+fn run_for(steps: Int, begun: Job = job) -> Machine {
+  var running = machine.power_up(begun)
   for _ in 0..steps {
     if not running.is_finished() { _ = running.step() }
   }
@@ -120,4 +123,30 @@ test "no one lie on a card crashes the sort, stalls it or spoils its answer" {
 test "nor do several" (steps: u8, forgeries: List<Forgery>) {
   forge_room(Int(steps) + 2, forgeries.first_items(4))
   expect is_sorted_in_good_time() catch _ { true }
+}
+
+test "nor do lies about a census of the user's own" (
+  steps: u8,
+  forgeries: List<Forgery>,
+  longest_line: LineSize?,
+  order: Column,
+) {
+  lines = own_fakes.awkward_lines(59, 1)
+  file = own_fakes.census_of(lines)
+  own_job = own_fakes.job_for(file, 12, :name)
+  with Source = take file, Hardware = folder.lock_to_sort("room").open() {
+    var saved = run_for(Int(steps) + 2, own_job).saved else panic("a checkpoint has been saved")
+    for forgery in forgeries.first_items(2) { forge(edit saved, forgery) }
+    edit own = saved.ledger.job.own else panic("it's the user's own")
+    own.order = order
+    if longest_line is some(size) { own.contents.longest_line = size }
+    Hardware.wipe_card(1 - saved.slot())
+    Hardware.punch_card(saved.slot(), 0, saved.card())
+
+    _ = strips.survey(machine.power_up(own_job).ledger).heights(3, 7) catch _ { return }
+    ended = run_for(longest_sort) catch _ { return }
+    expect ended.is_finished()
+    _ = roll_call.call(ended.ledger) catch _ { return }
+    expect own_fakes.final_lines(ended.ledger) == own_fakes.plainly_sorted(lines, order)
+  }
 }

@@ -341,3 +341,53 @@ test "no checkpoint has a goblin from a changed file, even one that's soon put b
     expect final_lines(run_for(job, longest_sort).ledger) == own_fakes.plainly_sorted(lines, :name)
   }
 }
+
+type OwnForgery = set_byte(at: u16, value: u8) | repeat_goblin(at: u8) | drop_goblin | flip_mark
+
+test "no forged blocks crash the user's own sort, stall it or pass the roll call" (
+  steps: u8,
+  order: Column,
+  forgeries: List<(u8, OwnForgery)>,
+) {
+  lines = awkward_lines(59, 5)
+  file = census_of(lines)
+  job = job_for(file, 12, order)
+  size = job.record_size()
+  with Source = take file {
+    saved = run_for(job, Int(steps) + 15).saved else panic("a checkpoint has been saved")
+    blocks = unread_blocks(saved.ledger)
+    for (choice, forgery) in forgeries.first_items(if blocks.is_empty() { 0 } else { 4 }) {
+      (drive, index) = blocks[Int(choice) % blocks.size]
+      forge(saved.ledger, drive, index, (edit records, edit ends_run) => match forgery {
+        :set_byte(at, value) => records[Int(at) % records.size] = value
+        :repeat_goblin(at) => {
+          twin = copy records[..size]
+          records.chunk(Int(at) % (records.size / size), size).copy_from(twin)
+        }
+        :drop_goblin => records.truncate(max(records.size - size, size))
+        :flip_mark => ends_run = not ends_run
+      })
+    }
+
+    ended = run_for(job, longest_sort) catch tape.Damaged(_) { return }
+    expect ended.is_finished()
+    _ = roll_call.call(ended.ledger) catch _ { return }
+    Hardware.heads = [none; 4]
+    expect final_lines(ended.ledger) == own_fakes.plainly_sorted(lines, order)
+  }
+}
+
+test "a line with no name is reported at its block, despite a good checksum" {
+  file = census_of(awkward_lines(59, 5))
+  job = job_for(file, 12, :age)
+  saved =
+    (with Source = take file { run_for(job, each(45, 70, 110)).saved }) else panic("it's saved")
+  (drive, index) = each(unread_blocks(saved.ledger))
+  forge(saved.ledger, drive, index, (edit records, edit _ends_run) => {
+    name_size = records[8..].find_or_end('\t')
+    records.remove_range(8, 8 + name_size)
+    for _ in 0..name_size { records.insert(job.record_size() - name_size, 0) }
+  })
+
+  expect run_for(job, longest_sort) fails tape.Damaged { drive, index }
+}
