@@ -271,11 +271,12 @@ test "it says the same if only its input or its output isn't the terminal" with 
   })
 }
 
-// The first release made these rooms, and was killed at a different stage in all but one.
+// The first release made these rooms, and was killed at a different stage in all but one. The last
+// release to have only made-up goblins made `packed`, and was killed before its first merge.
 const old_rooms = embed "old-rooms/"
 
-test "a room from the first release is resumed and listed" with scenarios {
-  stage = each("counting", "dealing", "merging", "mid-run", "finished")
+test "a room from an earlier release is resumed and listed" with scenarios {
+  stage = each("counting", "dealing", "merging", "mid-run", "finished", "packed")
   with_tool(() => {
     for (path, bytes) in old_rooms { write_file(path, bytes) }
     _ = run_command("sort new --no-animation -n 40 --memory 8 --seed 5")
