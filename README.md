@@ -1,8 +1,8 @@
 # Goblin Census Tape Room
 
-An animated machine room that sorts a made-up goblin census by polyphase merging on four simulated
-tape drives. Throw the big red switch whenever you like. Working memory is wiped, and power-up
-resumes from the latest checkpoint.
+An animated machine room that sorts a goblin census, made up or your own, by polyphase merging on four
+simulated tape drives. Throw the big red switch whenever you like. Working memory is wiped, and
+power-up resumes from the latest checkpoint.
 
 ## Running it
 Build it with `stet release -o out/tape-room`. Then, in a terminal of at least 80 by 24:
@@ -18,8 +18,8 @@ Build it with `stet release -o out/tape-room`. Then, in a terminal of at least 8
 | q | Quits. The same command resumes, as it does after the program is killed |
 
 The folder that you name holds the four tapes and the two checkpoint cards. Name a new one for each
-sort. With animation off, a million goblins take about a tenth of a second, and ten million about a
-second, in 4 MB of memory:
+sort. With animation off, a million made-up goblins take about a tenth of a second, and ten million
+about a second, in 4 MB of memory:
 
     out/tape-room sort tmp/big --no-animation --power-cuts 20
     out/tape-room list tmp/big | head
@@ -28,6 +28,34 @@ second, in 4 MB of memory:
 `--power-cuts` lets a gremlin throw the switch for you, `list` prints the final tape, and `census`
 prints goblins unsorted. `sort` also takes `--goblins`, `--seed` and `--memory`, which is how many
 goblins fit in working memory.
+
+## Sorting your own census
+    out/tape-room census > tmp/goblins.tsv
+    out/tape-room sort tmp/mine --census tmp/goblins.tsv --by age
+
+The file has the heading that `census` prints, and then a goblin on each line, in seven tab-separated
+fields. Name, clan and trade are UTF-8 text that isn't empty and has no control character, and the
+others are 1 to 18 digits. A line has at most 200 bytes before its LF or CRLF. A byte order mark and
+empty lines after the heading are ignored. The first bad line is named, and no room is made.
+
+The order is by the `--by` column, then by name, then by number, and then as in the file. Text goes
+by its bytes, and digits by their value. `list` prints each line as it was written. A million take
+about five seconds. On tape, each goblin takes 8 bytes more than the file's longest line.
+
+Resuming needs `--census` again until a checkpoint has the whole census on tape. After that, leave it
+out if the file is gone. A room knows its file by the SHA-256 of its bytes, and refuses any other.
+
+Without the file, the roll call checks that the final tape is strictly in order, that it has the
+right number of goblins, and that a sum of their hashes is the file's. So a goblin who's out of
+order, or just lost or repeated, is always caught. **The chance of missing one who's been altered or
+replaced is 1 in 2^128,** taking SHA-256 to be random. That's for accidents: someone who can forge a
+card can change the sum too.
+
+## Working memory
+`--memory` is the sorting machine's alone. The program also has a 64 KB buffer for each tape's file, a
+few more for your file, the roll call's sheets, and the goblins that the bar charts show. None of
+these grows with the census, and the sort gains nothing from them: the machine gets one block at a
+time, in sequence, and its runs are no longer than `--memory`.
 
 ## What you're watching
 1. The census is written on tape D.
@@ -45,7 +73,7 @@ loses them. Blue ones are kept only so that the work can be done again.
 ## What's proved
 The proofs are about calls that return. They don't say that a sort ends, or that it never panics.
 
-**The answer**
+**The answer, for made-up goblins**
 - **If the roll call passes, the goblins that it heard are the census, in order, each exactly once.**
   A `list`, or a sort with no animation, only succeeds once the roll call has passed. Each sheet of
   the roll call is proved to get just what's in the final tape's next blocks. That those sheets
@@ -60,6 +88,18 @@ The proofs are about calls that return. They don't say that a sort ends, or that
 - **Each run that's dealt is in order,** and sorting it loses and repeats no goblin.
 - **The fast census makes up the goblins that the plain code does,** packing a goblin loses nothing,
   and each record's line in a list has its fields.
+
+**The answer, for your own census**
+- **Sorting a run loses and repeats no goblin.** That it's in order is only tested.
+- **A sort only takes a file whose digest and fingerprint are the room's,** and while the file is
+  being written on tape, no checkpoint is begun until the file has been checked for changes. That the
+  check finds them is only tested.
+- A `list`, or a sort with no animation, only succeeds once the roll call has passed. What that roll
+  call catches is only tested.
+
+The rest holds for both kinds of census.
+
+**Runs**
 - **The run counts are always in perfect proportions,** counting dummies and what this phase has
   merged. A phase's output starts with no runs, and the last phase leaves exactly one.
 
@@ -101,6 +141,11 @@ The proofs are about calls that return. They don't say that a sort ends, or that
   and that the checkpoint which it finds is the one on the disk.
 - That `list` prints the lines of just those goblins who passed the roll call is only tested. A script
   checks that the built program prints what the first release did, byte for byte.
+- **Your own census** is tested against a plain sort, in every order: with a power cut at each step,
+  under disk faults, with forged blocks and cards, and with the file changed at each step of its
+  reading. Checking the file, the order, the merge and that your file is never changed are only
+  tested. During the first reading, a change is noticed by the file's size and time, so one that keeps
+  both may give the later version. After that, it's noticed by the digest.
 - Tapes in the first release's format, and the animation, are only tested.
 
 ## The code
@@ -108,6 +153,9 @@ The proofs are about calls that return. They don't say that a sort ends, or that
 |-|-|
 | goblin, census | A goblin made up plainly, and many made up at once |
 | names, record, block, checkpoint | The formats of a name, a packed goblin, a tape block and a card |
+| census_file, fingerprint | Reading the user's file, and what a room remembers of it |
+| own_goblin, own_record, own_roll_call | The user's goblins: their lines and order, their runs and merge, and their final check |
+| any_goblin | A goblin of either kind, to be shown |
 | polyphase, ledger | Run counts and tape positions |
 | machine, inputs, tape | The sort, a step at a time |
 | inspection | The checks on a card or a block that the sort has read |

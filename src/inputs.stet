@@ -22,7 +22,13 @@ pub type Inputs {
   own: [List<u8>; 3] = [[], [], []],
   pub readonly headers: [Header?; 3] = [none; 3],
 }
-  claim every rank in 0..3 { is_in_slot(@job, rank, @spans[rank], @headers[rank]) }
+  claim every rank in 0..3 {
+    is_in_slot(@job, rank, @spans[rank], if @job.own is none { @headers[rank] } else { none })
+  }
+
+  claim if @job.own is not none {
+    every rank in 0..3 { is_own_block(@job, @own[rank].size, @headers[rank]) }
+  }
 
   // So the merge is only ever given runs, whatever is on the tapes.
   claim every rank in 0..3 { record.is_run(@spans[rank].goblins(@bytes, @job.width())) }
@@ -36,6 +42,11 @@ spec fn is_in_slot(job: Job, rank: Rank, span: Span, held: Header?) -> Bool {
     } else {
       span.count == 0
     }
+}
+
+spec fn is_own_block(job: Job, size: Int, held: Header?) -> Bool {
+  header = held else return size == 0
+  size % job.record_size() == 0 and 0 < size / job.record_size() <= header.count <= job.capacity()
 }
 
 pub fn Inputs.new(job: Job) -> Inputs {
@@ -71,11 +82,13 @@ pub fn Inputs.read(edit self, ledger: Ledger, rank: Rank) {
   claim @job == old @job
   claim every other in 0..3 {
     (other == rank and succeeds)
-      or (@headers[other] == (old @headers)[other] and @goblins(other) == (old self).goblins(other))
+      or (@headers[other] == (old @headers)[other]
+        and @goblins(other) == (old self).goblins(other)
+        and @count(other) == (old self).count(other))
   }
 
   // The goblins that wait are the block's own, from the first that hasn't been merged.
-  claim if succeeds {
+  claim if succeeds and @job.own is none {
     any tape.read(_, drive, index, bytes) returned header {
       reel = ledger.reels[ledger.tally.input_drive(rank)]
       drive == ledger.tally.input_drive(rank)
@@ -89,7 +102,7 @@ pub fn Inputs.read(edit self, ledger: Ledger, rank: Rank) {
 
   claim if succeeds {
     @headers[rank] is some(header)
-      and @goblins(rank).size == header.count - ledger.reels[ledger.tally.input_drive(rank)].taken
+      and @count(rank) == header.count - ledger.reels[ledger.tally.input_drive(rank)].taken
   }
 
   if @job.own is some(own) { return @read_own(ledger, rank, own.order) }
@@ -118,6 +131,8 @@ pub fn Inputs.read(edit self, ledger: Ledger, rank: Rank) {
 }
 
 fn Inputs.read_own(edit self, ledger: Ledger, rank: Rank, order: Column) {
+  proved require ledger.job == @job, @job.own is not none, @headers[rank] is none
+
   (drive, size) = (ledger.tally.input_drive(rank), @job.record_size())
   reel = ledger.reels[drive]
   var bytes = List.filled(@job.shape().size(), u8(0))
@@ -128,6 +143,7 @@ fn Inputs.read_own(edit self, ledger: Ledger, rank: Rank, order: Column) {
     fail tape.Damaged { drive, index: reel.start }
   }
 
+  proof own_record.whole_records(header.count - reel.taken, size)
   @own[rank].extend(records[reel.taken * size..])
   @headers[rank] = header
 }
@@ -157,21 +173,31 @@ proof fn others_are_intact(
 // goblins it took from each.
 pub fn Inputs.merge(edit self, edit output: List<u8>) -> [Size; 3] {
   spec width = (old @job).width()
+  spec size = (old @job).record_size()
   spec was = [(old self).goblins(0), (old self).goblins(1), (old self).goblins(2)]
   claim @job == old @job
 
   // What the inputs lose, the output gains, in order.
-  claim (old output).is_prefix_of(output)
-    and merge.is_merge(was, result, all_in(output[(old output).size..], width))
-  claim every rank in 0..3 { @goblins(rank) == was[rank][result[rank]..] }
+  claim if @job.own is none {
+    (old output).is_prefix_of(output)
+      and merge.is_merge(was, result, all_in(output[(old output).size..], width))
+  }
+
+  claim if @job.own is none {
+    every rank in 0..3 { @goblins(rank) == was[rank][result[rank]..] }
+  }
+
+  claim every rank in 0..3 { @count(rank) == (old self).count(rank) - result[rank] }
 
   // A block is given up just when it has been emptied.
   claim every rank in 0..3 {
-    @headers[rank] == if @goblins(rank).is_empty() { none } else { (old @headers)[rank] }
+    @headers[rank] == if @count(rank) == 0 { none } else { (old @headers)[rank] }
   }
 
-  claim output.size == (old output).size + (result[0] + result[1] + result[2]) * width
-  claim if (old output).size % width == 0 { output.size <= @job.capacity() * width }
+  claim output.size == (old output).size + (result[0] + result[1] + result[2]) * size
+  claim if (old output).size % size == 0 {
+    output.size % size == 0 and output.size <= @job.capacity() * size
+  }
 
   room = @job.capacity() - output.size / @job.record_size()
   if @job.own is some(own) { return @merge_own(own.order, room, edit output) }
@@ -201,12 +227,33 @@ pub fn Inputs.merge(edit self, edit output: List<u8>) -> [Size; 3] {
 }
 
 fn Inputs.merge_own(edit self, order: Column, room: Size, edit output: List<u8>) -> [Size; 3] {
-  size = @job.record_size()
-  taken = own_record.merge([@own[0], @own[1], @own[2]], size, order, room, edit output)
-  for rank in 0..3 {
-    @own[rank].remove_range(0, taken[rank] * size)
-    if @own[rank].is_empty() { @headers[rank] = none }
+  spec each_size = (old @job).record_size()
+  proved require @job.own is not none
+  claim @job == old @job
+  claim every rank in 0..3 {
+    @count(rank) == (old self).count(rank) - result[rank]
+      and @headers[rank] == if @count(rank) == 0 { none } else { (old @headers)[rank] }
   }
 
+  claim output.size == (old output).size + (result[0] + result[1] + result[2]) * each_size
+  claim result[0] + result[1] + result[2] <= room
+
+  size = @job.record_size()
+  taken = own_record.merge([@own[0], @own[1], @own[2]], size, order, room, edit output)
+  give_up(taken[0], size, edit @own[0], edit @headers[0])
+  give_up(taken[1], size, edit @own[1], edit @headers[1])
+  give_up(taken[2], size, edit @own[2], edit @headers[2])
   taken
+}
+
+// Drops the records that have been merged, and their block's header if they were its last.
+fn give_up(taken: Size, size: own_record.RecordSize, edit records: List<u8>, edit held: Header?) {
+  proved require records.size % size == 0, taken * size <= records.size
+  claim records.size % size == 0 and records.size / size == (old records).size / size - taken
+  claim (records.size == 0) == (records.size / size == 0)
+  claim held == if records.size == 0 { none } else { old held }
+
+  proof own_record.whole_records(records.size / size - taken, size)
+  records.remove_range(0, taken * size)
+  if records.is_empty() { held = none }
 }

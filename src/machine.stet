@@ -238,6 +238,13 @@ pub fn Machine.step(edit self) -> Event {
   claim @saved
     == if Hardware.sync_card returned :ok(:synced) { old @half_punched } else { old @saved }
 
+  // Nor is one begun while the user's file is being read, until that's known to be unchanged.
+  claim before Hardware.sync_tapes {
+    (old @ledger).job.own is none
+      or (old @ledger).stage is not :counting
+      or Source.confirm returned _
+  }
+
   // Tapes are read in sequence. A head only moves on by reading the block that it's at, and only
   // goes back when a tape that has been read to its end is rewound to be written again.
   claim before Hardware.read_block(drive, index, _) {

@@ -74,6 +74,11 @@ Refusal is Shown {
 
 // A room that has begun one job is never given another, which would overwrite its tapes.
 fn choose_job(options: SortOptions, file: CensusFile?, begun: Ledger?) -> Job {
+  claim if succeeds and begun is some(other) { result == other.job }
+
+  // A file is only sorted in a room that's for those very bytes, and never as made-up goblins.
+  claim if succeeds and file is some(given) { result.own?.contents == given.contents }
+
   usual = begun?.job else (if options.no_animation { full_size_job } else { watchable_job })
   own: OwnCensus? = if file is some(given) {
     OwnCensus { contents: given.contents, order: options.order else usual.own?.order else :name }

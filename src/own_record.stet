@@ -31,6 +31,15 @@ pub fn key_of(record: [u8], order: Column) -> Key {
   own_goblin.key(line_in(record), place_in(record), order)
 }
 
+// The records that these bytes stand for.
+pub spec fn all_in(bytes: [u8], size: RecordSize) -> [[u8]] {
+  opaque
+
+  claim result.size == bytes.size / size
+
+  range_list(0, bytes.size / size).map(at => bytes[at * size..][..size])
+}
+
 // Whether the records are all goblins, and are strictly in order.
 pub fn is_run(records: [u8], size: RecordSize, order: Column) -> Bool {
   var last: Key? = none
@@ -45,7 +54,31 @@ pub fn is_run(records: [u8], size: RecordSize, order: Column) -> Bool {
 
 // Sorts a memoryful of the census into a run.
 pub fn sorted(records: [u8], size: RecordSize, order: Column) -> List<u8> {
-  records.chunks(size).list().sorted_by(record => key_of(record, order)).join([])
+  require records.size % size == 0
+  claim result.size == records.size
+  claim is_permutation(all_in(result, size), all_in(records, size))
+
+  unsorted = List.filled_by(records.size / size, at => records[at * size..][..size])
+  in_order = unsorted.sorted_by(record => key_of(record, order))
+  var run = List<u8>()
+  for at, record in in_order {
+    invariant run.size == at * size and all_in(run, size) == in_order[..at]
+
+    proof one_more(run, record, size)
+    run.extend(record)
+  }
+
+  run
+}
+
+pub proof fn whole_records(count: Int, size: RecordSize) {
+  require count >= 0
+  claim count * size % size == 0 and count * size / size == count
+}
+
+proof fn one_more(records: [u8], record: [u8], size: RecordSize) {
+  require records.size % size == 0, record.size == size
+  claim all_in(records + record, size) == all_in(records, size) + [record]
 }
 
 // Adds up to `room` records from the fronts of three runs to `output`, in order, and returns how
@@ -57,12 +90,21 @@ pub fn merge(
   room: Size,
   edit output: List<u8>,
 ) -> [Size; 3] {
+  require room > 0
+  claim every rank in 0..3 { result[rank] * size <= inputs[rank].size }
+  claim 0 < result[0] + result[1] + result[2] <= room
+  claim output.size == (old output).size + (result[0] + result[1] + result[2]) * size
+
   var taken: [Size; 3] = [0; 3], fronts: [Key?; 3] = [none; 3]
   for rank, input in inputs {
     if not input.is_empty() { fronts[rank] = key_of(input[..size], order) }
   }
 
-  for _ in 0..room {
+  for done in 0..room {
+    invariant taken[0] + taken[1] + taken[2] == done
+    invariant every rank in 0..3 { taken[rank] * size <= inputs[rank].size }
+    invariant output.size == (old output).size + done * size
+
     rank = lowest(fronts)
     rest = inputs[rank][taken[rank] * size..]
     output.extend(rest[..size])

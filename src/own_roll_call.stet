@@ -39,6 +39,9 @@ pub fn call<E>(
   on_line: fn([u8]) fails E,
 ) -> (AnyGoblin, AnyGoblin)? {
   require ledger.stage is :finished
+  claim before tape.read(_, drive, index, _) {
+    drive == ledger.final_drive() and index == tape.read.calls.size
+  }
 
   (job, drive) = (ledger.job, ledger.final_drive())
   var register = Register { order: census.order }, block = List.filled(job.shape().size(), u8(0))
