@@ -157,7 +157,7 @@ proof fn others_are_intact(
   headers: [Header?; 3],
 ) {
   require every other in 0..3 { is_in_slot(job, other, spans[other], headers[other]) }
-  require headers[rank] is none
+  require job.own is none, headers[rank] is none
   require every at in 0..now.size {
     slot_start(job, rank) <= at < slot_start(job, rank) + job.shape().size() or now[at] == was[at]
   }

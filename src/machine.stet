@@ -382,6 +382,13 @@ fn Machine.deal_step(edit self) -> Event {
 // Does the first of these that's needed: write a block, begin a run, read a block, or merge.
 fn Machine.merge_step(edit self) -> Event {
   proved require @half_punched is none, @ledger.stage is :merging
+  claim if succeeds {
+    every Hardware.read_block(drive, index, _) returned _ { result == :read(drive, index) }
+  }
+
+  claim if succeeds and result is :read(drive, index) {
+    Hardware.read_block(drive, index) returned true
+  }
 
   is_mid_run = @ledger.is_mid_run()
   if @pending.size == @blockful() or (@pending.size > 0 and not is_mid_run) {
