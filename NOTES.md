@@ -1,9 +1,8 @@
 # Notes
 
 ## Open questions about the spec
-- **Should `--census` be allowed to name a file that's gone,** once the whole census is on tape? It's
-  refused, like any file that can't be read, since there are no bytes to check against the room's.
-  Leave `--census` out to resume without the file.
+- **Should `--output` be allowed to name the census itself,** to sort it in place? A file that's
+  already there is meant to be replaced, but rule 8 says that this one never changes, so it's refused.
 
 ## Rules that must always hold
 1. However often the power fails, the final tape is in order and holds every goblin exactly once.
@@ -18,8 +17,9 @@
 7. However often the power fails, a sort of the user's own census that succeeds lists just the lines
    of the file, in order, each as often as the file had it, and never a mix of two versions.
 8. The user's file is never changed.
+9. However the program is stopped, the `--output` file is either as it was or the whole sorted census.
 
-Rules 1 to 6 hold for a made-up census and the user's own alike.
+Rules 1 to 6 and 9 hold for a made-up census and the user's own alike.
 
 ## Other rules
 - Made-up goblins are sorted by name, and namesakes by their census number.
@@ -65,6 +65,7 @@ Rules 1 to 6 hold for a made-up census and the user's own alike.
 - `--by name` is the usual order. If `--by` is left out, a room keeps the order that it has.
 - `--goblins` or `--seed` in a file's room, and `--census` in a made-up one, are another sort.
 - A file that's one of the room's own six, by any name, is refused.
+- `--census` naming a file that's gone is refused, even once the whole census is on tape.
 - No checkpoint relies on a line from a changed file. So after "changed while it was being read",
   putting the first version back lets the sort resume.
 - The gremlin is the one that a made-up census has with seed 1.
@@ -72,3 +73,16 @@ Rules 1 to 6 hold for a made-up census and the user's own alike.
   prints it, and then fails.
 - A bar's height is its goblin's rank among all those on the chart, so bars may shift as tapes are
   written. A name that doesn't fit ends in "…".
+
+## Other rules for `--output`
+- It's refused if it's one of the room's own six files, by any name, even before they're made (rule 2).
+- It's refused if it's the `--census` file, by any name (rule 8). With `--census` left out, a room only
+  knows its file by its bytes. So any file that has them is refused, unless saving would leave them
+  just as they are.
+- A symbolic link stays, and the file that it leads to is replaced. One that leads nowhere is refused,
+  and so is one that's in the room and leads out of it.
+- A file that's replaced keeps its permissions. The user has to be allowed to write it and its folder.
+- A sort that's killed may leave a hidden file beside the output. The next save there removes it.
+- The animation saves once, after its first roll call, however often the switch is thrown later. The
+  "Saved" line is at the top of the screen, and is printed again on quitting. A save that fails ends
+  the animation.
