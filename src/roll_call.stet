@@ -5,6 +5,7 @@
 // a census that can be made up again, so own_roll_call has another way for the user's own.
 part proofs/roll_call
 
+import file_changes { Writer }
 import io
 import parallel
 import ./any_goblin { AnyGoblin }
@@ -133,7 +134,7 @@ fn Reader.fill(edit self, edit sheet: Sheet) {
 }
 
 // Prints a stack that has been called, and fills it again.
-fn Reader.turn_over(edit self, edit stack: Stack) {
+fn Reader.turn_over<E>(edit self, edit stack: Stack, print: nonblocking fn([u8]) fails E) {
   spec width = (old @ledger).job.width()
   claim @ledger == old @ledger
   claim if succeeds {
@@ -147,7 +148,7 @@ fn Reader.turn_over(edit self, edit stack: Stack) {
   claim if succeeds and (stack[0].records.is_empty() or (old self).is_done()) { @is_done() }
 
   for at in 0..stack_size {
-    if not stack[at].lines.is_empty() { Stdout.write(stack[at].lines) }
+    if not stack[at].lines.is_empty() { print(stack[at].lines) }
     if stack[at].discrepancy is some(discrepancy) { fail discrepancy }
     @fill(edit stack[at])
   }
@@ -201,7 +202,7 @@ pub fn call(ledger: Ledger) -> (AnyGoblin, AnyGoblin)? {
     return own_roll_call.call(ledger, own, _ => {})
   }
 
-  reader = read_final_tape(ledger, is_listed: false, after_each_stack: () => {})
+  reader = read_final_tape(ledger, is_listed: false, print: _ => {}, after_each_stack: () => {})
   (:made_up(try reader.first), :made_up(try reader.last))
 }
 
@@ -221,11 +222,43 @@ pub fn list(ledger: Ledger) {
     }
 
     // `add` can't be called beside other cores, but it fails if any output has been lost.
-    _ = read_final_tape(ledger, is_listed: true, after_each_stack: () => add([]))
+    _ = read_final_tape(
+      ledger,
+      is_listed: true,
+      print: lines => Stdout.write(lines),
+      after_each_stack: () => add([]),
+    )
   })
 }
 
-fn read_final_tape<E>(ledger: Ledger, is_listed: Bool, after_each_stack: fn() fails E) -> Reader {
+// Like `list`, but it writes in a file.
+pub fn write(ledger: Ledger, edit file: Writer) {
+  claim if succeeds { has_passed(ledger) }
+
+  file.add(goblin.heading)
+  if ledger.job.own is some(own) {
+    _ = own_roll_call.call(ledger, own, line => {
+      file.add(line)
+      file.add("\n")
+    })
+
+    return
+  }
+
+  _ = read_final_tape(
+    ledger,
+    is_listed: true,
+    print: lines => file.add(lines),
+    after_each_stack: () => {},
+  )
+}
+
+fn read_final_tape<E>(
+  ledger: Ledger,
+  is_listed: Bool,
+  print: nonblocking fn([u8]) fails E,
+  after_each_stack: fn() fails E,
+) -> Reader {
   require ledger.stage is :finished
 
   // It only succeeds if it has read the tape to its end, and what it heard is the sorted census.
@@ -235,7 +268,7 @@ fn read_final_tape<E>(ledger: Ledger, is_listed: Bool, after_each_stack: fn() fa
   job = ledger.job
   var reader = Reader { ledger, block: List.filled(job.shape().size(), 0) }
   var near: Stack = [Sheet {}, Sheet {}, Sheet {}], far: Stack = [Sheet {}, Sheet {}, Sheet {}]
-  reader.turn_over(edit far)
+  reader.turn_over(edit far, print)
   while not far[0].records.is_empty() or not near[0].records.is_empty() {
     invariant all_pass(job, near[0].before) and is_stack(near, job.width(), far[0].before)
     invariant every at in 0..stack_size { near[at].is_called(job) }
@@ -243,7 +276,7 @@ fn read_final_tape<E>(ledger: Ledger, is_listed: Bool, after_each_stack: fn() fa
       and (far[0].records.size > 0 or reader.is_done())
 
     _ = parallel.both_complete(
-      () => reader.turn_over(edit near),
+      () => reader.turn_over(edit near, print),
       () => call_stack(edit far, job, is_listed),
     )
     after_each_stack()
