@@ -64,6 +64,13 @@ pub fn Locked.refuse_own_file(self, census: system.Stat) {
   }
 }
 
+// Whether the path leads to one of a room's files, or to where one will be made.
+pub fn is_room_file(path: Path, room: Path) -> Bool {
+  file_names.any(
+    name => io.is_within(path, "{room}/{name}") or io.is_same_file(path, "{room}/{name}")
+  )
+}
+
 // Creates whatever is missing.
 pub fn Locked.open(take self, piece_size: PieceSize = tape_file.usual_piece_size) -> Folder {
   if @latest() is none { refuse_strange_files(@room) } else { renew_cards(@room, @cards) }

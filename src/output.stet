@@ -1,9 +1,65 @@
 // The file that `--output` names, in which the sorted census is saved.
 import file_changes
+import io
+import system { Setting }
+import ./folder
 import ./ledger { Ledger }
 import ./roll_call
 
+// A file that could be used when the sort began. `census` is the file that `--census` named.
+pub type Output { path: Path, room: Path, census: io.Stat? }
+
+// A file that mustn't be replaced.
+pub type Protected = room_file(path: Text) | census(path: Text)
+
+pub Protected is Shown {
+  fn text(self) -> LogLine {
+    match self {
+      :room_file(path) => "{path}: the output can't be one of the room's own files"
+      :census(path) => "{path}: the output can't be the census that's being sorted"
+    }
+  }
+}
+
+// Fails if it can already be told that the file can't be used. It leaves every file as it was.
+pub fn choose(name: Setting, room: Path, census: io.Stat?) -> Output {
+  path: Path = "{name}"
+  if not is_place_for_file(path, room) { fail io.error(path, :not_file) }
+  output = Output { path, room, census }
+  output.refuse_protected()
+
+  // A save can't be tried in a room that hasn't been made yet.
+  is_in_new_room = not io.exists(room)
+    and io.is_within(path, room)
+    and io.is_within(room, "{name.parent_folder()}")
+  if not is_in_new_room { rehearse(path) }
+  output
+}
+
+// Whether it's a regular file, or a free name that could be one once the room has been made.
+fn is_place_for_file(path: Path, room: Path) -> Bool {
+  if io.stat_no_follow(path) is not none { return io.stat(path)?.kind == :file }
+  is_folder_name = ["/", "/.", "/.."].any(ending => path.display().ends_with(ending))
+  not is_folder_name and not io.is_within(room, path)
+}
+
+fn Output.refuse_protected(self) {
+  if folder.is_room_file(@path, @room) { fail Protected.room_file(@path.display()) }
+  if @census is some(census) and io.stat(@path) is some(stat) and stat.is_same_file(census) {
+    fail Protected.census(@path.display())
+  }
+}
+
+type Rehearsed {}
+
+// Begins a save and gives it up, which finds a folder that's missing or a lack of permission.
+fn rehearse(path: Path) {
+  file_changes.save_by_writer(path, (edit _draft) => fail Rehearsed {}) catch Rehearsed(_) {}
+}
+
 // The list is written beside the file, and only takes its place if the roll call passes.
-pub fn save(path: Path, finished: Ledger) {
-  file_changes.save_by_writer(path, (edit draft) => roll_call.write(finished, edit draft))
+pub fn Output.save(self, finished: Ledger) {
+  // The name may lead somewhere else by now, as room/TAPE-A does on a disk that ignores case.
+  @refuse_protected()
+  file_changes.save_by_writer(@path, (edit draft) => roll_call.write(finished, edit draft))
 }

@@ -73,9 +73,11 @@ test "a list stops just before a damaged block" {
   expect listed() == lines_of(goblins[..damaged * long_job.capacity()])
 }
 
+fn save(ledger: Ledger) { output.choose("sorted.tsv", "room", none).save(ledger) }
+
 test "a saved list has every sheet" with Fs, Disk, FileInfo, FileControl = FakeDisk.new() {
   goblins = plainly_sorted(long_job)
-  output.save("sorted.tsv", finished_with(long_job, goblins))
+  save(finished_with(long_job, goblins))
   expect io.read_text("sorted.tsv") == lines_of(goblins) and listed() == ""
 }
 
@@ -83,14 +85,14 @@ test "a list that fails its roll call, or fills the disk, isn't saved"
     with Fs, Disk, FileInfo, FileControl = FakeDisk.new() {
   io.save("sorted.tsv", "last year's")
   goblins = plainly_sorted(long_job)
-  expect output.save("sorted.tsv", finished_with(long_job, goblins[1..])) fails :missing(1)
+  expect save(finished_with(long_job, goblins[1..])) fails :missing(1)
 
   ledger = finished_with(long_job, goblins)
   Hardware.tapes[0][29][20] ^= 1
-  expect output.save("sorted.tsv", ledger) fails tape.Damaged(_)
+  expect save(ledger) fails tape.Damaged(_)
 
   Fs.free_bytes = each(0, 100_000, lines_of(goblins).size - 1)
-  expect output.save("sorted.tsv", finished_with(long_job, goblins)) fails io.Error {
+  expect save(finished_with(long_job, goblins)) fails io.Error {
     path: "sorted.tsv",
     reason: :full,
     ..,

@@ -1,0 +1,74 @@
+import file_details { chmod, make_hard_link, make_symlink }
+import system { FakeDisk }
+import ./fakes { FakeHardware }
+import ./hardware { Hardware }
+
+with Hardware = FakeHardware {}, Fs, Disk, FileInfo, FileControl = FakeDisk.new()
+
+fn make_room() { _ = folder.lock_to_sort("rooms/one").open() }
+
+fn chosen(name: Setting) -> Output { choose(name, "rooms/one", io.stat("goblins.tsv")) }
+
+fn nobody() -> Ledger {
+  Ledger { ..Ledger.new(ledger.Job { goblins: 0, memory: 4, seed: 1 }), stage: :finished }
+}
+
+test "a file may be old, new, or in a room that isn't made yet, and choosing it changes nothing" {
+  io.save("old.tsv", "last year's")
+  names: List<Setting> = ["old.tsv", "tape-a", "rooms/one/new.tsv", "/here/rooms//one/new.tsv"]
+  output = chosen(names[each(0..names.size)])
+  expect io.list_names(".") == ["old.tsv"] and io.read_text("old.tsv") == "last year's"
+
+  make_room()
+  output.save(nobody())
+  expect io.read_text(output.path) == "name\tnumber\tclan\ttrade\tage\tteeth\tshinies\n"
+}
+
+test "a file that can't be used is refused by name" {
+  if each(false, true) { make_room() }
+  io.make_folders("locked")
+  chmod("locked", 0o555)
+  io.save("read-only.tsv", "")
+  chmod("read-only.tsv", 0o444)
+  make_symlink("gone.tsv", "dangling")
+  names: List<Setting> = [
+    "nowhere/new.tsv", "rooms/one/deeper/new.tsv", "rooms/one/new.tsv/", "rooms/one/new.tsv/.",
+    "rooms/one", "rooms", "locked", "locked/new.tsv", "read-only.tsv", "read-only.tsv/new.tsv",
+    "dangling", "/dev/null",
+  ]
+
+  for name in names {
+    _ = chosen(name) catch io.Error(error) {
+      expect error.path.starts_with(name)
+      continue
+    }
+
+    panic("{name} was accepted")
+  }
+}
+
+test "a room's own file is refused, even before it's made" {
+  if each(false, true) { make_room() }
+  expect chosen("rooms/one/tape-a") fails Protected.room_file("rooms/one/tape-a")
+  expect chosen("./rooms//one/checkpoint-2") fails Protected.room_file(_)
+}
+
+test "a room's file and the census are refused by any name" {
+  make_room()
+  io.save("goblins.tsv", "goblins")
+  expect chosen("goblins.tsv") fails Protected.census("goblins.tsv")
+  target: Path = if each(false, true) { "goblins.tsv" } else { "rooms/one/tape-d" }
+  if each(false, true) { make_symlink(target, "link") } else { make_hard_link(target, "link") }
+  expect chosen("link") fails Protected(_)
+}
+
+test "so is a name that only leads to one by the time of the save" {
+  Fs.ignores_case = true
+  io.save("goblins.tsv", "goblins")
+  (shouted, linked) = (chosen("rooms/one/TAPE-A"), chosen("link"))
+  make_room()
+  make_symlink("goblins.tsv", "link")
+  expect shouted.save(nobody()) fails Protected.room_file(_)
+  expect linked.save(nobody()) fails Protected.census(_)
+  expect io.read_text("rooms/one/tape-a") == "" and io.read_text("goblins.tsv") == "goblins"
+}
