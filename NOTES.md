@@ -79,8 +79,7 @@ Rules 1 to 6 and 9 hold for a made-up census and the user's own alike.
 - It's refused if it's the `--census` file, by any name (rule 8). With `--census` left out, a room only
   knows its file by its bytes. So any file that has them is refused, unless saving would leave them
   just as they are.
-- A symbolic link stays, and the file that it leads to is replaced. One that leads nowhere is refused,
-  and so is one that's in the room and leads out of it.
+- A symbolic link stays, and the file that it leads to is replaced. One that leads nowhere is refused.
 - A file that's replaced keeps its permissions. The user has to be allowed to write it and its folder.
 - A sort that's killed may leave a hidden file beside the output. The next save there removes it.
 - The animation saves once, after its first roll call, however often the switch is thrown later. The

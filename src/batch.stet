@@ -5,6 +5,7 @@ import ./early_sync { Crew, Syncs }
 import ./gremlin { Gremlin }
 import ./ledger { Job, Ledger }
 import ./machine
+import ./output { Output }
 import ./polyphase { Drive }
 import ./report
 import ./roll_call
@@ -17,6 +18,7 @@ pub fn sort(
   job: Job,
   power_cuts: Size,
   take tapes: List<io.File>,
+  destination: Output? = none,
   early_sync_size: Size = usual_early_sync_size,
 ) {
   // It only reports the roll call, and only succeeds, once that has passed.
@@ -26,6 +28,10 @@ pub fn sort(
   finished = sort_syncing_early(job, power_cuts, tapes, early_sync_size)
   _ = roll_call.call(finished)
   Console.print(report.roll_called(job))
+  if destination is some(file) {
+    file.save(finished)
+    Console.print(report.census_saved(job))
+  }
 }
 
 fn sort_syncing_early(

@@ -11,6 +11,7 @@ import ./hardware { Hardware }
 import ./ledger { Job, Ledger, Memory, OwnCensus }
 import ./listing
 import ./machine
+import ./output { Output }
 import ./own_goblin { Column }
 import ./record
 import ./roll_call
@@ -28,6 +29,7 @@ data SortOptions {
   seed: u64?,  // which census to make up (default 1)
   census: cli.File?,  // sort the goblins in this file, which has the form that `census` prints
   order: Column?,  // sort the file by this column first (default name)
+  output: cli.File?,  // once the sort has finished, save what `list` prints in this file
   power_cuts: Size = 0,  // let a gremlin throw the switch up to N times
   no_animation: Bool,  // sort at full speed, and print a line for each phase
 }
@@ -48,6 +50,7 @@ SortOptions is cli.Cli {
   seed as "--seed N",
   census as "--census FILE",
   order as "--by COLUMN",
+  output as "--output FILE",
   power_cuts as "--power-cuts N"
 }
 
@@ -106,6 +109,7 @@ fn choose_job(options: SortOptions, file: CensusFile?, begun: Ledger?) -> Job {
 fn sort(room: Path, options: SortOptions) {
   // These checks come first, so that a refusal leaves the room just as it was.
   file = if options.census is some(path) { census_file.open(path.path()) } else { none }
+  destination = options.output.map(name => output.choose(name.path(), room, file?.stat))
   locked = folder.lock_to_sort(room)
   if file is some(given) { locked.refuse_own_file(given.stat) }
   latest = locked.latest()
@@ -115,15 +119,15 @@ fn sort(room: Path, options: SortOptions) {
   with Hardware = locked.open() {
     _ = machine.latest_checkpoint()  // This refuses written tapes that have no checkpoint.
     match take file {
-      some(given) => with Source = take given { run_job(job, room, options) }
-      none => run_job(job, room, options)
+      some(given) => with Source = take given { run_job(job, room, options, destination) }
+      none => run_job(job, room, options, destination)
     }
   }
 }
 
-fn run_job(job: Job, room: Path, options: SortOptions) {
+fn run_job(job: Job, room: Path, options: SortOptions, destination: Output?) {
   if options.no_animation {
-    batch.sort(job, options.power_cuts, folder.open_tapes_to_sync(room))
+    batch.sort(job, options.power_cuts, folder.open_tapes_to_sync(room), destination)
   } else {
     animation.sort(job, options.power_cuts)
   }

@@ -1,7 +1,6 @@
 // The file that `--output` names, in which the sorted census is saved.
 import file_changes
 import io
-import system { Setting }
 import ./folder
 import ./ledger { Ledger }
 import ./roll_call
@@ -9,12 +8,12 @@ import ./roll_call
 // A file that could be used when the sort began. `census` is the file that `--census` named.
 pub type Output { path: Path, room: Path, census: io.Stat? }
 
-// A file that mustn't be replaced.
-pub type Protected = room_file(path: Text) | census(path: Text)
+pub type Unusable = not_file(path: Text) | room_file(path: Text) | census(path: Text)
 
-pub Protected is Shown {
+pub Unusable is Shown {
   fn text(self) -> LogLine {
     match self {
+      :not_file(path) => "{path}: the output has to be a regular file"
       :room_file(path) => "{path}: the output can't be one of the room's own files"
       :census(path) => "{path}: the output can't be the census that's being sorted"
     }
@@ -22,16 +21,14 @@ pub Protected is Shown {
 }
 
 // Fails if it can already be told that the file can't be used. It leaves every file as it was.
-pub fn choose(name: Setting, room: Path, census: io.Stat?) -> Output {
-  path: Path = "{name}"
-  if not is_place_for_file(path, room) { fail io.error(path, :not_file) }
+pub fn choose(path: Path, room: Path, census: io.Stat?) -> Output {
+  if not is_place_for_file(path, room) { fail Unusable.not_file(path.display()) }
   output = Output { path, room, census }
   output.refuse_protected()
 
   // A save can't be tried in a room that hasn't been made yet.
-  is_in_new_room = not io.exists(room)
-    and io.is_within(path, room)
-    and io.is_within(room, "{name.parent_folder()}")
+  is_in_new_room =
+    not io.exists(room) and path.name() is some(name) and io.is_within("{room}/{name}", path)
   if not is_in_new_room { rehearse(path) }
   output
 }
@@ -44,9 +41,9 @@ fn is_place_for_file(path: Path, room: Path) -> Bool {
 }
 
 fn Output.refuse_protected(self) {
-  if folder.is_room_file(@path, @room) { fail Protected.room_file(@path.display()) }
+  if folder.is_room_file(@path, @room) { fail Unusable.room_file(@path.display()) }
   if @census is some(census) and io.stat(@path) is some(stat) and stat.is_same_file(census) {
-    fail Protected.census(@path.display())
+    fail Unusable.census(@path.display())
   }
 }
 

@@ -7,7 +7,7 @@ with Hardware = FakeHardware {}, Fs, Disk, FileInfo, FileControl = FakeDisk.new(
 
 fn make_room() { _ = folder.lock_to_sort("rooms/one").open() }
 
-fn chosen(name: Setting) -> Output { choose(name, "rooms/one", io.stat("goblins.tsv")) }
+fn chosen(name: Path) -> Output { choose(name, "rooms/one", io.stat("goblins.tsv")) }
 
 fn nobody() -> Ledger {
   Ledger { ..Ledger.new(ledger.Job { goblins: 0, memory: 4, seed: 1 }), stage: :finished }
@@ -15,7 +15,7 @@ fn nobody() -> Ledger {
 
 test "a file may be old, new, or in a room that isn't made yet, and choosing it changes nothing" {
   io.save("old.tsv", "last year's")
-  names: List<Setting> = ["old.tsv", "tape-a", "rooms/one/new.tsv", "/here/rooms//one/new.tsv"]
+  names: List<Path> = ["old.tsv", "tape-a", "rooms/one/new.tsv", "/here/rooms//one/new.tsv"]
   output = chosen(names[each(0..names.size)])
   expect io.list_names(".") == ["old.tsv"] and io.read_text("old.tsv") == "last year's"
 
@@ -31,15 +31,15 @@ test "a file that can't be used is refused by name" {
   io.save("read-only.tsv", "")
   chmod("read-only.tsv", 0o444)
   make_symlink("gone.tsv", "dangling")
-  names: List<Setting> = [
+  names: List<Path> = [
     "nowhere/new.tsv", "rooms/one/deeper/new.tsv", "rooms/one/new.tsv/", "rooms/one/new.tsv/.",
     "rooms/one", "rooms", "locked", "locked/new.tsv", "read-only.tsv", "read-only.tsv/new.tsv",
     "dangling", "/dev/null",
   ]
 
   for name in names {
-    _ = chosen(name) catch io.Error(error) {
-      expect error.path.starts_with(name)
+    _ = chosen(name) catch e {
+      expect "{e}".contains(name.display())
       continue
     }
 
@@ -49,17 +49,17 @@ test "a file that can't be used is refused by name" {
 
 test "a room's own file is refused, even before it's made" {
   if each(false, true) { make_room() }
-  expect chosen("rooms/one/tape-a") fails Protected.room_file("rooms/one/tape-a")
-  expect chosen("./rooms//one/checkpoint-2") fails Protected.room_file(_)
+  expect chosen("rooms/one/tape-a") fails Unusable.room_file("rooms/one/tape-a")
+  expect chosen("./rooms//one/checkpoint-2") fails Unusable.room_file(_)
 }
 
 test "a room's file and the census are refused by any name" {
   make_room()
   io.save("goblins.tsv", "goblins")
-  expect chosen("goblins.tsv") fails Protected.census("goblins.tsv")
+  expect chosen("goblins.tsv") fails Unusable.census("goblins.tsv")
   target: Path = if each(false, true) { "goblins.tsv" } else { "rooms/one/tape-d" }
   if each(false, true) { make_symlink(target, "link") } else { make_hard_link(target, "link") }
-  expect chosen("link") fails Protected(_)
+  expect chosen("link") fails Unusable(:census(_) | :room_file(_))
 }
 
 test "so is a name that only leads to one by the time of the save" {
@@ -68,7 +68,7 @@ test "so is a name that only leads to one by the time of the save" {
   (shouted, linked) = (chosen("rooms/one/TAPE-A"), chosen("link"))
   make_room()
   make_symlink("goblins.tsv", "link")
-  expect shouted.save(nobody()) fails Protected.room_file(_)
-  expect linked.save(nobody()) fails Protected.census(_)
+  expect shouted.save(nobody()) fails Unusable.room_file(_)
+  expect linked.save(nobody()) fails Unusable.census(_)
   expect io.read_text("rooms/one/tape-a") == "" and io.read_text("goblins.tsv") == "goblins"
 }

@@ -61,6 +61,8 @@ pub fn roll_called(job: Job) -> Text {
   "Roll call: {goblins(job.goblins)}, in order, and each exactly once."
 }
 
+pub fn census_saved(job: Job) -> Text { "Saved {goblins(job.goblins)}." }
+
 pub fn portrait(shown: AnyGoblin) -> Text {
   match shown {
     :made_up(packed) => {

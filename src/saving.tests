@@ -1,0 +1,161 @@
+// These tests run the real main on a simulated machine, with `--output`.
+import server/scenarios { CommandResult, main_host, read_file, run_command, write_file }
+import ./goblin { heading }
+import ./main
+import ./own_fakes { file_of, plainly_sorted }
+
+fn with_tool(scene: fn()) { scenarios.run(main.main, autostart: false, scene) }
+
+fn refused(message: Str) -> CommandResult {
+  CommandResult { exit_code: 1, stderr: "tape-room: {message}\n" }
+}
+
+fn printed(lines: Str) -> CommandResult { CommandResult { stdout: "{lines}\n" } }
+
+fn all_files() -> Map<Text, List<u8>> {
+  var files = Map<Text, List<u8>>()
+  main_host().edit_disk(disk => files = disk.files)
+  files
+}
+
+const sort = "sort room --no-animation"
+const small_sort = "{sort} -n 9 --memory 4"
+const old_list = "Last year's list, which was longer than this year's.\n".repeat(8)
+
+const goblins: List<Text> = [
+  "Wort\t1\tBogwater\tlurker\t100\t1\t1",
+  "Nib\t3\tToadspit\ttunneller\t40\t3\t3",
+  "Ash\t50\tGnawbone\tlurker\t12\t5\t5",
+  "Nib\t3\tBogwater\tlurker\t09\t6\t6",
+  "Élbow\t4\tRatchet\tsock thief\t10\t4\t4",
+  "Nib\t3\tRatchet\tlurker\t11\t2\t2",
+]
+
+test "the user's own goblins replace a longer file, which can be sorted again" with scenarios {
+  with_tool(() => {
+    write_file("goblins.tsv", file_of(goblins).replace("\n", "\r\n"))
+    write_file("sorted.tsv", old_list)
+    expect run_command("{sort} --census goblins.tsv --by age --memory 4 --output sorted.tsv")
+      == printed("""
+        Power on: 6 goblins to sort, with room in memory for 4.
+        Dealing sorted runs onto A, B and C.
+        Phase 1 of 1: merging A, B and C onto D (1 + 1 + 1 runs, 1 dummy).
+        The sorted census is on D.
+        Roll call: 6 goblins, in order, and each exactly once.
+        Saved 6 goblins.
+        """)
+    expect read_file("sorted.tsv") == file_of(plainly_sorted(goblins, :age))
+
+    expect run_command("sort again --no-animation --census sorted.tsv") == printed("""
+      Power on: 6 goblins to sort, with room in memory for 2,000.
+      Dealing sorted runs onto A, B and C.
+      The sorted census is on A.
+      Roll call: 6 goblins, in order, and each exactly once.
+      """)
+    expect run_command("list again").stdout == file_of([2, 3, 5, 1, 0, 4].map(at => goblins[at]))
+  })
+}
+
+test "made-up goblins are saved in a new room, and again without sorting" with scenarios {
+  with_tool(() => {
+    expect run_command("{sort} --goblins 1200 --output room/sorted.tsv") == printed("""
+      Power on: 1,200 goblins to sort, with room in memory for 2,000.
+      Dealing sorted runs onto A, B and C.
+      The sorted census is on A.
+      Roll call: 1,200 goblins, in order, and each exactly once.
+      Saved 1,200 goblins.
+      """)
+    expect run_command("{sort} --output copy.tsv") == printed("""
+      Power on: resuming from checkpoint 7.
+      Roll call: 1,200 goblins, in order, and each exactly once.
+      Saved 1,200 goblins.
+      """)
+    listed = run_command("list room").stdout
+    expect read_file("room/sorted.tsv") == listed and read_file("copy.tsv") == listed
+
+    expect run_command("sort again --no-animation --census copy.tsv --memory 400") == printed("""
+      Power on: 1,200 goblins to sort, with room in memory for 400.
+      Dealing sorted runs onto A, B and C.
+      Phase 1 of 1: merging A, B and C onto D (1 + 1 + 1 runs).
+      The sorted census is on D.
+      Roll call: 1,200 goblins, in order, and each exactly once.
+      """)
+  })
+}
+
+test "a census of no goblins is saved as its heading" with scenarios {
+  with_tool(() => {
+    write_file("nobody.tsv", heading)
+    expect run_command("{sort} --census nobody.tsv --output sorted.tsv") == printed("""
+      Power on: 0 goblins to sort, with room in memory for 2,000.
+      Dealing sorted runs onto A, B and C.
+      The sorted census is on A.
+      Roll call: 0 goblins, in order, and each exactly once.
+      Saved 0 goblins.
+      """)
+    expect read_file("sorted.tsv") == heading
+  })
+}
+
+test "the option adds one line and one file, and the room doesn't remember it" with scenarios {
+  (count, line) = each((1, "Saved 1 goblin."), (60, "Saved 60 goblins."))
+  options = "--no-animation -n {count} --memory 8 --power-cuts {each(0, 30)}"
+  with_tool(() => {
+    usual = run_command("sort plain {options}").stdout
+    expect run_command("sort room {options} --output sorted.tsv") == printed(usual + line)
+    expect read_file("sorted.tsv") == run_command("list plain").stdout
+    expect all_files().size == 6 + 6 + 1
+
+    write_file("sorted.tsv", old_list)
+    expect run_command(sort) == run_command("sort plain --no-animation")
+    expect read_file("sorted.tsv") == old_list
+  })
+}
+
+test "a file that can't be used is refused before a room is made or changed" with scenarios {
+  has_room = each(false, true)
+  command = "{each(sort, "sort room")} --census goblins.tsv"
+  with_tool(() => {
+    write_file("goblins.tsv", file_of(goblins))
+    if has_room {
+      _ = run_command("{sort} --census goblins.tsv")
+      main_host().edit_disk(disk => _ = disk.files.swap_remove("room/tape-b"))
+    }
+
+    before = all_files()
+    for (path, message) in [
+      ("nowhere/sorted.tsv", `"nowhere/sorted.tsv": no such file or folder`),
+      ("room", `"room": the output has to be a regular file`),
+      ("room/tape-b", `"room/tape-b": the output can't be one of the room's own files`),
+      ("goblins.tsv", `"goblins.tsv": the output can't be the census that's being sorted`),
+    ] {
+      expect run_command("{command} --output {path}") == refused(message)
+    }
+
+    expect all_files() == before
+    main_host().edit_disk(disk => expect disk.is_folder("room") == has_room)
+  })
+}
+
+test "a save that fails leaves the room finished, the file as it was, and no other" with scenarios {
+  with_tool(() => {
+    write_file("sorted.tsv", old_list)
+    main_host().edit_disk(disk => disk.free_bytes = 35_000)
+    failed = run_command("{sort} -n 1200 --output sorted.tsv")
+    expect failed.exit_code == 1
+      and failed.stderr == "tape-room: \"sorted.tsv\": the disk is full\n"
+    expect failed.stdout.ends_with("each exactly once.\n")
+    expect read_file("sorted.tsv") == old_list and all_files().size == 6 + 1
+
+    listed = run_command("list room").stdout
+    main_host().edit_disk(disk => disk.free_bytes = 100_000)
+    expect run_command("{sort} --output sorted.tsv").exit_code == 0
+    expect read_file("sorted.tsv") == listed
+  })
+}
+
+test "only `sort` takes the option" with scenarios {
+  with_tool(() => {
+    expect run_command("{each("list room", "census")} --output sorted.tsv").exit_code == 2
+  })
+}
