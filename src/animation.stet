@@ -3,6 +3,7 @@ import screen_io { ScreenIo }
 import terminal
 import extra/term_ui as ui
 import ./ledger { Job }
+import ./output { Output }
 import ./report
 import ./room { Room }
 import ./view
@@ -18,14 +19,14 @@ pub Breakdown is Shown {
 
 const no_terminal = Breakdown { message: "the animation needs a terminal, so try --no-animation" }
 
-pub fn sort(job: Job, power_cuts: Size) {
+pub fn sort(job: Job, power_cuts: Size, destination: Output?) {
   if not Terminal.is_terminal(:input) { fail no_terminal }
   var visited = room.enter(job, power_cuts), breakdown: Breakdown? = none
   options = ui.Options { uses_mouse: false }
   (_, received) = terminal.full_screen(5s, screen => with ScreenIo = screen.io() {
     ui.run_without_undo(options, (edit provider) => with ui.View = edit provider {
       if breakdown is none {
-        operate(edit visited) catch e {
+        operate(edit visited, destination) catch e {
           breakdown = Breakdown { message: "{e}" }
           ui.quit()
         }
@@ -45,9 +46,10 @@ pub fn sort(job: Job, power_cuts: Size) {
 
   if breakdown is some(failure) { fail failure }
   Console.print(if visited.is_roll_called { report.roll_called(job) } else { report.left_early })
+  if visited.is_census_saved { Console.print(report.census_saved(job)) }
 }
 
-fn operate(edit visited: Room) {
+fn operate(edit visited: Room, destination: Output?) {
   if ui.is_pressed(:char(' ')) { visited.throw_switch() }
   if ui.is_pressed(:char('t')) { visited.toggle_tear() }
   if ui.is_pressed(:char('p')) { visited.toggle_pause() }
@@ -55,4 +57,5 @@ fn operate(edit visited: Room) {
   if ui.is_pressed(:char('-')) { visited.slow_down() }
   if ui.is_pressed(:char('q')) { ui.quit() }
   if ui.every("frame", frame_time) { visited.run_for(frame_time) }
+  if destination is some(file) { visited.save_if_due(file) }
 }

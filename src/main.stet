@@ -129,7 +129,7 @@ fn run_job(job: Job, room: Path, options: SortOptions, destination: Output?) {
   if options.no_animation {
     batch.sort(job, options.power_cuts, folder.open_tapes_to_sync(room), destination)
   } else {
-    animation.sort(job, options.power_cuts)
+    animation.sort(job, options.power_cuts, destination)
   }
 }
 

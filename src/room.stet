@@ -3,6 +3,7 @@ import ./checkpoint { CardState, Checkpoint }
 import ./gremlin { Gremlin }
 import ./ledger { Job, Ledger }
 import ./machine { Event, Machine }
+import ./output { Output }
 import ./reels { Reels }
 import ./report
 import ./roll_call
@@ -28,6 +29,7 @@ pub type Room {
   pub readonly is_paused: Bool = false,
   pub readonly will_tear: Bool = false,
   pub readonly is_roll_called: Bool = false,
+  pub readonly is_census_saved: Bool = false,
   heads: [Size; 4] = [0; 4],
   speed_index: Size = usual_speed,
   gremlin: Gremlin,
@@ -161,4 +163,12 @@ fn Room.call_roll(edit self, ledger: Ledger) {
   }
 
   @is_roll_called = true
+}
+
+// The census is saved once in a visit, after the first roll call.
+pub fn Room.save_if_due(edit self, file: Output) {
+  if @is_census_saved or not @is_roll_called { return }
+  running = @machine else panic("the power is on")
+  file.save(running.ledger)
+  @is_census_saved = true
 }

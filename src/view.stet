@@ -90,9 +90,16 @@ fn paint_wall(edit frame: Frame) {
 
 fn draw_title(room: Room, edit frame: Frame) {
   frame.put(1, 0, "GOBLIN CENSUS TAPE ROOM", Style { ..ink(lit(room, green)), bold: true })
-  (status, color) = match room.machine {
+  (activity, color) = match room.machine {
     some(running) => (report.activity(running.ledger), chalk)
     none => ("The power is off", red)
+  }
+
+  // This isn't on the teletype, where it would push the roll call out before that had been seen.
+  status = if room.is_census_saved {
+    "{activity}. {report.census_saved(room.job)}"
+  } else {
+    activity
   }
 
   frame.put(columns - 1 - status.size, 0, status, ink(color))
