@@ -115,6 +115,9 @@ fn sort(room: Path, options: SortOptions) {
   latest = locked.latest()
   if latest is some(saved) { machine.inspect(saved) }
   job = choose_job(options, file, latest?.ledger)
+  if file is none and job.own is some(own) and destination is some(chosen) {
+    chosen.refuse_original(own)
+  }
 
   with Hardware = locked.open() {
     _ = machine.latest_checkpoint()  // This refuses written tapes that have no checkpoint.

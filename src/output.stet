@@ -1,8 +1,9 @@
 // The file that `--output` names, in which the sorted census is saved.
 import file_changes
 import io
+import ./census_file
 import ./folder
-import ./ledger { Ledger }
+import ./ledger { Ledger, OwnCensus }
 import ./roll_call
 
 // A file that could be used when the sort began. `census` is the file that `--census` named.
@@ -43,6 +44,13 @@ fn is_place_for_file(path: Path, room: Path) -> Bool {
 fn Output.refuse_protected(self) {
   if folder.is_room_file(@path, @room) { fail Unusable.room_file(@path.display()) }
   if @census is some(census) and io.stat(@path) is some(stat) and stat.is_same_file(census) {
+    fail Unusable.census(@path.display())
+  }
+}
+
+// With `--census` left out, a room only knows its file by its bytes.
+pub fn Output.refuse_original(self, own: OwnCensus) {
+  if io.exists(@path) and census_file.is_unsorted_original(@path, own.contents, own.order) {
     fail Unusable.census(@path.display())
   }
 }

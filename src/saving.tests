@@ -137,6 +137,26 @@ test "a file that can't be used is refused before a room is made or changed" wit
   })
 }
 
+test "the user's file isn't changed by a sort that resumes without naming it" with scenarios {
+  sorted = file_of(plainly_sorted(goblins, :age))
+  original = each(file_of(plainly_sorted(goblins, :name)), sorted.replace("\n", "\r\n"), sorted)
+  with_tool(() => {
+    write_file("goblins.tsv", original)
+    _ = run_command("{sort} --census goblins.tsv --by age --output sorted.tsv")
+    expect run_command("{sort} --output sorted.tsv").exit_code == 0
+    expect read_file("sorted.tsv") == sorted
+
+    before = all_files()
+    result = run_command("{sort} --output goblins.tsv")
+    expect all_files() == before
+    if original == sorted {
+      expect result.exit_code == 0
+    } else {
+      expect result == refused(`"goblins.tsv": the output can't be the census that's being sorted`)
+    }
+  })
+}
+
 test "a save that fails leaves the room finished, the file as it was, and no other" with scenarios {
   with_tool(() => {
     write_file("sorted.tsv", old_list)
