@@ -1,5 +1,9 @@
 // These tests run the real main on a simulated machine, with `--output`.
-import server/scenarios { CommandResult, main_host, read_file, run_command, write_file }
+import io
+import server/scenarios {
+  CommandResult, check_all_or_nothing, check_concurrent, main_host, read_file, run_command,
+  write_file,
+}
 import ./goblin { heading }
 import ./main
 import ./own_fakes { file_of, plainly_sorted }
@@ -171,6 +175,54 @@ test "a save that fails leaves the room finished, the file as it was, and no oth
     main_host().edit_disk(disk => disk.free_bytes = 100_000)
     expect run_command("{sort} --output sorted.tsv").exit_code == 0
     expect read_file("sorted.tsv") == listed
+  })
+}
+
+test "however a sort is stopped, the file is as it was or whole" with scenarios {
+  set_time_limit(240s)
+  source = each("-n 3", "--census goblins.tsv")
+  with_tool(() => {
+    write_file("goblins.tsv", file_of(goblins))
+    write_file("sorted.tsv", old_list)
+    _ = run_command("sort steady --no-animation {source}")
+    whole = run_command("list steady").stdout
+
+    var stopped = CommandResult {}
+    simulate(() => stopped = run_command("{sort} {source} --output sorted.tsv"))
+    expect read_file("sorted.tsv") == old_list or read_file("sorted.tsv") == whole
+    if stopped.exit_code == 1 { expect not stopped.stdout.contains("Saved") }
+
+    main_host().power_loss()
+    expect read_file("sorted.tsv") == whole
+      or (read_file("sorted.tsv") == old_list and not stopped.stdout.contains("Saved"))
+
+    expect run_command("{sort} {source} --output other.tsv").exit_code == 0
+    expect read_file("other.tsv") == whole
+  })
+}
+
+// The tool, and a command that prints the saved file.
+fn main_with_cat() -> u8 {
+  if Env.args()[0] != "cat" { return main.main() }
+  io.write_stdout(io.read("{Env.args()[1]}")) catch e { return io.report(1, "{e}") }
+  0
+}
+
+test "a new file appears whole or not at all, and trying again saves it" with scenarios {
+  scenarios.run(main_with_cat, autostart: false, () => {
+    _ = run_command(small_sort)
+    check_all_or_nothing("{sort} --output room/sorted.tsv", reads: [
+      "list room",
+      "cat room/sorted.tsv",
+    ])
+  })
+}
+
+test "two sorts that save in one file at once don't mix their lists" with scenarios {
+  scenarios.run(main_with_cat, autostart: false, () => {
+    _ = run_command(small_sort)
+    other = "sort other --no-animation -n 2 --output sorted.tsv"
+    check_concurrent("{sort} --output sorted.tsv", other, reads: ["cat sorted.tsv"])
   })
 }
 
