@@ -51,9 +51,22 @@ order, or just lost or repeated, is always caught. **The chance of missing one w
 replaced is 1 in 2^128,** taking SHA-256 to be random. That's for accidents: someone who can forge a
 card can change the sum too.
 
+## Saving the sorted census
+    out/tape-room sort tmp/mine --census tmp/goblins.tsv --by age --output tmp/sorted.tsv
+
+Once the sort has finished, `--output` saves just what `list` prints, and the report ends with a line
+such as `Saved 240 goblins.` It works for made-up goblins too, with or without animation. The room
+doesn't remember it, so add, change or drop it when you resume. A finished room saves without sorting
+again.
+
+A file that's already there is replaced. However the program is stopped, the file is either as it was
+or the whole sorted census. Its folder has to exist, or be the room, and it can't be your unsorted
+census or one of the room's own six files. A file that can't be used is refused before the room is
+touched, where that can be told. If saving fails later, the room stays finished, so you can try again.
+
 ## Working memory
 `--memory` is the sorting machine's alone. The program also has a 64 KB buffer for each tape's file, a
-few more for your file, the roll call's sheets, and the goblins that the bar charts show. None of
+few more for your files, the roll call's sheets, and the goblins that the bar charts show. None of
 these grows with the census, and the sort gains nothing from them: the machine gets one block at a
 time, in sequence, and its runs are no longer than `--memory`.
 
@@ -98,6 +111,11 @@ The proofs are about calls that return. They don't say that a sort ends, or that
   call catches is only tested.
 
 The rest holds for both kinds of census.
+
+**Saving**
+- **A save only succeeds if the roll call that wrote its lines has passed.** With `--output` and no
+  animation, a sort only says "Saved", and only succeeds, once a save has. What's in the file is only
+  tested.
 
 **Runs**
 - **The run counts are always in perfect proportions,** counting dummies and what this phase has
@@ -146,6 +164,9 @@ The rest holds for both kinds of census.
   reading. Checking the file, the order, the merge and that your file is never changed are only
   tested. During the first reading, a change is noticed by the file's size and time, so one that keeps
   both may give the later version. After that, it's noticed by the digest.
+- **That `--output` saves what `list` prints, whole or not at all,** is tested under kills, power
+  losses and disk faults, with a damaged tape, with two sorts saving at once, and by killing the built
+  program as it saves a million. That it spares your census and the room's files is only tested too.
 - Tapes in the first release's format, and the animation, are only tested.
 
 ## The code
@@ -162,6 +183,7 @@ The rest holds for both kinds of census.
 | runs, merge, fast_merge | Sorting a run, and the plain and fast merge loops |
 | hardware, folder, tape_file, early_sync | Tapes and cards, and the files that stand for them |
 | roll_call, listing | The final check, and the lines of a list |
+| output | Checking the `--output` file, and saving a list in it |
 | gremlin, report | Random power cuts, and what's reported |
 | room, reels, strips, view | The room that a visitor sees |
 | main, batch, animation | The command line, and the two ways to run a sort |

@@ -25,6 +25,10 @@ pub fn sort(
   claim before report.roll_called(_) { roll_call.call returned _ }
   claim if succeeds { roll_call.call returned _ }
 
+  // The same goes for a save, if one was asked for.
+  claim before report.census_saved(_) { Output.save returned _ }
+  claim if succeeds and destination is not none { Output.save returned _ }
+
   finished = sort_syncing_early(job, power_cuts, tapes, early_sync_size)
   _ = roll_call.call(finished)
   Console.print(report.roll_called(job))

@@ -64,6 +64,8 @@ fn rehearse(path: Path) {
 
 // The list is written beside the file, and only takes its place if the roll call passes.
 pub fn Output.save(self, finished: Ledger) {
+  claim if succeeds { roll_call.write(finished) returned _ }
+
   // The name may lead somewhere else by now, as room/TAPE-A does on a disk that ignores case.
   @refuse_protected()
   file_changes.save_by_writer(@path, (edit draft) => roll_call.write(finished, edit draft))

@@ -167,6 +167,8 @@ fn Room.call_roll(edit self, ledger: Ledger) {
 
 // The census is saved once in a visit, after the first roll call.
 pub fn Room.save_if_due(edit self, file: Output) {
+  claim @is_census_saved == (old @is_census_saved or Output.save returned _)
+
   if @is_census_saved or not @is_roll_called { return }
   running = @machine else panic("the power is on")
   file.save(running.ledger)
