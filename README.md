@@ -84,57 +84,63 @@ which a run is a rising slope. Amber blocks were written after the latest checkp
 loses them. Blue ones are kept only so that the work can be done again.
 
 ## What's proved
-The proofs are about calls that return. They don't say that a sort ends, or that it never panics.
+These rules share three gaps:
+- The proofs are about calls that return. They don't say that a sort ends, or that it never panics.
+- They start below the command line. That each command runs the proved code with your options, and
+  fails when that does, is only tested.
+- They're about tapes and cards as the machine sees them. That each block and card goes to the right
+  place in the right file, and is read back from there, is only tested.
 
 **The answer, for made-up goblins**
-- **If the roll call passes, the goblins that it heard are the census, in order, each exactly once.**
-  A `list`, or a sort with no animation, only succeeds once the roll call has passed. Each sheet of
-  the roll call is proved to get just what's in the final tape's next blocks. That those sheets
-  together are the whole tape is only tested, since the prover can't follow reads that are made beside
-  other cores. "In order" is by a name's code, and a test tries every name to show that codes sort as
-  names do.
-- **Each call of the merge,** fast or plain, takes at least one goblin, adds those that it takes to
-  its output exactly once and in order, and never runs ahead of a tape's next block. It's only ever
-  given blocks that are in order, whatever is on the tapes.
-- **The ledger says just how much of each block has been merged,** and a block that's read after a
-  power cut is taken up from there. A block is passed just when it's been emptied.
+- **If the roll call passes, the goblins that it checked are the census, in order, each exactly once.**
+  A `list`, or a sort with no animation, only succeeds once the roll call has passed. The roll call
+  reads the final tape in batches, called *sheets*, and each has just what's in the tape's next
+  blocks. That the sheets together are the whole tape is only tested. "In order" is by a number that
+  stands for each name, and a test tries every name to show that those numbers sort as names do.
+- **Each step of a merge** takes at least one goblin, adds those that it takes to its output exactly
+  once and in order, and never runs ahead of a tape's next block. It's only ever given blocks that are
+  in order, whatever is on the tapes.
+- **A checkpoint says just how much of each block has been merged,** and after a power cut the merge
+  takes the block up from there. It moves on from a block just when it has emptied it.
 - **Each run that's dealt is in order,** and sorting it loses and repeats no goblin.
-- **The fast census makes up the goblins that the plain code does,** packing a goblin loses nothing,
-  and each record's line in a list has its fields.
+- **The fast code makes up the same goblins as a plain version.** Packing a goblin for tape loses
+  nothing, and the line that's made for a goblin has that goblin's fields.
 
 **The answer, for your own census**
 - **Sorting a run loses and repeats no goblin.** That it's in order is only tested.
-- **A sort only takes a file whose digest and fingerprint are the room's,** and while the file is
-  being written on tape, no checkpoint is begun until the file has been checked for changes. That the
-  check finds them is only tested.
-- A `list`, or a sort with no animation, only succeeds once the roll call has passed. What that roll
-  call catches is only tested.
+- **A room that has a checkpoint only takes a file with the SHA-256 that it remembers,** and while the
+  file is being written on tape, no checkpoint is begun until the file has been checked for changes.
+  Hashing the file, and that the check finds changes, are only tested.
+- **A `list`, or a sort with no animation, only succeeds once the roll call has passed.** What that
+  roll call catches is only tested.
 
 The rest holds for both kinds of census.
 
 **Saving**
-- **A save only succeeds if the roll call that wrote its lines has passed.** With `--output` and no
-  animation, a sort only says "Saved", and only succeeds, once a save has. What's in the file is only
-  tested.
+- **A save only succeeds if its own roll call has passed.** With `--output` and no animation, a sort
+  only says "Saved", and only succeeds, once a save has succeeded. What's in the file, and that a save
+  which fails never leaves part of a list there, are only tested.
 
 **Runs**
-- **The run counts are always in perfect proportions,** counting dummies and what this phase has
-  merged. A phase's output starts with no runs, and the last phase leaves exactly one.
+- **The run counts are always in generalised Fibonacci proportions,** counting dummies and what this
+  phase has merged. A phase's output starts with no runs, and the last phase leaves exactly one. That
+  the tapes have the runs that are counted is checked at run time.
 
 **Checkpoints and tapes**
 - **The machine never writes over what its latest checkpoint relies on:** the blocks between that
-  checkpoint's tape positions, or its card. The tapes are synced before a card is begun, and the card
-  is synced before it counts as the latest. A card isn't finished until the early syncs have been
-  asked whether any failed.
-- **Power-up only resumes from the newest whole card,** and only if that's in the slot that the
-  machine will spare. It only starts afresh if every tape is blank. A card that's cut short at any
-  byte is rejected in favour of the previous one. That power-up never refuses a sound room is only
-  tested.
-- **A card, a block and a record each read back as they were written.** No bytes on a tape can crash
-  the check of a block's checksum and header.
-- **A tape's file is only given the bytes that were written, each in its place.** Each is written or
-  held back, and those that are held back are written before a read or a sync. A sync is only skipped
-  if this run of the program has written nothing since the last one that worked.
+  checkpoint's tape positions, or its card.
+- **The tapes are synced to the disk before a card is begun,** and the card is synced before it counts
+  as the latest. A sort with no animation also syncs its tapes early, in the background. That no card
+  is finished after one of those *early syncs* has failed is only tested.
+- **Power-up only resumes from the newest whole card,** and the next checkpoint goes on the other one.
+  It only starts afresh if every tape is blank. That it never refuses a sound room is only tested.
+- **A card that's cut short at any byte is rejected in favour of the previous one.** That one which is
+  garbled in any other way is rejected too is only tested.
+- **The bytes that are made for a card, a block or a made-up goblin read back as what went in.** No
+  bytes on a tape can crash the check of a block's checksum and header.
+- **A tape's buffer loses and misplaces no byte that's written.** All that it holds goes to the file
+  before a read or a sync. A sync is only skipped if this run of the program has written nothing since
+  the last one that worked.
 
 **Memory**
 - **Between steps, working memory never holds more goblins than `--memory`.** NOTES.md says what
@@ -149,8 +155,8 @@ The rest holds for both kinds of census.
   a small sort, after repeated cuts, and after killing the built program again and again as it sorts a
   million.
 - **Damage** is checked for at run time. Each block has a checksum, and the sort also checks that its
-  goblins are in order and that it agrees with the ledger. A card's positions and run counts have to
-  fit the census and each other. Tests garble cards and blocks, and forge both with good checksums.
+  goblins are in order and that it agrees with the tape positions and run counts. On a card, those have
+  to fit the census and each other. Tests garble cards and blocks, and forge both with good checksums.
 - That a tape has been read to its end is checked at run time, before it's reused.
 - **That the files survive** a simulated kill, power loss or failing disk is tested at each file
   operation of a small sort, with and without early syncs, and with one fault after another. That
@@ -167,6 +173,7 @@ The rest holds for both kinds of census.
 - **That `--output` saves what `list` prints, whole or not at all,** is tested under kills, power
   losses and disk faults, with a damaged tape, with two sorts saving at once, and by killing the built
   program as it saves a million. That it spares your census and the room's files is only tested too.
+  With `--census` left out, a census that you've edited since the sort began isn't spared.
 - Tapes in the first release's format, and the animation, are only tested.
 
 ## The code
