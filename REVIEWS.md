@@ -48,3 +48,62 @@ Each of these was seen, and the ticket or NOTES.md allows it, or may.
 - The animation on a terminal: wide and combining names, tearing, pausing, suspending, resizing,
   quitting early, an output folder that vanishes, and 0, a million and 2^56 goblins.
 - Not tried: file permissions, since the review ran as root, and a real loss of power.
+
+## 2027-01-06, at ccc2a8b
+A second review of the same code, which looked where the first didn't. Three more bugs, all in narrow
+cases, though two of them can lose the user's census. The first review's findings still stand.
+
+### Bugs, worst first
+1. **A file's sort that's cut before its first checkpoint resumes as a made-up one.**
+   - Input: `tape-room census -n 9 > g.tsv; tape-room sort room --census g.tsv`. Throw the switch in
+     the first half second, and quit. Then run
+     `tape-room sort room --no-animation --output sorted.tsv`.
+   - Right answer: exit 1 with "resuming needs --census again", as it gives if the switch is thrown a
+     second later. README.md says "Resuming needs `--census` again until a checkpoint has the whole
+     census on tape", and that ticket (0cabcda) adds "without it the sort says so and exits 1".
+   - What it did: it said "a torn checkpoint is rejected; starting from the beginning", sorted a
+     million made-up goblins, saved them in sorted.tsv and exited with 0. With `--output g.tsv`, they
+     replaced the user's unedited census, against rule 8.
+2. **A census that has the name of the output's hidden file is deleted, even by a refused sort.**
+   - Input: kill `tape-room sort room --no-animation --census g.tsv --output out.tsv` just before its
+     save is renamed, which leaves a whole list in `.out.tsv.d914e03d42dbc2ec.saving~`. Then give that
+     file as `--census`, with `--output out.tsv` again. Any census under that name will do.
+   - Right answer: the census stays, whether the sort runs or is refused. Rule 8 is "The user's file is
+     never changed", which has to outrank "The next save there removes it".
+   - What it did: in a new room, it saved out.tsv and the census was gone. In the first room, it exited
+     with 1 and "this room has another sort", saved nothing, and the census was gone all the same.
+3. **An output that's a link isn't named in its error.**
+   - Input: `echo old > target.tsv; ln -s target.tsv out.tsv`. In a finished room of 5,000 goblins,
+     run `(ulimit -f 8; tape-room sort room --no-animation --output out.tsv)`.
+   - Right answer: the ticket's "error that names FILE", which is out.tsv.
+   - What it did: it rightly exited with 1, but said only `"target.tsv": it's too large`. A read-only
+     target is refused at the start in the same way, with `"target.tsv": access is denied`.
+
+### For the owner to decide
+Each of these was seen, and the ticket or NOTES.md allows it, or may.
+- **The animation looks finished about 2.5 seconds before it saves,** at the usual speed. It shows
+  SORTED and "The sorted census is on D", but `q` then saves nothing. It exits with 0, as any early `q`
+  or Ctrl-C does, and says to resume but not that the file wasn't saved. So `sort … && next` goes on
+  with the old file.
+- **A private census gets public copies.** With a census of mode 600 and a umask of 022, the tapes,
+  which have its lines as plain text, and a new output are all 644.
+- **`list` reads a card's whole file into memory.** A card that had grown to 2 GB took 2 GB, where
+  `sort` refuses one over 1 MB.
+
+### What was tried
+- About 3,800 simulated power losses, made by replaying the built program's own writes and dropping
+  unsynced 512-byte sectors of the tapes and cards at random, up to three losses in a row. Each
+  resumed to the right list.
+- About 8,000 rooms, stopped at any stage, with a card forged under a good checksum, two files swapped,
+  files from an earlier or later copy, or tapes from another sort. Each saved the right list, or exited
+  with 1 and kept the old file. None panicked or hung.
+- The reported phases, run counts and dummies for 1 to 400 runs, against a separate model.
+- File modes on the census, output, room and their folders, as root with its power to override them
+  dropped. Links, pipes and folders in place of a room's files.
+- About 650 spellings of the room and the output, with names that aren't UTF-8, control characters,
+  `..`, linked folders and /dev/fd. Odd option values, closed standard streams, few file handles, a
+  small stack, one core, no locks, and a sync that stalls for 70 seconds.
+- The animation: 60 visits with random keys, gremlins, and names with bidirectional and invisible
+  characters, each then resumed to the right list. Signals and keys in the middle of a save, a terminal
+  that closes, sizes from 0 by 0 to 1,000 by 500, and dumb terminals.
+- Not tried: files that another user owns, a disk that ignores case, and a real loss of power.
