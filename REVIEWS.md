@@ -107,3 +107,64 @@ Each of these was seen, and the ticket or NOTES.md allows it, or may.
   characters, each then resumed to the right list. Signals and keys in the middle of a save, a terminal
   that closes, sizes from 0 by 0 to 1,000 by 500, and dumb terminals.
 - Not tried: files that another user owns, a disk that ignores case, and a real loss of power.
+
+## 2027-01-07, at ec7b80e
+A third review of the same code, which looked where the other two didn't. Two more bugs, both in narrow
+cases, though the first gives a wrong list with no warning. The earlier findings still stand.
+
+### Bugs, worst first
+1. **A census that's changed as it's first read can be sorted as a mix of two versions.** The change
+   has to keep the file's size and time.
+   - Input: two versions that differ in their first and last goblins, with the second written over
+     the first as the sort begins.
+
+         tape-room census -n 1000000 > v1.tsv
+         sed '2s/^./X/; $s/^./X/' v1.tsv > v2.tsv
+         cp -p v1.tsv g.tsv
+         tape-room sort room --no-animation --census g.tsv --output out.tsv &
+         sleep 0.1; dd if=v2.tsv of=g.tsv bs=1M conv=notrunc; touch -r v1.tsv g.tsv; wait
+
+   - Right answer: "the census changed while it was being read", or the list of v1.tsv. Rule 7 and
+     that ticket (0cabcda) say "never a mix of two versions". README.md allows only that such a change
+     "may give the later version".
+   - What it did: it passed the roll call, said "Saved" and exited with 0, six times out of six.
+     out.tsv has `Agityfang 1`, who's only in v1.tsv, and `Xogpick 1000000`, who's only in v2.tsv.
+     Writing through a memory map whose pages had been written before did the same, with no need to put
+     the time back. The mix was seen with the early change on line 2 or 1,000. On line 2,001, the
+     change was caught.
+2. **A stopped save's hidden file is never removed if another save was under way beside it.**
+   - Input: finish rooms `a` and `b` with `-n 5000000`. Run
+     `tape-room sort a --no-animation --output out.tsv`, and suspend it as it saves. Run the same for
+     `b`, and stop that with Ctrl-C as it saves. Let the first finish, and then save in out.tsv again.
+   - Right answer: no hidden file. NOTES.md says "The next save there removes it".
+   - What it did: `.out.tsv.d914e03d42dbc2ec-2.saving~`, of 22 MB, was still there after four more
+     saves, two from each room. Each of those exited with 0.
+
+### For the owner to decide
+Each of these was seen, and the ticket, README.md or NOTES.md allows it, or may.
+- **A change like that in bug 1 can also give the later version whole,** with exit 0, if it's only to
+  lines that haven't been read yet. README.md says so, but that ticket allows only a failure or "the
+  census as it first was".
+- **Someone else's writable file in a sticky folder, such as /tmp, only fails at the save,** after the
+  whole sort. The file is kept. Is that one that "can be told at the start"?
+- **Going back to the first release can ruin a room.** Resume one of its rooms with this release, kill
+  that once it has saved just one card, run the first release, and kill that at its first write. This
+  release then says "tape D is damaged". NOTES.md only has the first release refuse after both cards.
+
+### What was tried
+- About 13,400 rooms, each passed among this release and four earlier builds, with up to five runs set
+  to be killed at a random write, sync or resize. All 8,000 that only moved to newer releases gave the
+  right list. So did the rest, except for one that went back to the first release, as above.
+- 500 jobs of both kinds, against the release before `--output`: the same output, errors and exit codes.
+  Ten million made-up goblins, and a million from a file, took the same time in both.
+- 450 million goblins with five power cuts, for nine-digit numbers and tapes over 4 GB. It took 75
+  seconds, and `sort -c` found the list in order.
+- 1,200 races of five sorts and a `list` for one new room, with different jobs and shared outputs. Each
+  command gave the right list or was refused, and none left a stray file.
+- Outputs with another owner or group, ACLs, attributes or hard links, and in /dev/shm, /dev and /proc.
+  A census that's touched, renamed, moved onto the output or given another mode as it's read. A room
+  that's deleted during its sort, or whose files are swapped for copies: both are reported.
+- The animation in tmux, with emoji sequences, flags, Indic, Thai and Hangul names, and names of only
+  digits or spaces. A million of one's own, animated to the end with a gremlin and saved, in 5 MB.
+- Not tried: running as another user (root dropped its powers instead), a disk that ignores case, and a
+  real loss of power.
