@@ -341,3 +341,22 @@ test "a room that has another sort isn't touched, even to make a file that it ha
     expect read_file_bytes("room/tape-a") is none
   })
 }
+
+test "a file's sort that's stopped before its first checkpoint doesn't forget the file"
+    with scenarios {
+  with_tool(() => {
+    census = run_command("census -n 9").stdout
+    write_file("g.tsv", census)
+    visit = start_command("sort room --census g.tsv", has_terminal: true)
+    scenarios.wait(200ms)
+    expect screen(visit).contains("Power on: 9 goblins")
+    visit.type_text(" q")
+    expect visit.wait_for_exit(1s) == 0
+
+    expect run_command("sort room --no-animation -n 5 --output g.tsv")
+      == refused("this room has another sort: a file's, with --by name --memory 16")
+    expect run_command("sort room --no-animation --output g.tsv")
+      == refused("the census isn't all on tape yet, so resuming needs --census again")
+    expect read_file("g.tsv") == census
+  })
+}
