@@ -18,8 +18,10 @@
    of the file, in order, each as often as the file had it, and never a mix of two versions.
 8. The user's file is never changed.
 9. However the program is stopped, the `--output` file is either as it was or the whole sorted census.
+10. Once a sort has shown its room or printed "Power on", the room keeps its job, however the sort is
+    stopped.
 
-Rules 1 to 6 and 9 hold for a made-up census and the user's own alike.
+Rules 1 to 6, 9 and 10 hold for a made-up census and the user's own alike.
 
 ## Other rules
 - Made-up goblins are sorted by name, and namesakes by their census number.
@@ -30,8 +32,11 @@ Rules 1 to 6 and 9 hold for a made-up census and the user's own alike.
 - A checkpoint is saved about six times for each census's worth of blocks written, even in the middle
   of a run. There's also one on each side of a change of phase, so neither card relies on a tape by
   the time it's reused.
-- A room keeps the job that it began. Options that are left out come from its checkpoint, and options
-  that disagree with it are refused.
+- A room keeps the job that it began. Options that are left out come from that job, and options that
+  disagree with it are refused. An animation that's refused for want of a terminal begins no job.
+- Until the first checkpoint is whole, the job is on a *job card* in `checkpoint-1`. That isn't a
+  checkpoint: it has no number, it's drawn as blank, and a file's room needs `--census` to resume from
+  it, even for no goblins. Earlier releases neither write nor read one.
 - A room whose tapes have been written, but which has no readable checkpoint, is refused and left as
   it is.
 - A folder with no readable checkpoint is also refused and left as it is if it lacks one of a room's

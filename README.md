@@ -29,6 +29,10 @@ about a second, in 4 MB of memory:
 prints goblins unsorted. `sort` also takes `--goblins`, `--seed` and `--memory`, which is how many
 goblins fit in working memory.
 
+Once a sort has shown its room or printed "Power on", the room keeps that job, however the sort is
+stopped. Options that you leave out come from the job, and any that disagree are refused as "another
+sort". A sort that's killed before then may leave no trace, so the next one starts afresh.
+
 ## Sorting your own census
     out/tape-room census > tmp/goblins.tsv
     out/tape-room sort tmp/mine --census tmp/goblins.tsv --by age

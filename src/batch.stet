@@ -21,6 +21,8 @@ pub fn sort(
   destination: Output? = none,
   early_sync_size: Size = usual_early_sync_size,
 ) {
+  claim before machine.power_up(begun) { machine.keep_job(begun) returned _ }
+
   // It only reports the roll call, and only succeeds, once that has passed.
   claim before report.roll_called(_) { roll_call.call returned _ }
   claim if succeeds { roll_call.call returned _ }
@@ -29,6 +31,7 @@ pub fn sort(
   claim before report.census_saved(_) { Output.save returned _ }
   claim if succeeds and destination is not none { Output.save returned _ }
 
+  machine.keep_job(job)
   finished = sort_syncing_early(job, power_cuts, tapes, early_sync_size)
   _ = roll_call.call(finished)
   Console.print(report.roll_called(job))

@@ -5,7 +5,7 @@
 //   the rest  the contents, which are an encoded Checkpoint
 import bytes { Bytes }
 import crc
-import ./ledger { Ledger }
+import ./ledger { Job, Ledger }
 
 const header_size = 12
 
@@ -60,13 +60,33 @@ pub proof fn power_up_chooses(previous: Checkpoint, next: Checkpoint, punched: S
   a_torn_card_is_rejected(next, punched)  // So only the previous card is left to choose.
 }
 
-// What someone who looks at a card sees.
+// Until the first checkpoint is whole, a room's job is on the other card, which is its *job card*.
+// That's this mark, and then the card of a sort that has done nothing.
+const job_mark = "The job is: "
+pub const job_slot: Slot = 0
+
+pub fn job_card(job: Job) -> List<u8> {
+  concat([job_mark, Checkpoint { serial: 0, ledger: Ledger.new(job) }.card()])
+}
+
+// Returns none unless it's a whole job card.
+pub fn job_on(card: [u8]) -> Job? { from_card(try card.strip_prefix(job_mark))?.ledger.job }
+
+pub proof fn a_job_card_reads_back(job: Job) { claim job_on(job_card(job)) == job }
+
+pub proof fn a_job_card_is_no_checkpoint(job: Job) { claim from_card(job_card(job)) is none }
+
+pub proof fn the_first_checkpoint_spares_the_job_card(ledger: Ledger) {
+  claim following(none, ledger).slot() != job_slot
+}
+
+// What someone who looks for a checkpoint on a card sees.
 pub type CardState = blank | torn | whole(Checkpoint)
 
 pub fn state_of(card: [u8]) -> CardState {
   if from_card(card) is some(saved) {
     :whole(saved)
-  } else if card.is_empty() {
+  } else if card.is_empty() or job_on(card) is not none {
     :blank
   } else {
     :torn

@@ -3,6 +3,7 @@ import io
 import system { Disk }
 import ./checkpoint { Checkpoint, Slot }
 import ./hardware { Hardware }
+import ./ledger { Job }
 import ./polyphase { Drive }
 import ./tape_file { PieceSize, TapeFile, sync_contents }
 
@@ -55,6 +56,14 @@ pub fn lock_to_sort(path: Path) -> Locked {
 
 pub fn Locked.latest(self) -> Checkpoint? { checkpoint.latest(@cards[0], @cards[1]) }
 
+// The job that the room has begun. Once a tape has been written, only a checkpoint can vouch for
+// it.
+pub fn Locked.job(self) -> Job? {
+  if @latest() is some(saved) { return saved.ledger.job }
+  job = try checkpoint.job_on(@cards[checkpoint.job_slot])
+  if first_written(@room, tape_names) is none { job } else { none }
+}
+
 // Fails if the census is one of the room's files, by whatever name or link it was reached.
 pub fn Locked.refuse_own_file(self, census: system.Stat) {
   for name in file_names {
@@ -73,7 +82,7 @@ pub fn is_room_file(path: Path, room: Path) -> Bool {
 
 // Creates whatever is missing.
 pub fn Locked.open(take self, piece_size: PieceSize = tape_file.usual_piece_size) -> Folder {
-  if @latest() is none { refuse_strange_files(@room) } else { renew_cards(@room, @cards) }
+  if @job() is none { refuse_strange_files(@room) } else { renew_cards(@room, @cards) }
 
   Locked { room, lock, .. } = take self
   tapes = tape_names.map(name => TapeFile.new(room.open_to_write(name), piece_size))
@@ -96,12 +105,12 @@ fn read_or_blank(room: io.Folder, name: Str) -> List<u8> {
 // in another may be someone's own.
 fn refuse_strange_files(room: io.Folder) {
   if file_names.all(name => room.exists(name)) { return }
-  if first_written(room) is some(file_name) { fail NotARoom { file_name } }
+  if first_written(room, file_names) is some(file_name) { fail NotARoom { file_name } }
 }
 
-// The name of the first of a room's files that has anything in it.
-fn first_written(room: io.Folder) -> Text? {
-  for name in file_names {
+// The name of the first of these files that has anything in it.
+fn first_written(room: io.Folder, names: [Str]) -> Text? {
+  for name in names {
     if room.stat(name) is some(stat) and stat.size > 0 { return name }
   }
 
@@ -112,7 +121,7 @@ fn first_written(room: io.Folder) -> Text? {
 pub fn open_to_read(path: Path) -> Folder? {
   room = io.Folder.open_to_read(path) catch io.Error { reason: :missing, .. } { return none }
   lock = room.lock(wait: 0s, shared: true) catch io.Error { reason: :busy, .. } { fail InUse {} }
-  if first_written(room) is none { return none }
+  if first_written(room, file_names) is none { return none }
   cards = card_names.map(name => room.open(name))
   tapes = tape_names.map(name => TapeFile.new(room.open(name)))
   Folder { room, tapes, cards, lock }

@@ -4,7 +4,7 @@ import ./any_goblin { AnyGoblin }
 import ./block { Header }
 import ./census
 import ./census_file { Source }
-import ./checkpoint { CardState, Checkpoint, Slot }
+import ./checkpoint { CardState, Checkpoint, Slot, job_slot }
 import ./hardware { Hardware }
 import ./inputs { Inputs }
 import ./inspection
@@ -161,6 +161,41 @@ pub fn inspect(saved: Checkpoint) {
   if not inspection.is_checkpoint(saved) { fail DamagedCard { serial: saved.serial } }
 }
 
+// Makes sure that the room will remember its job, even if it never saves a checkpoint.
+pub fn keep_job(job: Job) {
+  // It only punches a job card, and only in a room that has no checkpoint.
+  claim before Hardware.punch_card(slot, at, card) {
+    slot == job_slot and at == 0 and card == checkpoint.job_card(job) and is_newest_read(none)
+  }
+
+  // It only succeeds if the room had a checkpoint or this job's card, or that card is now synced.
+  claim if succeeds {
+    after Hardware.punch_card returned _ { Hardware.sync_card(job_slot) returned :ok(:synced) }
+  }
+
+  claim if succeeds {
+    Hardware.punch_card called
+      or any Hardware.read_card(slot) returned card {
+        checkpoint.from_card(card) is not none
+          or (slot == job_slot and checkpoint.job_on(card) == job)
+      }
+  }
+
+  if latest_checkpoint() is none and checkpoint.job_on(Hardware.read_card(job_slot)) != job {
+    Hardware.punch_card(job_slot, 0, checkpoint.job_card(job))
+    sync_or_wipe_card(job_slot)
+  }
+}
+
+fn sync_or_wipe_card(slot: Slot) {
+  hardware.sync_card(slot) catch e {
+    // The card would read back as whole, though the disk may never have it, so wipe it. If that
+    // fails too, the first failure is still the one to report.
+    Hardware.wipe_card(slot) catch _ {}
+    fail e
+  }
+}
+
 // Resumes from the latest checkpoint, or begins `job` if there's none.
 pub fn power_up(job: Job) -> Machine {
   // It takes up the newest whole card, once that has been synced, and changes nothing.
@@ -307,13 +342,7 @@ fn Machine.finish_checkpoint(edit self) -> Event {
   next = @half_punched else panic("a checkpoint has been begun")
   card = next.card()
   Hardware.punch_card(next.slot(), card.size / 2, card[card.size / 2..])
-  hardware.sync_card(next.slot()) catch e {
-    // The card would read back as whole, though the disk may never have it, so wipe it. If that
-    // fails too, the first failure is still the one to report.
-    Hardware.wipe_card(next.slot()) catch _ {}
-    fail e
-  }
-
+  sync_or_wipe_card(next.slot())
   @saved = next
   @half_punched = none
   @blocks_until_checkpoint = checkpoint_interval(@ledger.job)

@@ -8,7 +8,7 @@ import ./census_file { CensusFile, Source }
 import ./folder
 import ./goblin
 import ./hardware { Hardware }
-import ./ledger { Job, Ledger, Memory, OwnCensus }
+import ./ledger { Job, Memory, OwnCensus }
 import ./listing
 import ./machine
 import ./output { Output }
@@ -22,7 +22,7 @@ type Command =
   | list(room: cli.File)               // print the sorted census
   | census(CensusOptions)              // print a census, unsorted
 
-// An option that's left out is taken from the room's checkpoint, if it has one.
+// An option that's left out is taken from the room's job, if it has one.
 data SortOptions {
   goblins: Size?,  // how many goblins to make up (default 240, or a million with no animation)
   memory: Memory?,  // how many fit in working memory (default 16, or 2000 with no animation)
@@ -76,13 +76,13 @@ Refusal is Shown {
 }
 
 // A room that has begun one job is never given another, which would overwrite its tapes.
-fn choose_job(options: SortOptions, file: CensusFile?, begun: Ledger?) -> Job {
-  claim if succeeds and begun is some(other) { result == other.job }
+fn choose_job(options: SortOptions, file: CensusFile?, begun: Job?) -> Job {
+  claim if succeeds and begun is some(other) { result == other }
 
   // A file is only sorted in a room that's for those very bytes, and never as made-up goblins.
   claim if succeeds and file is some(given) { result.own?.contents == given.contents }
 
-  usual = begun?.job else (if options.no_animation { full_size_job } else { watchable_job })
+  usual = begun else (if options.no_animation { full_size_job } else { watchable_job })
   own: OwnCensus? = if file is some(given) {
     OwnCensus { contents: given.contents, order: options.order else usual.own?.order else :name }
   } else if options.goblins is none and options.seed is none {
@@ -98,11 +98,7 @@ fn choose_job(options: SortOptions, file: CensusFile?, begun: Ledger?) -> Job {
     own,
   }
 
-  if begun is some(other) {
-    if other.job != job { fail Refusal.other_job(other.job) }
-    if other.needs_file() and file is none { fail census_file.NoFile {} }
-  }
-
+  if begun is some(other) and other != job { fail Refusal.other_job(other) }
   job
 }
 
@@ -114,9 +110,10 @@ fn sort(room: Path, options: SortOptions) {
   if file is some(given) { locked.refuse_own_file(given.stat) }
   latest = locked.latest()
   if latest is some(saved) { machine.inspect(saved) }
-  job = choose_job(options, file, latest?.ledger)
-  if file is none and job.own is some(own) and destination is some(chosen) {
-    chosen.refuse_original(own)
+  job = choose_job(options, file, locked.job())
+  if file is none and job.own is some(own) {
+    if latest is not some(saved) or saved.ledger.needs_file() { fail census_file.NoFile {} }
+    if destination is some(chosen) { chosen.refuse_original(own) }
   }
 
   with Hardware = locked.open() {

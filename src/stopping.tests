@@ -97,3 +97,18 @@ test "an animation that's refused for want of a terminal leaves the room free" w
     expect run_command("{sort} -n 3").exit_code == 0
   })
 }
+
+test "a job card doesn't stand in for the checkpoint that written tapes have lost" with scenarios {
+  with_tool(() => {
+    visit_briefly("-n 240", 0ms, :quit)
+    write_file("room/tape-d", "goblins")
+    scenarios.remove_file("room/checkpoint-2")
+    expect run_command(sort).stderr
+      == "tape-room: this folder isn't a whole room, and a sort would overwrite tape-d\n"
+    expect scenarios.read_file("room/checkpoint-2") is none
+
+    write_file("room/checkpoint-2", "soup stain")
+    expect run_command(sort).stderr
+      == "tape-room: the tapes have been written, but neither checkpoint can be read\n"
+  })
+}
