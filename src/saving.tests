@@ -231,3 +231,38 @@ test "only `sort` takes the option" with scenarios {
     expect run_command("{each("list room", "census")} --output sorted.tsv").exit_code == 2
   })
 }
+
+fn already_there(path: Str) -> CommandResult {
+  refused(
+    "\"{path}\": it's already there, and may be your census, so give --census or another name"
+  )
+}
+
+test "a census that has been edited since its sort isn't saved over" with scenarios {
+  with_tool(() => {
+    write_file("g.tsv", file_of(goblins[..3]))
+    _ = run_command("{sort} --census g.tsv")
+    edited = file_of(goblins[..3] + ["Newt\t51\tRatchet\tsock thief\t9\t2\t0"])
+    write_file("g.tsv", edited)
+    expect run_command("{sort} --output g.tsv") == already_there("g.tsv")
+    expect read_file("g.tsv") == edited
+
+    write_file("out.tsv", old_list)
+    again = "sort again --no-animation --output out.tsv"
+    expect run_command("{again} --census g.tsv").stdout.ends_with("Saved 4 goblins.\n")
+    expect run_command(again) == printed("""
+      Power on: resuming from checkpoint 5.
+      Roll call: 4 goblins, in order, and each exactly once.
+      Saved 4 goblins.
+      """)
+  })
+}
+
+test "made-up goblins replace any file" with scenarios {
+  with_tool(() => {
+    if each(false, true) { _ = run_command("{sort} --goblins 5") }
+    write_file("out.tsv", old_list)
+    expect run_command("{sort} --goblins 5 --output out.tsv").stdout.ends_with("Saved 5 goblins.\n")
+    expect read_file("out.tsv") == run_command("list room").stdout
+  })
+}
