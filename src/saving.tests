@@ -1,9 +1,11 @@
 // These tests run the real main on a simulated machine, with `--output`.
 import io
+import system
 import server/scenarios {
   CommandResult, check_all_or_nothing, check_concurrent, main_host, read_file, run_command,
   write_file,
 }
+import ./checkpoint
 import ./goblin { heading }
 import ./main
 import ./own_fakes { file_of, plainly_sorted }
@@ -264,5 +266,94 @@ test "made-up goblins replace any file" with scenarios {
     write_file("out.tsv", old_list)
     expect run_command("{sort} --goblins 5 --output out.tsv").stdout.ends_with("Saved 5 goblins.\n")
     expect read_file("out.tsv") == run_command("list room").stdout
+  })
+}
+
+// Ways in which a file may differ from the list.
+type Edit = nothing | cut(size: u8) | set(at: u8, byte: u8) | add(List<u8>) | rewrite(List<u8>)
+
+fn edited(list: Str, change: Edit) -> List<u8> {
+  var bytes = copy list.bytes
+  match change {
+    :nothing => {}
+    :cut(size) => bytes.truncate(size)
+    :set(at, byte) => bytes[Int(at) % list.size] = byte
+    :add(more) => bytes.extend(more)
+    :rewrite(other) => bytes = other
+  }
+
+  bytes
+}
+
+// Leaves a file's room with the whole census on tape, at its last checkpoint or the one before.
+fn sort_goblins(is_finished: Bool) {
+  write_file("goblins.tsv", file_of(goblins))
+  _ = run_command("{sort} --census goblins.tsv --memory 4")
+  if is_finished { return }
+  latest = ["room/checkpoint-1", "room/checkpoint-2"].max_by(
+    card => checkpoint.from_card(scenarios.read_file_bytes(card) else [])?.serial else 0
+  ) else panic("there are two")
+  write_file(latest, "")
+}
+
+// Each file's bytes, and what shows whether it has been written or made again.
+fn disk_state() -> (Map<Text, List<u8>>, List<io.Stat?>) {
+  files = all_files()
+  (
+    files,
+    main_host().run_function(() => {
+      files.keys().map(name => io.stat(system.any_path(name)) catch _ { none })
+    }),
+  )
+}
+
+test "without --census, a file's room saves over nothing but an empty file or its own list" (
+  change: Edit,
+  is_finished: Bool,
+) with scenarios {
+  list = file_of(plainly_sorted(goblins, :name))
+  contents = edited(list, change)
+  with_tool(() => {
+    sort_goblins(is_finished)
+    write_file("out.tsv", contents)
+    before = disk_state()
+    result = run_command("{sort} --output out.tsv")
+    if contents.is_empty() or (is_finished and contents == list.bytes) {
+      expect result.exit_code == 0 and read_file("out.tsv") == list
+    } else {
+      expect result == already_there("out.tsv")
+      expect disk_state() == before
+    }
+  })
+}
+
+test "nor over a file that's written while it works" with scenarios {
+  list = file_of(plainly_sorted(goblins, :name))
+  with_tool(() => {
+    sort_goblins(is_finished: true)
+    if each(false, true) { write_file("out.tsv", each("", list)) }
+    visit = scenarios.start_command("sort room --output out.tsv", has_terminal: true)
+    scenarios.wait_for(1s, () => visit.terminal_output().contains("Power on"))
+    write_file("out.tsv", list.replace("Nib", "Nub"))
+    expect visit.wait_for_exit(10s) == 1
+    expect read_file("out.tsv") == list.replace("Nib", "Nub")
+  })
+}
+
+test "nor over one that it can't check, because the room is damaged" with scenarios {
+  (name, is_lost) = each(("tape-d", false), ("tape-d", true), ("tape-b", true))
+  contents = each(file_of(plainly_sorted(goblins, :name)), old_list)
+  with_tool(() => {
+    sort_goblins(is_finished: true)
+    write_file("out.tsv", contents)
+    if is_lost { scenarios.remove_file("room/{name}") } else { write_file("room/{name}", "moths") }
+    before = disk_state()
+    result = run_command("{sort} --output out.tsv")
+    expect result.exit_code == 1 and result.stdout == "" and disk_state() == before
+    expect result.stderr.starts_with(`tape-room: "out.tsv": it's already there`)
+    expect result.stderr.ends_with("so give --census or another name\n")
+    if contents != old_list {
+      expect result.stderr.contains(if is_lost { name } else { "tape D is damaged" })
+    }
   })
 }
