@@ -1,8 +1,7 @@
 # Notes
 
 ## Open questions about the spec
-- **Should `--output` be allowed to name the census itself,** to sort it in place? A file that's
-  already there is meant to be replaced, but rule 8 says that this one never changes, so it's refused.
+None.
 
 ## Rules that must always hold
 1. However often the power fails, the final tape is in order and holds every goblin exactly once.
@@ -81,9 +80,11 @@ Rules 1 to 6, 9 and 10 hold for a made-up census and the user's own alike.
 
 ## Other rules for `--output`
 - It's refused if it's one of the room's own six files, by any name, even before they're made (rule 2).
-- It's refused if it's the `--census` file, by any name (rule 8). With `--census` left out, a room only
-  knows its file by its bytes. So any file that has them is refused, unless saving would leave them
-  just as they are.
+- It's refused if it's the `--census` file, by any name (rule 8).
+- In a file's room with `--census` left out, README.md's rule is checked again just before the save
+  replaces the file. So one that has been written in the meantime stays, and the sort fails.
+- Under that rule, a file that can't be compared with the list is refused too, and the error says why:
+  it can't be read, the final tape is damaged, or the room lacks one of the six files that `list` needs.
 - A symbolic link stays, and the file that it leads to is replaced. One that leads nowhere is refused.
 - A file that's replaced keeps its permissions. The user has to be allowed to write it and its folder.
 - A sort that's killed may leave a hidden file beside the output. The next save there removes it.

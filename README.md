@@ -63,10 +63,15 @@ such as `Saved 240 goblins.` It works for made-up goblins too, with or without a
 doesn't remember it, so add, change or drop it when you resume. A finished room saves without sorting
 again.
 
-A file that's already there is replaced. However the program is stopped, the file is either as it was
+A file that's already there is replaced, except as below. However the program is stopped, the file is either as it was
 or the whole sorted census. Its folder has to exist, or be the room, and it can't be your unsorted
 census or one of the room's own six files. A file that can't be used is refused before the room is
 touched, where that can be told. If saving fails later, the room stays finished, so you can try again.
+
+A room can't know a census that you've edited. So **in a file's room, with `--census` left out,
+`--output` refuses any file that's already there,** unless it's empty, or the room is finished and the
+file already holds just what `list` prints. The refusal comes at the start, and changes nothing. Give
+`--census`, or another name.
 
 ## Working memory
 `--memory` is the sorting machine's alone. The program also has a 64 KB buffer for each tape's file, a
@@ -177,7 +182,7 @@ The rest holds for both kinds of census.
 - **That `--output` saves what `list` prints, whole or not at all,** is tested under kills, power
   losses and disk faults, with a damaged tape, with two sorts saving at once, and by killing the built
   program as it saves a million. That it spares your census and the room's files is only tested too.
-  With `--census` left out, a census that you've edited since the sort began isn't spared.
+  So is the rule for when `--census` is left out, with files that differ from the list in any way.
 - Tapes in the first release's format, and the animation, are only tested.
 
 ## The code

@@ -5,7 +5,7 @@ import sha256 { Sha256 }
 import system { Disk }
 import ./fingerprint { Fingerprint }
 import ./goblin
-import ./own_goblin { Column, Flaw, max_line_size }
+import ./own_goblin { Flaw, max_line_size }
 import ./own_record { RecordSize }
 
 const byte_order_mark = "\u{feff}"
@@ -170,29 +170,6 @@ fn survey(file: io.File, piece_size: Size) -> (Cursor, Size, Contents) {
   })
 
   (start, cursor.goblins, Contents { longest_line, digest: cursor.hash.digest(), fingerprint })
-}
-
-// Whether this file has the census's very bytes, and a list in this order would have others.
-pub fn is_unsorted_original(path: Path, census: Contents, order: Column) -> Bool {
-  file = io.open(path)
-  var bytes = Sha256.new()
-  file.read_with(piece => bytes.add(piece))
-  if bytes.digest() != census.digest { return false }
-
-  var cursor = Cursor.after_heading(file, usual_piece_size)
-  var listed = Sha256.new(), last = List<u8>(), is_in_order = true
-  listed.add(goblin.heading)
-  cursor.read_goblins(file, Size.largest(), (place, line) => {
-    if place > 0 and own_goblin.key(last, place - 1, order) > own_goblin.key(line, place, order) {
-      is_in_order = false
-    }
-
-    last = copy line
-    listed.add(line)
-    listed.add("\n")
-  })
-
-  not is_in_order or listed.digest() != census.digest
 }
 
 pub CensusFile is Source {

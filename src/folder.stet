@@ -14,11 +14,12 @@ const file_names = tape_names[..] + card_names
 // A card is about a hundred bytes, so a file that's larger than this is something else.
 const max_card_size = 1 << 20
 
+// `lock` is none for a peek.
 pub shared type Folder {
   room: io.Folder,
   tapes: List<TapeFile>,
   cards: List<io.File>,
-  lock: io.Lock,
+  lock: io.Lock?,
 }
 
 pub data InUse {}
@@ -122,6 +123,13 @@ pub fn open_to_read(path: Path) -> Folder? {
   room = io.Folder.open_to_read(path) catch io.Error { reason: :missing, .. } { return none }
   lock = room.lock(wait: 0s, shared: true) catch io.Error { reason: :busy, .. } { fail InUse {} }
   if first_written(room, file_names) is none { return none }
+  open_files_to_read(room, lock)
+}
+
+// Opens a room to read, for a sort that has already locked it.
+pub fn peek(path: Path) -> Folder { open_files_to_read(io.Folder.open_to_read(path), none) }
+
+fn open_files_to_read(take room: io.Folder, take lock: io.Lock?) -> Folder {
   cards = card_names.map(name => room.open(name))
   tapes = tape_names.map(name => TapeFile.new(room.open(name)))
   Folder { room, tapes, cards, lock }

@@ -111,9 +111,10 @@ fn sort(room: Path, options: SortOptions) {
   latest = locked.latest()
   if latest is some(saved) { machine.inspect(saved) }
   job = choose_job(options, file, locked.job())
-  if file is none and job.own is some(own) {
-    if latest is not some(saved) or saved.ledger.needs_file() { fail census_file.NoFile {} }
-    if destination is some(chosen) { chosen.refuse_original(own) }
+  if file is none and job.own is not none {
+    saved = latest else fail census_file.NoFile {}
+    if saved.ledger.needs_file() { fail census_file.NoFile {} }
+    if destination is some(chosen) { chosen.refuse_possible_census(saved.ledger) }
   }
 
   with Hardware = locked.open() {

@@ -1,15 +1,22 @@
 // The file that `--output` names, in which the sorted census is saved.
 import file_changes
 import io
-import ./census_file
 import ./folder
-import ./ledger { Ledger, OwnCensus }
+import ./goblin
+import ./hardware { Hardware }
+import ./ledger { Ledger }
 import ./roll_call
+import ./tape
 
 // A file that could be used when the sort began. `census` is the file that `--census` named.
 pub type Output { path: Path, room: Path, census: io.Stat? }
 
-pub type Unusable = not_file(path: Text) | room_file(path: Text) | census(path: Text)
+pub type Unusable =
+  | not_file(path: Text)
+  | room_file(path: Text)
+  | census(path: Text)
+  | taken(path: Text)
+  | unchecked(path: Text, cause: LogLine)
 
 pub Unusable is Shown {
   fn text(self) -> LogLine {
@@ -17,6 +24,12 @@ pub Unusable is Shown {
       :not_file(path) => "{path}: the output has to be a regular file"
       :room_file(path) => "{path}: the output can't be one of the room's own files"
       :census(path) => "{path}: the output can't be the census that's being sorted"
+      :taken(path) => {
+        "{path}: it's already there, and may be your census, so give --census or another name"
+      }
+      :unchecked(path, cause) => {
+        "{path}: it's already there, and can't be checked ({cause}), so give --census or another name"
+      }
     }
   }
 }
@@ -48,11 +61,42 @@ fn Output.refuse_protected(self) {
   }
 }
 
-// With `--census` left out, a room only knows its file by its bytes.
-pub fn Output.refuse_original(self, own: OwnCensus) {
-  if io.exists(@path) and census_file.is_unsorted_original(@path, own.contents, own.order) {
-    fail Unusable.census(@path.display())
+// With `--census` left out, any file may be the user's census, edited since. So a file's room only
+// replaces one that has nothing to lose. The room has to be locked, and is left as it is.
+pub fn Output.refuse_possible_census(self, ledger: Ledger) {
+  if ledger.job.own is none or @census is not none { return }
+  if io.stat(@path) is not some(stat) or stat.size == 0 { return }
+  is_list = {
+    ledger.stage is :finished and with Hardware = folder.peek(@room) { @holds_list(ledger) }
+  } catch e {
+    fail Unusable.unchecked(@path.display(), "{e}")
   }
+
+  if not is_list { fail Unusable.taken(@path.display()) }
+}
+
+// Whether the file has just the heading and the final tape's lines. This leaves it to the save to
+// call the roll, which takes far longer.
+fn Output.holds_list(self, finished: Ledger) -> Bool {
+  var file = io.reader(@path)
+  if not pass(edit file, goblin.heading) { return false }
+  drive = finished.final_drive()
+  for index in 0..finished.reels[drive].end {
+    for found in tape.read_goblins(finished, drive, index) {
+      :own(_, line) = found else panic("the census is the user's own")
+      if not (pass(edit file, line) and pass(edit file, "\n")) { return false }
+    }
+  }
+
+  file.fill(1) == 0
+}
+
+// Passes these bytes, or returns false if they aren't next.
+fn pass(edit file: io.Reader, expected: [u8]) -> Bool {
+  _ = file.fill(expected.size)
+  if not file.buffered().starts_with(expected) { return false }
+  file.skip(expected.size)
+  true
 }
 
 type Rehearsed {}
@@ -68,5 +112,10 @@ pub fn Output.save(self, finished: Ledger) {
 
   // The name may lead somewhere else by now, as room/TAPE-A does on a disk that ignores case.
   @refuse_protected()
-  file_changes.save_by_writer(@path, (edit draft) => roll_call.write(finished, edit draft))
+  file_changes.save_by_writer(@path, (edit draft) => {
+    roll_call.write(finished, edit draft)
+
+    // The file may have been written since the sort began, so this comes as late as it can.
+    @refuse_possible_census(finished)
+  })
 }

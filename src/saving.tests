@@ -158,7 +158,7 @@ test "the user's file isn't changed by a sort that resumes without naming it" wi
     if original == sorted {
       expect result.exit_code == 0
     } else {
-      expect result == refused(`"goblins.tsv": the output can't be the census that's being sorted`)
+      expect result == already_there("goblins.tsv")
     }
   })
 }
