@@ -1,4 +1,6 @@
 // These tests run the real main on a simulated machine, with a census of the user's own.
+import file_details
+import io
 import sim
 import server/scenarios {
   CommandResult, check_all_or_nothing, check_concurrent, main_host, read_file, read_file_bytes,
@@ -251,6 +253,45 @@ test "a file that changes is sorted as it first was, or the sort says so" with s
     }
 
     expect run_command("list room").stdout == file_of(plainly_sorted(first, :name))
+  })
+}
+
+// Writes over goblins.tsv in place, and puts its time back.
+fn rewrite_unseen(text: Str) {
+  main_host().run_function(() => {
+    overwrite_keeping_time(text) catch e { panic("{e}") }
+  })
+}
+
+fn overwrite_keeping_time(text: Str) {
+  file = io.open_to_write("goblins.tsv", durable: false)
+  before = file.stat()
+  file.write_at(0, text)
+  file_details.set_metadata(file, modified: before.modified)
+  expect file.stat() == before
+}
+
+// Sorts the first version, and writes the second over it just before this file operation.
+fn sort_as_rewritten(first: [Text], second: [Text], operation: Int) -> CommandResult {
+  write_file("goblins.tsv", file_of(first))
+  sim.pause_at_file_operation(
+    operation,
+    1m,
+    () => run_command("{sort} --census goblins.tsv --memory 1000"),
+    _ => rewrite_unseen(file_of(second)),
+  ).0
+}
+
+const changed = refused("the census changed while it was being read")
+
+test "a file whose first and last goblins change as it's first read isn't sorted as a mix"
+    with scenarios {
+  first = long_lines("lurker")
+  var second = copy first
+  for at in [0, first.size - 1] { second[at] = "X" + first[at][1..] }
+  with_tool(() => {
+    // That's after the first piece has been read, and before the second.
+    expect sort_as_rewritten(first, second, operation: 5) == changed
   })
 }
 
