@@ -295,6 +295,42 @@ test "a file whose first and last goblins change as it's first read isn't sorted
   })
 }
 
+// Ways to change a census that keep its size.
+type Rewrite = ends | every_line | order | line_breaks
+
+fn rewritten(first: [Text], rewrite: Rewrite) -> List<Text> {
+  (head, middle, tail) = (first[0], first[1..first.size - 1], first[first.size - 1])
+  match rewrite {
+    :ends => ["X{head[1..]}"] + middle + ["X{tail[1..]}"]
+    :every_line => first.map(line => line.replace("lurker", "tinker"))
+    :order => first.reversed()
+    :line_breaks => [copy head[150..]] + middle + [tail, head.last_bytes(149)]
+  }
+}
+
+test "a change that keeps the file's size and time gives one version whole, or the sort says so"
+    with scenarios {
+  set_time_limit(120s)
+  first = long_lines("lurker")
+  second = rewritten(first, each(Rewrite.all))
+  operation = each(1..=100)
+  lists = [first, second].map(lines => file_of(plainly_sorted(lines, :name)))
+  with_tool(() => {
+    result = sort_as_rewritten(first, second, operation)
+    if operation == 100 { expect run_command("list room").stdout == lists[0] }  // It's too late.
+    if result.exit_code == 0 {
+      expect lists.has(run_command("list room").stdout)
+      return
+    }
+
+    // The room hasn't been given a job that no file could finish.
+    expect result.exit_code == 1 and result.stderr == changed.stderr
+    write_file("goblins.tsv", file_of(first))
+    expect run_command("{sort} --census goblins.tsv").exit_code == 0
+    expect run_command("list room").stdout == lists[0]
+  })
+}
+
 const small_sort = "{sort} --census small.tsv --by teeth --memory 4"
 const small_file = goblins.lines()[..7].join("\n")
 
