@@ -49,6 +49,11 @@ about five seconds. On tape, each goblin takes 8 bytes more than the file's long
 Resuming needs `--census` again until a checkpoint has the whole census on tape. After that, leave it
 out if the file is gone. A room knows its file by the SHA-256 of its bytes, and refuses any other.
 
+If the file changes while it's being read, the sort says so and exits with 1, or lists one version
+whole. That's the first version, unless the change keeps the file's size and time. The file is read
+twice before the room is touched, and both readings have to agree. So a mix would only pass if the
+file showed that same mix to every reading, as one does that has been left half written.
+
 Without the file, the roll call checks that the final tape is strictly in order, that it has the
 right number of goblins, and that a sum of their hashes is the file's. So a goblin who's out of
 order, or just lost or repeated, is always caught. **The chance of missing one who's been altered or
@@ -177,8 +182,7 @@ The rest holds for both kinds of census.
 - **Your own census** is tested against a plain sort, in every order: with a power cut at each step,
   under disk faults, with forged blocks and cards, and with the file changed at each step of its
   reading. Checking the file, the order, the merge and that your file is never changed are only
-  tested. During the first reading, a change is noticed by the file's size and time, so one that keeps
-  both may give the later version. After that, it's noticed by the digest.
+  tested. So is a change that keeps the file's size and time, at each file operation.
 - **That `--output` saves what `list` prints, whole or not at all,** is tested under kills, power
   losses and disk faults, with a damaged tape, with two sorts saving at once, and by killing the built
   program as it saves a million. That it spares your census and the room's files is only tested too.

@@ -1,4 +1,4 @@
-// Reads the file that has the user's own census, a piece at a time. It's read once to be checked,
+// Reads the file that has the user's own census, a piece at a time. It's read twice to be checked,
 // and again as the machine writes it on tape.
 import io
 import sha256 { Sha256 }
@@ -109,15 +109,12 @@ fn Cursor.pass_line(edit self, file: io.File) -> (Size, Size)? {
   (start, start + line.size - Int(after is not none and line.ends_with("\r")))
 }
 
-fn Cursor.after_heading(file: io.File, piece_size: Size) -> Cursor {
-  var cursor = Cursor { file_size: file.size(), piece_size }
-  (start, end) = cursor.pass_line(file) else fail BadFile.heading
-  first = cursor.buffer[start..end]
+fn Cursor.pass_heading(edit self, file: io.File) {
+  (start, end) = @pass_line(file) else fail BadFile.heading
+  first = @buffer[start..end]
   if (first.strip_prefix(byte_order_mark) else first) != goblin.heading.trim_end().bytes {
     fail BadFile.heading
   }
-
-  cursor
 }
 
 // Gives `use` each goblin's place and line, up to the end of the file or the place `until`.
@@ -132,8 +129,9 @@ fn Cursor.read_goblins<E>(edit self, file: io.File, until: Size, use: fn(u64, [u
   }
 }
 
-// A file that has been read through, and found to be a census. `cursor` is where the second reading
-// has got to. After a power cut, it goes back to where it was last confirmed, or else to the start.
+// A file that has been read through, and found to be a census. `cursor` is where the machine's
+// reading has got to. After a power cut, it goes back to where it was last confirmed, or else to
+// the start.
 pub shared type CensusFile {
   file: io.File,
   pub readonly stat: system.Stat,
@@ -149,27 +147,41 @@ pub fn open(path: Path, piece_size: Size = usual_piece_size) -> CensusFile {
   stat = file.stat()
   if stat.kind is not :file { fail file.error(:not_file) }
 
-  // Only the file's size and time can tell of a change to a part that hasn't been read yet. A line
-  // that was torn by such a change isn't the one to blame.
-  (start, goblins, contents) = survey(file, piece_size) catch BadFile(bad) {
-    if file.stat() != stat { fail Changed {} }
+  // A line that was torn by a change isn't the one to blame.
+  var cursor = Cursor { file_size: file.size(), piece_size }
+  (start, contents) = cursor.survey(file) catch BadFile(bad) {
+    cursor.refuse_change(file, stat)
     fail bad
   }
 
-  if file.stat() != stat { fail Changed {} }
+  cursor.refuse_change(file, stat)
+  goblins = cursor.goblins
   CensusFile { file, stat, goblins, contents, start, confirmed: start, cursor: start }
 }
 
-// Returns where the goblins start, and how many there are.
-fn survey(file: io.File, piece_size: Size) -> (Cursor, Size, Contents) {
-  start = Cursor.after_heading(file, piece_size)
-  var cursor = copy start, longest_line: LineSize = 0, fingerprint = Fingerprint {}
-  cursor.read_goblins(file, Size.largest(), (place, line) => {
+// Reads the whole file, and also returns where its goblins start.
+fn Cursor.survey(edit self, file: io.File) -> (Cursor, Contents) {
+  @pass_heading(file)
+  start = copy self
+  var longest_line: LineSize = 0, fingerprint = Fingerprint {}
+  @read_goblins(file, Size.largest(), (place, line) => {
     longest_line = max(longest_line, line.size)
     fingerprint.add(place, line)
   })
 
-  (start, cursor.goblins, Contents { longest_line, digest: cursor.hash.digest(), fingerprint })
+  (start, Contents { longest_line, digest: @hash.digest(), fingerprint })
+}
+
+// Fails unless all that has been read is one version of the file. A change can keep the size and
+// time, but if it split the reading, then the part that came before it no longer reads the same.
+fn Cursor.refuse_change(self, file: io.File, first: io.Stat) {
+  var again = Sha256.new()
+  file.read_with(max_bytes: @hash.size(), piece => again.add(piece)) catch e {
+    if e.reason is :busy { fail Changed {} }  // It shrank as it was read.
+    fail e
+  }
+
+  if again.digest() != @hash.digest() or file.stat() != first { fail Changed {} }
 }
 
 pub CensusFile is Source {

@@ -231,7 +231,7 @@ fn long_lines(trade: Str) -> List<Text> {
 
 test "a file that changes is sorted as it first was, or the sort says so" with scenarios {
   set_time_limit(120s)
-  (first, second) = (long_lines("lurker"), long_lines("tinker"))
+  (first, second) = (long_lines("lurker"), long_lines(each("tinker", "cook")))
   operation = each(3..=90)
   with_tool(() => {
     command = "{sort} --census goblins.tsv --memory 1000"
