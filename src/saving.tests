@@ -357,3 +357,24 @@ test "nor over one that it can't check, because the room is damaged" with scenar
     }
   })
 }
+
+const hidden_name = ".out.tsv.d914e03d42dbc2ec.saving~"
+
+test "a census that has the name of the output's hidden file isn't removed" with scenarios {
+  has_other_sort = each(false, true)
+  with_tool(() => {
+    if has_other_sort { _ = run_command(small_sort) }
+    write_file(hidden_name, file_of(goblins[..2]))
+    result = run_command("{sort} --census {hidden_name} --output out.tsv")
+    expect read_file(hidden_name) == file_of(goblins[..2])
+    expect result.exit_code == Int(has_other_sort)
+    if has_other_sort { expect result.stdout == "" }
+
+    expect run_command("sort third --no-animation --census {hidden_name}") == printed("""
+      Power on: 2 goblins to sort, with room in memory for 2,000.
+      Dealing sorted runs onto A, B and C.
+      The sorted census is on A.
+      Roll call: 2 goblins, in order, and each exactly once.
+      """)
+  })
+}
