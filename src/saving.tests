@@ -1,5 +1,7 @@
 // These tests run the real main on a simulated machine, with `--output`.
+import file_details
 import io
+import sim
 import system
 import server/scenarios {
   CommandResult, check_all_or_nothing, check_concurrent, main_host, read_file, run_command,
@@ -376,5 +378,62 @@ test "a census that has the name of the output's hidden file isn't removed" with
       The sorted census is on A.
       Roll call: 2 goblins, in order, and each exactly once.
       """)
+  })
+}
+
+// The files that this command makes and doesn't leave, found by pausing it at each step.
+fn passing_files_of(command: Str) -> List<Text> {
+  var names = Set<Text>()
+  for operation in 1..1000 {
+    (_, seen) = sim.pause_at_file_operation(
+      operation,
+      1m,
+      () => run_command(command),
+      _ => all_files().keys(),
+    )
+
+    // The fake disk has a zero in place of the name of a file that's open but removed.
+    found = seen else return names.keys().filter(name => not all_files().has(name))
+    names.extend(found.filter(name => not name.has(0)))
+  }
+
+  panic("a small sort has ended by now")
+}
+
+type Naming = direct | symbolic_link | hard_link
+
+// Puts the census at this place, and returns a name that leads there.
+fn plant_census(place: Str, naming: Naming, mode: Int) -> Text {
+  (target, link) = (system.any_path(place), system.any_path("link"))
+  for path in [target, link] { io.remove(path) }
+  io.save(target, file_of(goblins[..2]))
+  file_details.chmod(target, mode)
+  match naming {
+    :direct => return place
+    :symbolic_link => file_details.make_symlink(target, link)
+    :hard_link => file_details.make_hard_link(target, link)
+  }
+
+  "link"
+}
+
+test "the census stays, even at a name that a sort uses for a file of its own" with scenarios {
+  set_time_limit(120s)
+  (naming, mode) = (each(Naming.all), each(0o644, 0o444))
+  options = each("", "--output out.tsv", "--output out.tsv --by age")
+  with_tool(() => {
+    write_file("goblins.tsv", file_of(goblins[..2]))
+    _ = run_command("{sort} --census goblins.tsv")
+    places = passing_files_of("{sort} --census goblins.tsv --output out.tsv")
+    expect places.size == 3  // There's a hidden file for the output, and for each card.
+    for place in places {
+      main_host().run_function(() => {
+        name = plant_census(place, naming, mode) catch e { panic("{e}") }
+        _ = run_command("{sort} --census {name} {options}")
+        for path in [name, place] {
+          expect (io.read_text(system.any_path(path)) catch e { "{e}" }) == file_of(goblins[..2])
+        }
+      })
+    }
   })
 }
