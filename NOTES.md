@@ -15,7 +15,7 @@ None.
 6. A damaged tape is reported. It's never passed off as a sorted census.
 7. However often the power fails, a sort of the user's own census that succeeds lists just the lines
    of the file, in order, each as often as the file had it, and never a mix of two versions.
-8. The user's file is never changed.
+8. The user's file is never changed or removed, within the limits that README.md gives.
 9. However the program is stopped, the `--output` file is either as it was or the whole sorted census.
 10. Once a sort has shown its room or printed "Power on", the room keeps its job, however the sort is
     stopped.
@@ -69,6 +69,9 @@ Rules 1 to 6, 9 and 10 hold for a made-up census and the user's own alike.
 - `--by name` is the usual order. If `--by` is left out, a room keeps the order that it has.
 - `--goblins` or `--seed` in a file's room, and `--census` in a made-up one, are another sort.
 - A file that's one of the room's own six, by any name, is refused.
+- A census that has a save's hidden name, or has several hard links, is sorted under a read lock on one
+  byte far past its end, which keeps saves from removing it. One with a hidden name is refused if it
+  can't be locked.
 - `--census` naming a file that's gone is refused, even once the whole census is on tape.
 - No checkpoint relies on a line from a changed file. So after "changed while it was being read",
   putting the first version back lets the sort resume.
@@ -87,7 +90,7 @@ Rules 1 to 6, 9 and 10 hold for a made-up census and the user's own alike.
   it can't be read, the final tape is damaged, or the room lacks one of the six files that `list` needs.
 - A symbolic link stays, and the file that it leads to is replaced. One that leads nowhere is refused.
 - A file that's replaced keeps its permissions. The user has to be allowed to write it and its folder.
-- A sort that's killed may leave a hidden file beside the output. The next save there removes it.
+- The hidden file of a save that was stopped beside another save of the same file may never be removed.
 - The animation saves once, after its first roll call, however often the switch is thrown later. The
   "Saved" line is at the top of the screen, and is printed again on quitting. A save that fails ends
   the animation.

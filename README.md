@@ -78,6 +78,10 @@ A room can't know a census that you've edited. So **in a file's room, with `--ce
 file already holds just what `list` prints. The refusal comes at the start, and changes nothing. Give
 `--census`, or another name.
 
+A killed sort may leave a hidden file, such as `.sorted.tsv.….saving~`, beside the output or a card.
+The `--census` file always stays, by whatever name or link you give it. But **any other file with such
+a name may be removed** by the next sort that uses that output or room, even one that's then refused.
+
 ## Working memory
 `--memory` is the sorting machine's alone. The program also has a 64 KB buffer for each tape's file, a
 few more for your files, the roll call's sheets, and the goblins that the bar charts show. None of

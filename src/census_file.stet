@@ -1,5 +1,7 @@
 // Reads the file that has the user's own census, a piece at a time. It's read twice to be checked,
 // and again as the machine writes it on tape.
+import file_details
+import file_trees
 import io
 import sha256 { Sha256 }
 import system { Disk }
@@ -146,6 +148,7 @@ pub fn open(path: Path, piece_size: Size = usual_piece_size) -> CensusFile {
   file = io.open(path)
   stat = file.stat()
   if stat.kind is not :file { fail file.error(:not_file) }
+  keep_from_saves(file, path)
 
   // A line that was torn by a change isn't the one to blame.
   var cursor = Cursor { file_size: file.size(), piece_size }
@@ -157,6 +160,27 @@ pub fn open(path: Path, piece_size: Size = usual_piece_size) -> CensusFile {
   cursor.refuse_change(file, stat)
   goblins = cursor.goblins
   CensusFile { file, stat, goblins, contents, start, confirmed: start, cursor: start }
+}
+
+// A save, of the output or of a card, removes a file that has its hidden file's name, unless this
+// byte of it is locked.
+const in_use_byte = 1 << 62
+
+// Holds that lock while the file is open, if the file may have such a name. No other is locked, as
+// that could get in an editor's way.
+fn keep_from_saves(file: io.File, path: Path) {
+  is_hidden = has_hidden_name(path) catch _ { true }  // If it can't be told, it may have.
+  if not is_hidden and file_details.metadata_of(file).links <= 1 { return }
+
+  // Without the lock, a hard link's other name may go, but the one that was given stays.
+  if Disk.lock(file.handle, in_use_byte, 1, :shared) is :failed(reason) and is_hidden {
+    fail file.error(reason)
+  }
+}
+
+fn has_hidden_name(path: Path) -> Bool {
+  real = io.real_path(path)
+  file_trees.is_unfinished(real.cut_last('/').1 else real)
 }
 
 // Reads the whole file, and also returns where its goblins start.

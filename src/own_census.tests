@@ -291,7 +291,7 @@ test "a file whose first and last goblins change as it's first read isn't sorted
   for at in [0, first.size - 1] { second[at] = "X" + first[at][1..] }
   with_tool(() => {
     // That's after the first piece has been read, and before the second.
-    expect sort_as_rewritten(first, second, operation: 5) == changed
+    expect sort_as_rewritten(first, second, operation: 7) == changed
   })
 }
 
