@@ -50,7 +50,7 @@ test "the first bad line is named, counting the empty ones" {
 
 test "only a regular file is read" {
   io.make_folders("folder")
-  expect open("folder") fails io.Error { reason: :not_file, .. }
+  expect open("folder") fails io.Error { reason: :is_folder, .. }
   expect open("/dev/null") fails io.Error { reason: :not_file, .. }
   expect open("missing") fails io.Error { reason: :missing, .. }
 }

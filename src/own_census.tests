@@ -139,6 +139,14 @@ test "a bad or missing file is refused, and no room is made" with scenarios {
   })
 }
 
+test "a folder is called a folder, and no room is made" with scenarios {
+  with_tool(() => {
+    write_file("goblins/north.tsv", goblins)
+    expect run_command("{sort} --census goblins") == refused("\"goblins\": it's a folder")
+    main_host().edit_disk(disk => expect not disk.is_folder("room"))
+  })
+}
+
 test "options that don't go together are refused" with scenarios {
   with_tool(() => {
     write_file("nobody.tsv", heading)
