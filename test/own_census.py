@@ -64,10 +64,15 @@ while True:
 assert kills > 0
 expect_listed("killed", "some.tsv", 4)
 
-# A pipe that nobody writes to mustn't hold the sort up.
-os.mkfifo("pipe")
-for path in ["pipe", ".", "/dev/null"]:
-    expect_refusal(sort("unmade", "--census", path, timeout=60), b"")
+# Each kind of thing is called what it is. A pipe that nobody writes to mustn't hold the sort up.
+os.mkfifo("fifo")
+for path, kind in [("fifo", b"pipe"), (".", b"folder"), ("/dev/null", b"device")]:
+    os.symlink(path, "link")
+    for name in [path, "link"]:
+        refusal = sort("unmade", "--census", name, timeout=60)
+        expect_refusal(refusal, kind)
+        assert f'"{name}"'.encode() in refusal.stderr, refusal
+    os.remove("link")
 assert not os.path.exists("unmade")
 
 # A card that's really the file would be taken for a torn one, and punched over.
