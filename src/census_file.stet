@@ -147,6 +147,7 @@ pub shared type CensusFile {
 pub fn open(path: Path, piece_size: Size = usual_piece_size) -> CensusFile {
   file = io.open(path)
   stat = file.stat()
+  if stat.kind is :folder { fail file.error(:is_folder) }
   if stat.kind is not :file { fail file.error(:not_file) }
   keep_from_saves(file, path)
 
