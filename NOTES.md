@@ -74,7 +74,8 @@ Rules 1 to 6, 9 and 10 hold for a made-up census and the user's own alike.
   can't be locked.
 - `--census` naming a file that's gone is refused, even once the whole census is on tape.
 - No checkpoint relies on a line from a changed file. So after "changed while it was being read",
-  putting the first version back lets the sort resume.
+  putting the first version back lets the sort resume. If it had said "Power on", the later version is
+  another sort.
 - The gremlin is the one that a made-up census has with seed 1.
 - A forged line that's well formed and in order only shows at the end of the roll call, so `list`
   prints it, and then fails.

@@ -147,6 +147,9 @@ The rest holds for both kinds of census.
 **Checkpoints and tapes**
 - **The machine never writes over what its latest checkpoint relies on:** the blocks between that
   checkpoint's tape positions, or its card.
+- **A sort only powers up once its room has a checkpoint, or a card with its job.** That *job card* is
+  synced when it's punched, reads back as the job, and is never taken for a checkpoint, or punched in
+  a room that has one. That the next sort finds it there is only tested.
 - **The tapes are synced to the disk before a card is begun,** and the card is synced before it counts
   as the latest. A sort with no animation also syncs its tapes early, in the background. That no card
   is finished after one of those *early syncs* has failed is only tested.
@@ -179,6 +182,8 @@ The rest holds for both kinds of census.
 - **That the files survive** a simulated kill, power loss or failing disk is tested at each file
   operation of a small sort, with and without early syncs, and with one fault after another. That
   includes a card whose sync failed, whether or not the disk got it.
+- **That a room keeps its job** is tested by stopping a sort as it begins, with keys, signals, power
+  losses and disk faults.
 - Reading a tape's file is only tested, and so is opening a room: that it spares someone's own files,
   and that the checkpoint which it finds is the one on the disk.
 - That `list` prints the lines of just those goblins who passed the roll call is only tested. A script
@@ -189,8 +194,9 @@ The rest holds for both kinds of census.
   tested. So is a change that keeps the file's size and time, at each file operation.
 - **That `--output` saves what `list` prints, whole or not at all,** is tested under kills, power
   losses and disk faults, with a damaged tape, with two sorts saving at once, and by killing the built
-  program as it saves a million. That it spares your census and the room's files is only tested too.
-  So is the rule for when `--census` is left out, with files that differ from the list in any way.
+  program as it saves a million. That it spares your census and the room's files is only tested too,
+  with a census at each hidden name that a sort uses. So is the rule for when `--census` is left out,
+  with generated edits of the list.
 - Tapes in the first release's format, and the animation, are only tested.
 
 ## The code

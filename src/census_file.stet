@@ -164,7 +164,7 @@ pub fn open(path: Path, piece_size: Size = usual_piece_size) -> CensusFile {
 }
 
 // A save, of the output or of a card, removes a file that has its hidden file's name, unless this
-// byte of it is locked.
+// byte of it is locked. `file_changes.create_temp` documents the number.
 const in_use_byte = 1 << 62
 
 // Holds that lock while the file is open, if the file may have such a name. No other is locked, as

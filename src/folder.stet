@@ -57,8 +57,7 @@ pub fn lock_to_sort(path: Path) -> Locked {
 
 pub fn Locked.latest(self) -> Checkpoint? { checkpoint.latest(@cards[0], @cards[1]) }
 
-// The job that the room has begun. Once a tape has been written, only a checkpoint can vouch for
-// it.
+// The job that the room has begun. A job card only counts while every tape is blank.
 pub fn Locked.job(self) -> Job? {
   if @latest() is some(saved) { return saved.ledger.job }
   job = try checkpoint.job_on(@cards[checkpoint.job_slot])
