@@ -17,7 +17,8 @@ Build it with `stet release -o out/tape-room`. Then, in a terminal of at least 8
 | p | Pauses |
 | q | Quits. The same command resumes, as it does after the program is killed |
 
-The folder that you name holds the four tapes and the two checkpoint cards. Name a new one for each
+The folder that you name holds the four tapes and the two checkpoint cards, so killing the program, or
+a real power cut, is one more way to throw the switch. Name a new one for each
 sort. With animation off, a million made-up goblins take about a tenth of a second, and ten million
 about a second, in 4 MB of memory:
 
@@ -33,6 +34,8 @@ Once a sort has shown its room or printed "Power on", the room keeps that job, h
 stopped. Options that you leave out come from the job, and any that disagree are refused as "another
 sort". A sort that's killed before then may leave no trace, so the next one starts afresh.
 
+The exit code is 2 for a wrong command line, and 1 for any other failure.
+
 ## Sorting your own census
     out/tape-room census > tmp/goblins.tsv
     out/tape-room sort tmp/mine --census tmp/goblins.tsv --by age
@@ -42,7 +45,7 @@ fields. Name, clan and trade are UTF-8 text that isn't empty and has no control 
 others are 1 to 18 digits. A line has at most 200 bytes before its LF or CRLF. A byte order mark and
 empty lines after the heading are ignored. The first bad line is named, and no room is made.
 
-The order is by the `--by` column, then by name, then by number, and then as in the file. Text goes
+The order is by the `--by` column, which is `name` unless you choose another, then by name, then by number, and then as in the file. Text goes
 by its bytes, and digits by their value. `list` prints each line as it was written. A million take
 about five seconds. On tape, each goblin takes 8 bytes more than the file's longest line.
 
@@ -83,7 +86,7 @@ The `--census` file always stays, by whatever name or link you give it. But **an
 a name may be removed** by the next sort that uses that output or room, even one that's then refused.
 
 ## Working memory
-`--memory` is the sorting machine's alone. The program also has a 64 KB buffer for each tape's file, a
+`--memory` is a multiple of 4, from 4 to 4,096, and is the sorting machine's alone. The program also has a 64 KB buffer for each tape's file, a
 few more for your files, the roll call's sheets, and the goblins that the bar charts show. None of
 these grows with the census, and the sort gains nothing from them: the machine gets one block at a
 time, in sequence, and its runs are no longer than `--memory`.
