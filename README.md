@@ -34,7 +34,7 @@ Once a sort has shown its room or printed "Power on", the room keeps that job, h
 stopped. Options that you leave out come from the job, and any that disagree are refused as "another
 sort". A sort that's killed before then may leave no trace, so the next one starts afresh.
 
-The exit code is 2 for a wrong command line, and 1 for any other failure.
+The exit code is 2 for a wrong command line, and 1 for any other failure but the first known limit below.
 
 ## Sorting your own census
     out/tape-room census > tmp/goblins.tsv
@@ -103,6 +103,15 @@ time, in sequence, and its runs are no longer than `--memory`.
 Under the drives are the goblins in working memory. Under those is a bar chart of each tape, on
 which a run is a rising slope. Amber blocks were written after the latest checkpoint, so a power cut
 loses them. Blue ones are kept only so that the work can be done again.
+
+## Known limits
+- A sort that can't print its report, as on a full disk, exits with 101 and not 1.
+- The animation shows SORTED before it saves. If you quit in between, it exits with 0 and saves nothing.
+- `--output` only spares the files of its own room, so it can replace another room's tape or card.
+- If the output is a link, an error may name only the file that it leads to.
+- Some outputs that can't be used, such as a 256-byte name in a new room, only fail after the sort.
+- The tapes and a new output don't take a private census's permissions, so others may be able to read them.
+- `list` reads a card's whole file into memory, however large that file is.
 
 ## What's proved
 These rules share three gaps:
