@@ -8,7 +8,10 @@ pub type AnyGoblin = made_up(Record) | own(place: u64, line: List<u8>)
 
 // Reads the record at this place among others.
 pub inline fn load(job: Job, records: [u8], place: Int) -> AnyGoblin {
-  if job.own is none { return :made_up(record.load(records, job.width(), place)) }
+  if job.own is none {
+    return :made_up(record.load(records, job.made_up_width(), place))
+  }
+
   one = records.chunk(place, job.record_size())
   :own(own_record.place_in(one), copy own_record.line_in(one))
 }

@@ -19,6 +19,7 @@ pub type Capacity = Int where 1 <= it <= max_capacity
 
 pub const max_capacity = 1024
 
+// How many bytes each record of a tape has, whatever kind of record it is.
 pub type RecordSize = Int where 1 <= it <= own_record.max_size
 
 // What all of a tape's blocks have in common.

@@ -8,7 +8,7 @@ import system { Disk }
 import ./fingerprint { Fingerprint }
 import ./goblin
 import ./own_goblin { Flaw, max_line_size }
-import ./own_record { RecordSize }
+import ./own_record { OwnRecordSize }
 
 const byte_order_mark = "\u{feff}"
 
@@ -50,7 +50,8 @@ pub NoFile is Shown {
 // Where the machine gets the user's own goblins from.
 pub port Source {
   // Returns the records of `count` goblins, from place `first` on.
-  records(first: Size, count: Size, size: RecordSize) -> List<u8> fails io.Error | Changed | NoFile
+  records(first: Size, count: Size, size: OwnRecordSize) -> List<u8>
+    fails io.Error | Changed | NoFile
     guarded claim if succeeds { result.size == count * size }
 
   // Fails unless the goblins that were last given for each place are those that the file first had.
@@ -60,7 +61,7 @@ pub port Source {
 default Source = NoFile {}
 
 pub NoFile is Source {
-  fn records(self, _first: Size, _count: Size, _size: RecordSize) -> List<u8> { fail NoFile {} }
+  fn records(self, _first: Size, _count: Size, _size: OwnRecordSize) -> List<u8> { fail NoFile {} }
 
   fn confirm(self) { fail NoFile {} }
 }
@@ -210,7 +211,7 @@ fn Cursor.refuse_change(self, file: io.File, first: io.Stat) {
 }
 
 pub CensusFile is Source {
-  fn records(edit self, first: Size, count: Size, size: RecordSize) -> List<u8>
+  fn records(edit self, first: Size, count: Size, size: OwnRecordSize) -> List<u8>
       fails Changed | io.Error {
     if @cursor.goblins > first {
       @cursor = if @confirmed.goblins <= first { @confirmed } else { @start }

@@ -31,12 +31,14 @@ pub type Inputs {
   }
 
   // So the merge is only ever given runs, whatever is on the tapes.
-  claim every rank in 0..3 { record.is_run(@spans[rank].goblins(@bytes, @job.width())) }
+  claim every rank in 0..3 {
+    record.is_run(@spans[rank].goblins(@bytes, @job.made_up_width()))
+  }
 
 spec fn is_in_slot(job: Job, rank: Rank, span: Span, held: Header?) -> Bool {
   first = slot_start(job, rank) + block.header_size
   first <= span.start
-    and span.end(job.width()) <= first + job.capacity() * job.width()
+    and span.end(job.made_up_width()) <= first + job.capacity() * job.made_up_width()
     and if held is some(header) {
       0 < span.count <= header.count <= job.capacity()
     } else {
@@ -64,7 +66,7 @@ fn empty_span(job: Job, rank: Rank) -> Span {
 
 // The goblins that have been read from this input, and are waiting to be merged.
 pub spec fn Inputs.goblins(self, rank: Rank) -> [Record] {
-  @spans[rank].goblins(@bytes, @job.width())
+  @spans[rank].goblins(@bytes, @job.made_up_width())
 }
 
 pub spec fn Inputs.count(self, rank: Rank) -> Int {
@@ -72,7 +74,7 @@ pub spec fn Inputs.count(self, rank: Rank) -> Int {
 }
 
 pub fn Inputs.waiting(self, rank: Rank) -> [u8] {
-  if @job.own is none { @spans[rank].records(@bytes, @job.width()) } else { @own[rank] }
+  if @job.own is none { @spans[rank].records(@bytes, @job.made_up_width()) } else { @own[rank] }
 }
 
 // Reads the block at the start of an input's tape. After a power cut, some of it may be merged
@@ -94,7 +96,7 @@ pub fn Inputs.read(edit self, ledger: Ledger, rank: Rank) {
       drive == ledger.tally.input_drive(rank)
         and index == reel.start
         and @headers[rank] == header
-        and all_in(header.records(bytes, @job.width()), @job.width())
+        and all_in(header.records(bytes, @job.made_up_width()), @job.made_up_width())
             .slice(reel.taken, header.count)
           == @goblins(rank)
     }
@@ -106,7 +108,8 @@ pub fn Inputs.read(edit self, ledger: Ledger, rank: Rank) {
   }
 
   if @job.own is some(own) { return @read_own(ledger, rank, own.order) }
-  (drive, width, start) = (ledger.tally.input_drive(rank), @job.width(), slot_start(@job, rank))
+  (drive, width, start) =
+    (ledger.tally.input_drive(rank), @job.made_up_width(), slot_start(@job, rank))
   reel = ledger.reels[drive]
   spec was = @bytes
   header = tape.read(
@@ -163,16 +166,16 @@ proof fn others_are_intact(
   }
 
   claim every other in 0..3 {
-    spans[other].goblins(now, job.width()) == spans[other].goblins(was, job.width())
+    spans[other].goblins(now, job.made_up_width()) == spans[other].goblins(was, job.made_up_width())
   } by {
-    prove job.capacity() * job.width() <= 1024 * 14
+    prove job.capacity() * job.made_up_width() <= 1024 * 14
   }
 }
 
 // Merges until the output is a whole block, or an input needs its next one. Returns how many
 // goblins it took from each.
 pub fn Inputs.merge(edit self, edit output: List<u8>) -> [Size; 3] {
-  spec width = (old @job).width()
+  spec width = (old @job).made_up_width()
   spec size = (old @job).record_size()
   spec was = [(old self).goblins(0), (old self).goblins(1), (old self).goblins(2)]
   claim @job == old @job
@@ -203,7 +206,7 @@ pub fn Inputs.merge(edit self, edit output: List<u8>) -> [Size; 3] {
   if @job.own is some(own) { return @merge_own(own.order, room, edit output) }
   prove @job.capacity() * width <= 1024 * 14
   prove fast_merge.are_apart(width, @spans)
-  taken = fast_merge.merge_spans(edit @bytes, @job.width(), @spans, room, edit output)
+  taken = fast_merge.merge_spans(edit @bytes, @job.made_up_width(), @spans, room, edit output)
   prove every rank in 0..3 { @spans[rank].goblins(@bytes, width) == was[rank] }
   proof fast_merge.the_rest_of(@spans[0], @bytes, width, taken[0])
   proof fast_merge.the_rest_of(@spans[1], @bytes, width, taken[1])
@@ -218,7 +221,7 @@ pub fn Inputs.merge(edit self, edit output: List<u8>) -> [Size; 3] {
       }
     }
 
-    @spans[rank] = @spans[rank].without(taken[rank], @job.width())
+    @spans[rank] = @spans[rank].without(taken[rank], @job.made_up_width())
     if @spans[rank].count == 0 { @headers[rank] = none }
   }
 
@@ -247,7 +250,12 @@ fn Inputs.merge_own(edit self, order: Column, room: Size, edit output: List<u8>)
 }
 
 // Drops the records that have been merged, and their block's header if they were its last.
-fn give_up(taken: Size, size: own_record.RecordSize, edit records: List<u8>, edit held: Header?) {
+fn give_up(
+  taken: Size,
+  size: own_record.OwnRecordSize,
+  edit records: List<u8>,
+  edit held: Header?,
+) {
   proved require records.size % size == 0, taken * size <= records.size
   claim records.size % size == 0 and records.size / size == (old records).size / size - taken
   claim (records.size == 0) == (records.size / size == 0)

@@ -50,16 +50,16 @@ fn does_reel_fit(ledger: Ledger, drive: Drive) -> Bool {
 // Whether the records are numbered as this block of the census should be, and all have names.
 pub fn is_census_block(job: Job, index: Size, records: [u8]) -> Bool {
   claim if result {
-    records.size <= job.capacity() * job.width() and records.size % job.width() == 0
+    records.size <= job.capacity() * job.made_up_width() and records.size % job.made_up_width() == 0
   }
 
   claim if result {
-    every place, one in all_in(records, job.width()) {
+    every place, one in all_in(records, job.made_up_width()) {
       one.number == index * job.capacity() + 1 + place and one.name < names.code_limit
     }
   }
 
-  (width, counted) = (job.width(), index * job.capacity())
+  (width, counted) = (job.made_up_width(), index * job.capacity())
   count = min(job.capacity(), job.goblins - counted)
   if records.size != count * width { return false }
   for place in 0..count {

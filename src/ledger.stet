@@ -19,12 +19,14 @@ pub data Job { goblins: Size, memory: Memory, seed: u64, own: OwnCensus? = none 
 
 pub fn Job.capacity(self) -> Capacity { @memory / 4 }
 
-// The size of a record, if the goblins are made up.
-pub fn Job.width(self) -> Width { record.width_for(@goblins) }
-
+// How many bytes each goblin takes, on tape and in working memory, in either kind of census.
 pub fn Job.record_size(self) -> RecordSize {
-  if @own is some(own) { own_record.size_for(own.contents.longest_line) } else { @width() }
+  if @own is some(own) { own_record.size_for(own.contents.longest_line) } else { @made_up_width() }
 }
+
+// The same number for made-up goblins, in the narrower type that their code needs. It means nothing
+// for the user's own census.
+pub fn Job.made_up_width(self) -> Width { record.width_for(@goblins) }
 
 pub fn Job.shape(self) -> Shape { Shape { capacity: @capacity(), record_size: @record_size() } }
 

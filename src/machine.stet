@@ -65,7 +65,7 @@ pub type Machine {
 
   // Each run that's dealt is in order. Until it's sorted, it's in the order of the census.
   claim if @ledger.stage is :dealing and @ledger.job.own is none {
-    pending = record.all_in(@pending, @ledger.job.width())
+    pending = record.all_in(@pending, @ledger.job.made_up_width())
     if @dealing_to is none { are_gathered(pending, @ledger) } else { record.is_rising(pending) }
   }
 
@@ -358,7 +358,7 @@ fn Machine.count_step(edit self) -> Event {
   count = min(job.capacity(), job.goblins - counted)
   @pending.clear()
   if job.own is none {
-    census.add_records(job.seed, u64(counted + 1), count, job.width(), edit @pending)
+    census.add_records(job.seed, u64(counted + 1), count, job.made_up_width(), edit @pending)
   } else {
     @pending = Source.records(counted, count, job.record_size())
   }
@@ -384,7 +384,7 @@ fn Machine.deal_step(edit self) -> Event {
     header = tape.read(@ledger, census_drive, unsorted.start, edit bytes)
     records = header.records(bytes, size)
     is_sound = if @ledger.job.own is none {
-      proof record.all_in_joined(@pending, records, @ledger.job.width())
+      proof record.all_in_joined(@pending, records, @ledger.job.made_up_width())
       inspection.is_census_block(@ledger.job, unsorted.start, records)
     } else {
       inspection.is_own_census_block(@ledger.job, unsorted.start, records)
@@ -400,7 +400,7 @@ fn Machine.deal_step(edit self) -> Event {
   }
 
   @pending = match @ledger.job.own {
-    none => runs.sorted_by_name(@pending, @ledger.job.width())
+    none => runs.sorted_by_name(@pending, @ledger.job.made_up_width())
     some(own) => own_record.sorted(@pending, size, own.order)
   }
 
@@ -491,7 +491,7 @@ fn Machine.write_pending(edit self, drive: Drive, ends_run: Bool) -> Event {
   index = tape.append(edit @ledger, drive, @pending[..size], ends_run)
   event = Event.wrote(drive, index, any_goblin.load(@ledger.job, @pending, 0))
   if @ledger.job.own is none {
-    proof record.all_in_joined(@pending[..size], @pending[size..], @ledger.job.width())
+    proof record.all_in_joined(@pending[..size], @pending[size..], @ledger.job.made_up_width())
   }
 
   @pending.remove_range(0, size)

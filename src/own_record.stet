@@ -6,14 +6,14 @@ import ./own_goblin { Column, Key, max_line_size }
 
 const place_size = 8
 
-// How many bytes each record of a census has.
-pub type RecordSize = Int where place_size <= it <= max_size
+// How many bytes each record has, in one census of the user's own.
+pub type OwnRecordSize = Int where place_size <= it <= max_size
 
 pub const max_size = place_size + max_line_size
 
-pub fn size_for(longest_line: Size) -> RecordSize { place_size + longest_line }
+pub fn size_for(longest_line: Size) -> OwnRecordSize { place_size + longest_line }
 
-pub fn add(place: u64, line: [u8], size: RecordSize, edit records: List<u8>) {
+pub fn add(place: u64, line: [u8], size: OwnRecordSize, edit records: List<u8>) {
   require size_for(line.size) <= size
 
   records.put_le64(place)
@@ -32,7 +32,7 @@ pub fn key_of(record: [u8], order: Column) -> Key {
 }
 
 // The records that these bytes stand for.
-pub spec fn all_in(bytes: [u8], size: RecordSize) -> [[u8]] {
+pub spec fn all_in(bytes: [u8], size: OwnRecordSize) -> [[u8]] {
   opaque
 
   claim result.size == bytes.size / size
@@ -41,7 +41,7 @@ pub spec fn all_in(bytes: [u8], size: RecordSize) -> [[u8]] {
 }
 
 // Whether the records are all goblins, and are strictly in order.
-pub fn is_run(records: [u8], size: RecordSize, order: Column) -> Bool {
+pub fn is_run(records: [u8], size: OwnRecordSize, order: Column) -> Bool {
   var last: Key? = none
   for record in records.chunks(size) {
     next = key_of(record, order)
@@ -53,7 +53,7 @@ pub fn is_run(records: [u8], size: RecordSize, order: Column) -> Bool {
 }
 
 // Sorts a memoryful of the census into a run.
-pub fn sorted(records: [u8], size: RecordSize, order: Column) -> List<u8> {
+pub fn sorted(records: [u8], size: OwnRecordSize, order: Column) -> List<u8> {
   require records.size % size == 0
   claim result.size == records.size
   claim is_permutation(all_in(result, size), all_in(records, size))
@@ -71,12 +71,12 @@ pub fn sorted(records: [u8], size: RecordSize, order: Column) -> List<u8> {
   run
 }
 
-pub proof fn whole_records(count: Int, size: RecordSize) {
+pub proof fn whole_records(count: Int, size: OwnRecordSize) {
   require count >= 0
   claim count * size % size == 0 and count * size / size == count
 }
 
-proof fn one_more(records: [u8], record: [u8], size: RecordSize) {
+proof fn one_more(records: [u8], record: [u8], size: OwnRecordSize) {
   require records.size % size == 0, record.size == size
   claim all_in(records + record, size) == all_in(records, size) + [record]
 }
@@ -85,7 +85,7 @@ proof fn one_more(records: [u8], record: [u8], size: RecordSize) {
 // many it took from each. Like the merge of made-up goblins, it stops as soon as it empties one.
 pub fn merge(
   inputs: [[u8]; 3],
-  size: RecordSize,
+  size: OwnRecordSize,
   order: Column,
   room: Size,
   edit output: List<u8>,

@@ -11,7 +11,7 @@ part proofs/record
 import ./goblin { Clan, Goblin, Trade }
 import ./names
 
-// How many bytes each record of a census has.
+// How many bytes each record has, in one made-up census.
 pub type Width = Int where 9 <= it <= 14
 
 pub fn width_for(goblins: Size) -> Width { 6 + max(u64(goblins).bit_width().ceil_div(8), 3) }

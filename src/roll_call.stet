@@ -87,7 +87,7 @@ spec fn tape_holds(blocks: [List<Record>], width: record.Width) -> Bool {
 
 // Leaves the sheet empty if there's no more to read.
 fn Reader.fill(edit self, edit sheet: Sheet) {
-  spec tape_width = (old @ledger).job.width()
+  spec tape_width = (old @ledger).job.made_up_width()
   claim @ledger == old @ledger and sheet.discrepancy == old sheet.discrepancy
   claim if succeeds {
     sheet.before == old @heard and sheet.after(tape_width) == @heard
@@ -109,7 +109,7 @@ fn Reader.fill(edit self, edit sheet: Sheet) {
   }
 
   drive = @ledger.final_drive()
-  width = @ledger.job.width()
+  width = @ledger.job.made_up_width()
   sheet.previous = @last
   sheet.before = @heard
   sheet.records.clear()
@@ -135,7 +135,7 @@ fn Reader.fill(edit self, edit sheet: Sheet) {
 
 // Prints a stack that has been called, and fills it again.
 fn Reader.turn_over<E>(edit self, edit stack: Stack, print: nonblocking fn([u8]) fails E) {
-  spec width = (old @ledger).job.width()
+  spec width = (old @ledger).job.made_up_width()
   claim @ledger == old @ledger
   claim if succeeds {
     every at in 0..stack_size { (old stack)[at].discrepancy is none }
@@ -168,7 +168,7 @@ fn Sheet.call(edit self, job: Job, is_listed: Bool) {
   claim @before == old @before and @records == old @records
   claim @is_called(job)
 
-  width = job.width()
+  width = job.made_up_width()
   stranger = census.find_stranger(job.seed, job.goblins, @records, width)
   known = stranger else (@records.size / width)
   misplaced = record.find_misplaced(@previous, @records[..known * width], width)
@@ -270,9 +270,9 @@ fn read_final_tape<E>(
   var near: Stack = [Sheet {}, Sheet {}, Sheet {}], far: Stack = [Sheet {}, Sheet {}, Sheet {}]
   reader.turn_over(edit far, print)
   while not far[0].records.is_empty() or not near[0].records.is_empty() {
-    invariant all_pass(job, near[0].before) and is_stack(near, job.width(), far[0].before)
+    invariant all_pass(job, near[0].before) and is_stack(near, job.made_up_width(), far[0].before)
     invariant every at in 0..stack_size { near[at].is_called(job) }
-    invariant is_stack(far, job.width(), reader.heard)
+    invariant is_stack(far, job.made_up_width(), reader.heard)
       and (far[0].records.size > 0 or reader.is_done())
 
     _ = parallel.both_complete(

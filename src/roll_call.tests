@@ -11,7 +11,12 @@ const job = Job { goblins: 5, memory: 8, seed: 1 }
 fn finished_with(sorted: Job, goblins: [Goblin]) -> Ledger {
   var ledger = Ledger { ..Ledger.new(sorted), stage: :finished }
   for block in goblins.chunks(sorted.capacity()) {
-    _ = tape.append(edit ledger, 0, record.store_all(block.map(packed), sorted.width()), false)
+    _ = tape.append(
+      edit ledger,
+      0,
+      record.store_all(block.map(packed), sorted.made_up_width()),
+      false,
+    )
   }
 
   ledger

@@ -46,7 +46,7 @@ fn read_shaped(
 fn unpacked_shape(job: Job) -> Shape { Shape { ..job.shape(), record_size: goblin.record_size } }
 
 fn read_unpacked(ledger: Ledger, drive: Drive, index: Size, edit bytes: [u8]) -> Header {
-  (shape, width) = (unpacked_shape(ledger.job), ledger.job.width())
+  (shape, width) = (unpacked_shape(ledger.job), ledger.job.made_up_width())
   var unpacked = List.filled(shape.size(), u8(0))
   header = read_shaped(ledger, shape, drive, index, edit unpacked)
   records = header.records(unpacked, goblin.record_size)
@@ -94,10 +94,10 @@ pub fn append(edit ledger: Ledger, drive: Drive, records: [u8], ends_run: Bool) 
 }
 
 fn unpack(records: [u8], job: Job) -> List<u8> {
-  count = records.size / job.width()
+  count = records.size / job.made_up_width()
   var bytes = List.filled(count * goblin.record_size, u8(0))
   for place in 0..count {
-    record.load(records, job.width(), place)
+    record.load(records, job.made_up_width(), place)
       .goblin()
       .store(edit bytes.chunk(place, goblin.record_size))
   }

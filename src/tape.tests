@@ -16,7 +16,7 @@ fn first_release_block(one: goblin.Goblin) -> List<u8> {
 test "a tape that the first release began is written as it would have been" {
   var ledger = first_release_ledger()
   one = goblin.made_up(1, 1)
-  _ = append(edit ledger, 0, record.store_all([packed(one)], job.width()), true)
+  _ = append(edit ledger, 0, record.store_all([packed(one)], job.made_up_width()), true)
   expect Hardware.tapes[0] == [first_release_block(one)]
   expect read_goblins(ledger, 0, 0) == [:made_up(packed(one))]
 }

@@ -14,7 +14,9 @@ spec fn all_pass(job: Job, goblins: [Record]) -> Bool {
 spec fn Sheet.after(self, width: record.Width) -> [Record] { @before + all_in(@records, width) }
 
 spec fn Sheet.is_called(self, job: Job) -> Bool {
-  @discrepancy is not none or not all_pass(job, @before) or all_pass(job, @after(job.width()))
+  @discrepancy is not none
+    or not all_pass(job, @before)
+    or all_pass(job, @after(job.made_up_width()))
 }
 
 // Whether each sheet follows the last, up to `heard`. If the first is empty, they all are.
