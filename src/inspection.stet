@@ -48,7 +48,7 @@ fn does_reel_fit(ledger: Ledger, drive: Drive) -> Bool {
 }
 
 // Whether the records are numbered as this block of the census should be, and all have names.
-pub fn is_census_block(job: Job, index: Size, records: [u8]) -> Bool {
+pub fn is_made_up_census_block(job: Job, index: Size, records: [u8]) -> Bool {
   claim if result {
     records.size <= job.capacity() * job.made_up_width() and records.size % job.made_up_width() == 0
   }

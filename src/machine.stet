@@ -1,15 +1,14 @@
 // The sorting machine. A Machine is all that the room loses when the power is cut, so cutting it is
 // just dropping one. It works in steps of at most one block, and may be dropped after any of them.
+import ./any_census
 import ./any_goblin { AnyGoblin }
 import ./block { Header }
-import ./census
 import ./census_file { Source }
 import ./checkpoint { CardState, Checkpoint, Slot, job_slot }
 import ./hardware { Hardware }
 import ./inputs { Inputs }
 import ./inspection
 import ./ledger { Job, Ledger, Reel, census_drive }
-import ./own_record
 import ./polyphase { Drive, Rank }
 import ./record { Record }
 import ./runs
@@ -329,7 +328,7 @@ pub fn Machine.step(edit self) -> Event {
 
 // A card is punched in two steps, so that the power can fail halfway.
 fn Machine.begin_checkpoint(edit self) -> Event {
-  if @ledger.job.own is not none and @ledger.stage is :counting { Source.confirm() }
+  if @ledger.stage is :counting { any_census.confirm(@ledger.job) }
   hardware.sync_tapes()
   next = checkpoint.following(@saved, @ledger)
   card = next.card()
@@ -353,16 +352,7 @@ fn Machine.finish_checkpoint(edit self) -> Event {
 fn Machine.count_step(edit self) -> Event {
   proved require @half_punched is none, @ledger.stage is :counting
 
-  job = @ledger.job
-  counted = @ledger.reels[census_drive].end * job.capacity()
-  count = min(job.capacity(), job.goblins - counted)
-  @pending.clear()
-  if job.own is none {
-    census.add_records(job.seed, u64(counted + 1), count, job.made_up_width(), edit @pending)
-  } else {
-    @pending = Source.records(counted, count, job.record_size())
-  }
-
+  any_census.fill_block(@ledger.job, @ledger.reels[census_drive].end, edit @pending)
   @write_pending(census_drive, ends_run: false)
 }
 
@@ -383,27 +373,17 @@ fn Machine.deal_step(edit self) -> Event {
     var bytes = List.filled(@ledger.job.shape().size(), u8(0))
     header = tape.read(@ledger, census_drive, unsorted.start, edit bytes)
     records = header.records(bytes, size)
-    is_sound = if @ledger.job.own is none {
-      proof record.all_in_joined(@pending, records, @ledger.job.made_up_width())
-      inspection.is_census_block(@ledger.job, unsorted.start, records)
-    } else {
-      inspection.is_own_census_block(@ledger.job, unsorted.start, records)
-    }
-
-    if not is_sound {
+    if not any_census.is_block(@ledger.job, unsorted.start, records) {
       fail tape.Damaged { drive: census_drive, index: unsorted.start }
     }
 
+    proof any_census.records_join(@ledger.job, @pending, records)
     @pending.extend(records)
     @ledger.reels[census_drive].start += 1
     return :read(census_drive, unsorted.start)
   }
 
-  @pending = match @ledger.job.own {
-    none => runs.sorted_by_name(@pending, @ledger.job.made_up_width())
-    some(own) => own_record.sorted(@pending, size, own.order)
-  }
-
+  @pending = any_census.sorted(@ledger.job, @pending)
   @dealing_to = @ledger.tally.deal()
   :sorted_run
 }
@@ -490,10 +470,7 @@ fn Machine.write_pending(edit self, drive: Drive, ends_run: Bool) -> Event {
   size = min(@pending.size, @blockful())
   index = tape.append(edit @ledger, drive, @pending[..size], ends_run)
   event = Event.wrote(drive, index, any_goblin.load(@ledger.job, @pending, 0))
-  if @ledger.job.own is none {
-    proof record.all_in_joined(@pending[..size], @pending[size..], @ledger.job.made_up_width())
-  }
-
+  proof any_census.records_join(@ledger.job, @pending[..size], @pending[size..])
   @pending.remove_range(0, size)
   @blocks_until_checkpoint -= 1
   event
