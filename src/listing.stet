@@ -1,11 +1,17 @@
-// Writes the lines that Goblin.line does, for many records at a time.
-//
-// Each part of a line is stored as a whole word or more, and the next part covers the excess.
+// Writes the lines of a list. Those of made-up goblins are what Goblin.line gives, but are written
+// for many records at a time. Each part of one is stored as a whole word or more, and the next part
+// covers the excess.
 part proofs/listing
 
 import ./goblin { Clan, Trade }
 import ./names
 import ./record { Record, Width, all_in }
+
+// One of the user's own goblins is listed as it was written, with an LF for whatever ending it had.
+pub fn add_own_line<E>(line: [u8], add: fn([u8]) fails E) {
+  add(line)
+  add("\n")
+}
 
 // A record's line: its fields, with tabs between them.
 spec fn line_of(one: Record) -> [u8] {

@@ -1,5 +1,6 @@
 import io
 import system { FakeDisk }
+import ./discrepancy { Discrepancy }
 import ./fakes { FakeHardware, final_tape, packed, plainly_sorted }
 import ./hardware { Hardware }
 import ./own_fakes { awkward_lines, census_of, final_lines, job_for }
@@ -195,7 +196,7 @@ fn unread_blocks(ledger: Ledger) -> List<(Drive, Size)> {
 fn is_sorted_or_reported(job: Job) -> Bool {
   ended = run_for(job, longest_sort) catch tape.Damaged(_) { return true }
   if not ended.is_finished() { return false }
-  _ = roll_call.call(ended.ledger) catch roll_call.Discrepancy(_) { return true }
+  _ = roll_call.call(ended.ledger) catch Discrepancy(_) { return true }
   Hardware.heads = [none; 4]
   final_tape(ended.ledger) == plainly_sorted(job)
 }

@@ -14,7 +14,7 @@ import ./machine
 import ./output { Output }
 import ./own_goblin { Column }
 import ./record
-import ./roll_call
+import ./sorted_list
 
 // Sorts a goblin census on four tape drives. ROOM is a folder for the tapes and checkpoints.
 type Command =
@@ -139,7 +139,7 @@ fn print_sorted(room: Path) {
   with Hardware = take opened {
     saved = machine.latest_checkpoint() else fail Refusal.unfinished
     if saved.ledger.stage is not :finished { fail Refusal.unfinished }
-    roll_call.list(saved.ledger)
+    sorted_list.print(saved.ledger)
   }
 }
 

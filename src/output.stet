@@ -2,11 +2,9 @@
 import file_changes
 import io
 import ./folder
-import ./goblin
 import ./hardware { Hardware }
 import ./ledger { Ledger }
-import ./roll_call
-import ./tape
+import ./sorted_list
 
 // A file that could be used when the sort began. `census` is the file that `--census` named.
 pub type Output { path: Path, room: Path, census: io.Stat? }
@@ -67,36 +65,13 @@ pub fn Output.refuse_possible_census(self, ledger: Ledger) {
   if ledger.job.own is none or @census is not none { return }
   if io.stat(@path) is not some(stat) or stat.size == 0 { return }
   is_list = {
-    ledger.stage is :finished and with Hardware = folder.peek(@room) { @holds_list(ledger) }
+    ledger.stage is :finished
+      and with Hardware = folder.peek(@room) { sorted_list.is_in(@path, ledger) }
   } catch e {
     fail Unusable.unchecked(@path.display(), "{e}")
   }
 
   if not is_list { fail Unusable.taken(@path.display()) }
-}
-
-// Whether the file has just the heading and the final tape's lines. This leaves it to the save to
-// call the roll, which takes far longer.
-fn Output.holds_list(self, finished: Ledger) -> Bool {
-  var file = io.reader(@path)
-  if not pass(edit file, goblin.heading) { return false }
-  drive = finished.final_drive()
-  for index in 0..finished.reels[drive].end {
-    for found in tape.read_goblins(finished, drive, index) {
-      :own(_, line) = found else panic("the census is the user's own")
-      if not (pass(edit file, line) and pass(edit file, "\n")) { return false }
-    }
-  }
-
-  file.fill(1) == 0
-}
-
-// Passes these bytes, or returns false if they aren't next.
-fn pass(edit file: io.Reader, expected: [u8]) -> Bool {
-  _ = file.fill(expected.size)
-  if not file.buffered().starts_with(expected) { return false }
-  file.skip(expected.size)
-  true
 }
 
 type Rehearsed {}
@@ -108,12 +83,12 @@ fn rehearse(path: Path) {
 
 // The list is written beside the file, and only takes its place if the roll call passes.
 pub fn Output.save(self, finished: Ledger) {
-  claim if succeeds { roll_call.write(finished) returned _ }
+  claim if succeeds { sorted_list.write(finished) returned _ }
 
   // The name may lead somewhere else by now, as room/TAPE-A does on a disk that ignores case.
   @refuse_protected()
   file_changes.save_by_writer(@path, (edit draft) => {
-    roll_call.write(finished, edit draft)
+    sorted_list.write(finished, edit draft)
 
     // The file may have been written since the sort began, so this comes as late as it can.
     @refuse_possible_census(finished)

@@ -1,11 +1,11 @@
 // The roll call for a census of the user's own, whose file may be gone. The final tape has to be
 // strictly in order, and to have as many goblins as the file did, with the same fingerprint.
 import ./any_goblin { AnyGoblin }
+import ./discrepancy { Discrepancy }
 import ./fingerprint { Fingerprint }
 import ./ledger { Ledger, OwnCensus }
 import ./own_goblin { Column }
 import ./own_record
-import ./roll_call { Discrepancy }
 import ./tape
 
 // `first` and `last` are records, which are empty until a goblin has been heard.

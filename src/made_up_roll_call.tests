@@ -1,8 +1,11 @@
+import io
 import system { FakeDisk, FakeStdout }
 import ./fakes { FakeHardware, packed, plainly_sorted }
 import ./goblin { Goblin }
 import ./hardware { Hardware }
 import ./output
+import ./roll_call
+import ./sorted_list
 
 with Hardware = FakeHardware {}, Stdout, Console = FakeStdout.new()
 
@@ -24,13 +27,13 @@ fn finished_with(sorted: Job, goblins: [Goblin]) -> Ledger {
 
 // Writes these goblins as the final tape, and returns what the roll call lists from it.
 fn called(goblins: [Goblin]) -> Text {
-  list(finished_with(job, goblins))
+  sorted_list.print(finished_with(job, goblins))
   listed()
 }
 
 test "the sorted census passes" {
   goblins = plainly_sorted(job)
-  expect call(finished_with(job, goblins))
+  expect roll_call.call(finished_with(job, goblins))
     == (:made_up(packed(goblins[0])), :made_up(packed(goblins[4])))
   expect called(goblins) == lines_of(goblins)
 }
@@ -66,7 +69,7 @@ test "a list stops just before a goblin who's out of order, even between two she
   var goblins = plainly_sorted(long_job)
   at = each(1, stack_size) * sheet_size + each(-1, 0, 1)
   goblins.swap(at - 1, at)
-  expect list(finished_with(long_job, goblins)) fails :out_of_order(_)
+  expect sorted_list.print(finished_with(long_job, goblins)) fails :out_of_order(_)
   expect listed() == lines_of(goblins[..at])
 }
 
@@ -74,7 +77,7 @@ test "a list stops just before a damaged block" {
   (goblins, damaged) = (plainly_sorted(long_job), each(0, 4, 6, 9, 12, 29))
   ledger = finished_with(long_job, goblins)
   Hardware.tapes[0][damaged][20] ^= 1
-  expect list(ledger) fails tape.Damaged(_)
+  expect sorted_list.print(ledger) fails tape.Damaged(_)
   expect listed() == lines_of(goblins[..damaged * long_job.capacity()])
 }
 

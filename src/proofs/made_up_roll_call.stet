@@ -1,5 +1,5 @@
 // Why a tape that passes the roll call is the sorted census.
-part of roll_call
+part of made_up_roll_call
 
 // Whether each goblin is one of the census, and comes strictly after the last.
 spec fn all_pass(job: Job, goblins: [Record]) -> Bool {
