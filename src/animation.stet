@@ -2,8 +2,8 @@
 import screen_io { ScreenIo }
 import terminal
 import extra/term_ui as ui
+import ./cards
 import ./ledger { Job }
-import ./machine
 import ./output { Output }
 import ./report
 import ./room { Room }
@@ -21,11 +21,11 @@ pub Breakdown is Shown {
 const no_terminal = Breakdown { message: "the animation needs a terminal, so try --no-animation" }
 
 pub fn sort(job: Job, power_cuts: Size, destination: Output?) {
-  claim before room.enter(entered, _) { machine.keep_job(entered) returned _ }
+  claim before room.enter(entered, _) { cards.keep_job(entered) returned _ }
 
   // This comes first, so that a room which can't be shown isn't given the job.
   if not (Terminal.is_terminal(:input) and Terminal.is_terminal(:output)) { fail no_terminal }
-  machine.keep_job(job)
+  cards.keep_job(job)
   var visited = room.enter(job, power_cuts), breakdown: Breakdown? = none
   options = ui.Options { uses_mouse: false }
   (_, received) = terminal.full_screen(5s, screen => with ScreenIo = screen.io() {

@@ -1,6 +1,7 @@
 // Sorts at full speed, with no animation.
 import cores
 import io
+import ./cards
 import ./early_sync { Crew, Syncs }
 import ./gremlin { Gremlin }
 import ./ledger { Job, Ledger }
@@ -21,7 +22,7 @@ pub fn sort(
   destination: Output? = none,
   early_sync_size: Size = usual_early_sync_size,
 ) {
-  claim before machine.power_up(begun) { machine.keep_job(begun) returned _ }
+  claim before machine.power_up(begun) { cards.keep_job(begun) returned _ }
 
   // It only reports the roll call, and only succeeds, once that has passed.
   claim before report.roll_called(_) { roll_call.call returned _ }
@@ -31,7 +32,7 @@ pub fn sort(
   claim before report.census_saved(_) { Output.save returned _ }
   claim if succeeds and destination is not none { Output.save returned _ }
 
-  machine.keep_job(job)
+  cards.keep_job(job)
   finished = sort_syncing_early(job, power_cuts, tapes, early_sync_size)
   _ = roll_call.call(finished)
   Console.print(report.roll_called(job))
@@ -74,7 +75,7 @@ fn run_until_cut(job: Job, edit gremlin: Gremlin, early_sync_size: Size) -> Ledg
 
   var running = machine.power_up(job), unsynced = [0; 4]
   block_size = job.shape().size()
-  Console.print(report.powered_up(running, machine.cards()))
+  Console.print(report.powered_up(running, cards.states()))
   while not running.is_finished() {
     event = running.step()
     match event {

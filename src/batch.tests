@@ -1,4 +1,5 @@
 import system { FakeDisk }
+import ./cards
 import ./fakes { FakeHardware, final_tape, plainly_sorted }
 import ./hardware { Hardware }
 
@@ -19,5 +20,5 @@ test "no card is finished after an early sync has failed" {
   syncs_before = Disk.sync.calls.size
   expect sort_syncing_early(job, 0, tapes, early_sync_size: 1) fails io.Error { .. }
   expect Disk.sync.calls.size == syncs_before + 1
-  expect machine.cards().has(:torn)
+  expect cards.states().has(:torn)
 }

@@ -1,4 +1,5 @@
 import system { FakeDisk }
+import ./cards
 import ./fakes { final_tape, plainly_sorted }
 import ./ledger { Job }
 import ./machine { Machine }
@@ -44,7 +45,7 @@ test "a card whose sync failed, and which was never wiped, doesn't lose the room
 
   Disk.restart(each(0..8))
   with Hardware = open_to_sort("room") {
-    expect machine.latest_checkpoint()?.serial == serial
+    expect cards.latest_checkpoint()?.serial == serial
     expect final_tape(run_until_punching(0).ledger) == plainly_sorted(job)
   }
 }
@@ -119,7 +120,7 @@ fn suffer(run: Run) {
 }
 
 fn checkpoint_in_room() -> checkpoint.Checkpoint? {
-  with Hardware = open_to_sort("room") { machine.latest_checkpoint() }
+  with Hardware = open_to_sort("room") { cards.latest_checkpoint() }
 }
 
 // The machine only spares what the checkpoint that it found relies on, so no other may turn up.

@@ -3,11 +3,11 @@
 import ./any_census
 import ./any_goblin { AnyGoblin }
 import ./block { Header }
+import ./cards
 import ./census_file { Source }
-import ./checkpoint { CardState, Checkpoint, Slot, job_slot }
+import ./checkpoint { Checkpoint, Slot }
 import ./hardware { Hardware }
 import ./inputs { Inputs }
-import ./inspection
 import ./ledger { Job, Ledger, Reel, census_drive }
 import ./polyphase { Drive, Rank }
 import ./record { Record }
@@ -106,99 +106,19 @@ spec fn spares_blocks(drive: Drive, index: Size, latest: Checkpoint?) -> Bool {
   every needed in reel.start..reel.end { needed < index }
 }
 
-pub data NoCheckpoint {}
-
-pub NoCheckpoint is Shown {
-  fn text(self) -> LogLine {
-    "the tapes have been written, but neither checkpoint can be read"
-  }
-}
-
-pub data DamagedCard { serial: Size }
-
-pub DamagedCard is Shown {
-  fn text(self) -> LogLine {
-    "checkpoint {@serial} is damaged: no sort could have saved it"
-  }
-}
-
 pub data WrongCard { serial: Size }
 
 pub WrongCard is Shown {
   fn text(self) -> LogLine { "checkpoint {@serial} belongs on the other card" }
 }
 
-pub fn cards() -> [CardState; 2] {
-  [checkpoint.state_of(Hardware.read_card(0)), checkpoint.state_of(Hardware.read_card(1))]
-}
-
-// Whether both cards have been read, and this is the newest that's whole.
-spec fn is_newest_read(choice: Checkpoint?) -> Bool {
-  any Hardware.read_card(first_slot) returned first {
-    any Hardware.read_card(second_slot) returned second {
-      first_slot == 0 and second_slot == 1 and checkpoint.is_newest(choice, first, second)
-    }
-  }
-}
-
-// Returns none if no sort has begun.
-pub fn latest_checkpoint() -> Checkpoint? {
-  claim if succeeds { is_newest_read(result) }
-
-  latest = checkpoint.latest(Hardware.read_card(0), Hardware.read_card(1))
-
-  // The first checkpoint is saved before any tape is written, so no power cut leads to this.
-  if latest is none and [0, 1, 2, 3].any(drive => not Hardware.is_blank(drive)) {
-    fail NoCheckpoint {}
-  }
-
-  if latest is some(saved) { inspect(saved) }
-  latest
-}
-
-pub fn inspect(saved: Checkpoint) {
-  if not inspection.is_checkpoint(saved) { fail DamagedCard { serial: saved.serial } }
-}
-
-// Makes sure that the room will remember its job, even if it never saves a checkpoint.
-pub fn keep_job(job: Job) {
-  // It only punches a job card, and only in a room that has no checkpoint.
-  claim before Hardware.punch_card(slot, at, card) {
-    slot == job_slot and at == 0 and card == checkpoint.job_card(job) and is_newest_read(none)
-  }
-
-  // It only succeeds if the room had a checkpoint or this job's card, or that card is now synced.
-  claim if succeeds {
-    after Hardware.punch_card returned _ { Hardware.sync_card(job_slot) returned :ok(:synced) }
-  }
-
-  claim if succeeds {
-    Hardware.punch_card called
-      or any Hardware.read_card(slot) returned card {
-        checkpoint.from_card(card) is not none
-          or (slot == job_slot and checkpoint.job_on(card) == job)
-      }
-  }
-
-  if latest_checkpoint() is none and checkpoint.job_on(Hardware.read_card(job_slot)) != job {
-    Hardware.punch_card(job_slot, 0, checkpoint.job_card(job))
-    sync_or_wipe_card(job_slot)
-  }
-}
-
-fn sync_or_wipe_card(slot: Slot) {
-  hardware.sync_card(slot) catch e {
-    // The card would read back as whole, though the disk may never have it, so wipe it. If that
-    // fails too, the first failure is still the one to report.
-    Hardware.wipe_card(slot) catch _ {}
-    fail e
-  }
-}
-
 // Resumes from the latest checkpoint, or begins `job` if there's none.
 pub fn power_up(job: Job) -> Machine {
   // It takes up the newest whole card, once that has been synced, and changes nothing.
-  claim if succeeds { is_newest_read(result.saved) and result.half_punched is none }
+  claim if succeeds {
+    cards.is_newest_read(result.saved) and result.half_punched is none
+  }
+
   claim if succeeds and result.saved is some(saved) {
     result.ledger == saved.ledger and Hardware.sync_card(saved.slot()) returned :ok(:synced)
   }
@@ -218,7 +138,7 @@ pub fn power_up(job: Job) -> Machine {
       and every drive: Drive { Hardware.is_blank(drive) returned true }
   }
 
-  saved = latest_checkpoint()
+  saved = cards.latest_checkpoint()
     else return Machine { ledger: Ledger.new(job), inputs: Inputs.new(job) }
 
   if checkpoint.from_card(Hardware.read_card(saved.slot())) != saved {
@@ -341,7 +261,7 @@ fn Machine.finish_checkpoint(edit self) -> Event {
   next = @half_punched else panic("a checkpoint has been begun")
   card = next.card()
   Hardware.punch_card(next.slot(), card.size / 2, card[card.size / 2..])
-  sync_or_wipe_card(next.slot())
+  cards.sync_or_wipe(next.slot())
   @saved = next
   @half_punched = none
   @blocks_until_checkpoint = checkpoint_interval(@ledger.job)

@@ -1,12 +1,14 @@
 import io
 import system { FakeDisk }
+import ./cards
 import ./discrepancy { Discrepancy }
 import ./fakes { FakeHardware, final_tape, packed, plainly_sorted }
+import ./goblin
 import ./hardware { Hardware }
 import ./own_fakes { awkward_lines, census_of, final_lines, job_for }
 import ./own_goblin { Column }
 import ./roll_call
-import ./goblin
+import ./inspection
 
 with Hardware = FakeHardware {}, Fs, Disk, FileInfo, FileControl = FakeDisk.new()
 
@@ -119,7 +121,7 @@ test "a checkpoint may be damaged long after it was saved" {
   lost = run_for(job, each(5..=longest_sort))
   if lost.half_punched is none and lost.saved is some(saved) and saved.serial > 1 {
     Hardware.cards[saved.slot()][15] ^= 1
-    expect latest_checkpoint()?.serial == saved.serial - 1
+    expect cards.latest_checkpoint()?.serial == saved.serial - 1
     expect_sorted_in_the_end(job)
   }
 }
@@ -128,7 +130,7 @@ test "tapes are left alone if both checkpoints are lost" {
   job = Job { goblins: 75, memory: 8, seed: 3 }
   _ = run_for(job, 100)
   Hardware.cards = [[], []]
-  expect power_up(job) fails NoCheckpoint {}
+  expect power_up(job) fails cards.NoCheckpoint {}
 }
 
 fn run_until_punching(job: Job) {
@@ -142,7 +144,7 @@ test "the only whole card isn't punched over, even if it's been moved to the oth
   Hardware.cards = [[], []]
   Hardware.cards[1 - saved.slot()] = saved.card()
   expect run_until_punching(job) fails WrongCard { serial: saved.serial }
-  expect latest_checkpoint() == saved
+  expect cards.latest_checkpoint() == saved
 }
 
 test "a sort is resumed from a card that's been copied over the other" {
@@ -157,7 +159,7 @@ test "a checkpoint that couldn't be synced isn't used" {
   var machine = run_for(job, 100)
   Hardware.sync_card.answer_next(:timed_out)
   expect run_to_end(edit machine) fails NoAnswer {}
-  expect latest_checkpoint() == machine.saved
+  expect cards.latest_checkpoint() == machine.saved
 }
 
 test "the largest censuses, whose records are wider, are sorted in the same way" {

@@ -3,6 +3,7 @@ import cli
 import io
 import ./animation
 import ./batch
+import ./cards
 import ./census
 import ./census_file { CensusFile, Source }
 import ./folder
@@ -10,7 +11,6 @@ import ./goblin
 import ./hardware { Hardware }
 import ./ledger { Job, Memory, OwnCensus }
 import ./listing
-import ./machine
 import ./output { Output }
 import ./own_goblin { Column }
 import ./record
@@ -109,7 +109,7 @@ fn sort(room: Path, options: SortOptions) {
   locked = folder.lock_to_sort(room)
   if file is some(given) { locked.refuse_own_file(given.stat) }
   latest = locked.latest()
-  if latest is some(saved) { machine.inspect(saved) }
+  if latest is some(saved) { cards.inspect(saved) }
   job = choose_job(options, file, locked.job())
   if file is none and job.own is not none {
     saved = latest else fail census_file.NoFile {}
@@ -118,7 +118,7 @@ fn sort(room: Path, options: SortOptions) {
   }
 
   with Hardware = locked.open() {
-    _ = machine.latest_checkpoint()  // This refuses written tapes that have no checkpoint.
+    _ = cards.latest_checkpoint()  // This refuses written tapes that have no checkpoint.
     match take file {
       some(given) => with Source = take given { run_job(job, room, options, destination) }
       none => run_job(job, room, options, destination)
@@ -137,7 +137,7 @@ fn run_job(job: Job, room: Path, options: SortOptions, destination: Output?) {
 fn print_sorted(room: Path) {
   opened = folder.open_to_read(room) else fail Refusal.unfinished
   with Hardware = take opened {
-    saved = machine.latest_checkpoint() else fail Refusal.unfinished
+    saved = cards.latest_checkpoint() else fail Refusal.unfinished
     if saved.ledger.stage is not :finished { fail Refusal.unfinished }
     sorted_list.print(saved.ledger)
   }

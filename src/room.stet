@@ -1,4 +1,5 @@
 // The animated room: the machine, its switch, and all that a visitor sees of them.
+import ./cards
 import ./checkpoint { CardState, Checkpoint }
 import ./gremlin { Gremlin }
 import ./ledger { Job, Ledger }
@@ -39,9 +40,9 @@ pub type Room {
 pub fn enter(job: Job, power_cuts: Size) -> Room {
   var room = Room {
     job,
-    cards: machine.cards(),
+    cards: cards.states(),
     reels: Reels.new(job.blocks()),
-    strips: strips.survey(machine.latest_checkpoint()?.ledger else Ledger.new(job)),
+    strips: strips.survey(cards.latest_checkpoint()?.ledger else Ledger.new(job)),
     gremlin: Gremlin.new(job, power_cuts),
   }
 
@@ -147,7 +148,7 @@ fn Room.show(edit self, event: Event, ledger: Ledger) {
       @heads = ledger.heads()
       @print(report.stage(ledger))
     }
-    :began_checkpoint | :saved_checkpoint => @cards = machine.cards()
+    :began_checkpoint | :saved_checkpoint => @cards = cards.states()
     :sorted_run | :merged | :merged_dummies => {}
   }
 
