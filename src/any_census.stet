@@ -1,11 +1,11 @@
 // What differs between a made-up census and the user's own, until their runs have been dealt.
 import ./census
-import ./census_file { Source }
 import ./inspection
 import ./ledger { Job }
 import ./own_record
 import ./record { all_in }
 import ./runs
+import ./source { Source }
 
 // Fills `records` with the goblins of this block of the unsorted census.
 pub fn fill_block(job: Job, index: Size, edit records: List<u8>) {

@@ -39,33 +39,6 @@ pub Changed is Shown {
   fn text(self) -> LogLine { "the census changed while it was being read" }
 }
 
-pub data NoFile {}
-
-pub NoFile is Shown {
-  fn text(self) -> LogLine {
-    "the census isn't all on tape yet, so resuming needs --census again"
-  }
-}
-
-// Where the machine gets the user's own goblins from.
-pub port Source {
-  // Returns the records of `count` goblins, from place `first` on.
-  records(first: Size, count: Size, size: OwnRecordSize) -> List<u8>
-    fails io.Error | Changed | NoFile
-    guarded claim if succeeds { result.size == count * size }
-
-  // Fails unless the goblins that were last given for each place are those that the file first had.
-  confirm() fails io.Error | Changed | NoFile
-}
-
-default Source = NoFile {}
-
-pub NoFile is Source {
-  fn records(self, _first: Size, _count: Size, _size: OwnRecordSize) -> List<u8> { fail NoFile {} }
-
-  fn confirm(self) { fail NoFile {} }
-}
-
 // A place in a file of `file_size` bytes. `hash` has had all that's been read, which ends with
 // `buffer`. `lines` and `goblins` count those that come before `buffer[at..]`.
 type Cursor {
@@ -135,7 +108,7 @@ fn Cursor.read_goblins<E>(edit self, file: io.File, until: Size, use: fn(u64, [u
 // A file that has been read through, and found to be a census. `cursor` is where the machine's
 // reading has got to. After a power cut, it goes back to where it was last confirmed, or else to
 // the start.
-pub shared type CensusFile {
+pub type CensusFile {
   file: io.File,
   pub readonly stat: system.Stat,
   pub readonly goblins: Size,
@@ -210,35 +183,33 @@ fn Cursor.refuse_change(self, file: io.File, first: io.Stat) {
   if again.digest() != @hash.digest() or file.stat() != first { fail Changed {} }
 }
 
-pub CensusFile is Source {
-  fn records(edit self, first: Size, count: Size, size: OwnRecordSize) -> List<u8>
-      fails Changed | io.Error {
-    if @cursor.goblins > first {
-      @cursor = if @confirmed.goblins <= first { @confirmed } else { @start }
-    }
-
-    var records = List<u8>()
-    @cursor.read_goblins(@file, first + count, (place, line) => {
-      if own_record.size_for(line.size) > size { fail Changed {} }
-      if place >= u64(first) { own_record.add(place, line, size, edit records) }
-    }) catch BadFile(_) {
-      fail Changed {}
-    }
-
-    if @cursor.goblins < first + count { fail Changed {} }
-    records
+// Returns the records of `count` goblins, from place `first` on.
+pub fn CensusFile.records(edit self, first: Size, count: Size, size: OwnRecordSize) -> List<u8> {
+  if @cursor.goblins > first {
+    @cursor = if @confirmed.goblins <= first { @confirmed } else { @start }
   }
 
-  // If what has been read and the rest of the file make up the first digest, then what has been
-  // read is the start of the first version, whatever has happened to the file in between.
-  fn confirm(edit self) fails Changed | io.Error {
-    var rest = copy @cursor
-    while not rest.has_ended {
-      rest.at = rest.buffer.size
-      rest.read_piece(@file)
-    }
-
-    if rest.hash.digest() != @contents.digest { fail Changed {} }
-    @confirmed = @cursor
+  var records = List<u8>()
+  @cursor.read_goblins(@file, first + count, (place, line) => {
+    if own_record.size_for(line.size) > size { fail Changed {} }
+    if place >= u64(first) { own_record.add(place, line, size, edit records) }
+  }) catch BadFile(_) {
+    fail Changed {}
   }
+
+  if @cursor.goblins < first + count { fail Changed {} }
+  records
+}
+
+// If what has been read and the rest of the file make up the first digest, then what has been
+// read is the start of the first version, whatever has happened to the file in between.
+pub fn CensusFile.confirm(edit self) {
+  var rest = copy @cursor
+  while not rest.has_ended {
+    rest.at = rest.buffer.size
+    rest.read_piece(@file)
+  }
+
+  if rest.hash.digest() != @contents.digest { fail Changed {} }
+  @confirmed = @cursor
 }

@@ -1,5 +1,6 @@
 import system { FakeDisk }
 import ./own_fakes { awkward_lines, file_of }
+import ./source { Given, Source }
 
 with Fs, Disk, FileInfo, FileControl = FakeDisk.new()
 
@@ -63,7 +64,7 @@ fn given(first: Size, count: Size) -> List<(u64, Text)> {
 
 test "goblins are given from any place, again and again" (requests: List<(u8, u8, Bool)>) {
   lines = awkward_lines(40, 1)
-  with Source = opened(file_of(lines), piece_size: 64) {
+  with Source = Given { file: opened(file_of(lines), piece_size: 64) } {
     for (place, size, is_confirmed) in requests {
       (first, count) = (Int(place) % 32, Int(size) % 10)
       expect given(first, count) == List.filled_by(count, k => (u64(first + k), lines[first + k]))
@@ -81,7 +82,7 @@ fn rewrite(bytes: [u8]) {
 
 test "a goblin from another version isn't confirmed, even once the file has been put back" {
   lines = List.filled(40, copy snag)
-  with Source = opened(file_of(lines), piece_size: 64) {
+  with Source = Given { file: opened(file_of(lines), piece_size: 64) } {
     _ = given(0, 10)
     Source.confirm()
     rewrite(file_of(lines).replace("Snag", "Snug"))
@@ -96,7 +97,7 @@ test "a goblin from another version isn't confirmed, even once the file has been
 
 test "a file that has shrunk, grown or gone bad since it was checked has changed" {
   lines = List.filled(40, copy snag)
-  with Source = opened(file_of(lines), piece_size: 64) {
+  with Source = Given { file: opened(file_of(lines), piece_size: 64) } {
     rewrite(file_of(lines[..30] + each(List<Text>(), lines, ["Muck"], [longest] + lines[..9])))
     expect Source.records(0, 40, own_record.size_for(snag.size)) fails Changed {}
   }

@@ -1,7 +1,7 @@
 // A card with a good checksum may still say anything. These tests use a room's real files, since
 // the fake hardware would object to what such a card makes the machine do.
 import system { FakeDisk }
-import ./census_file { LineSize, Source }
+import ./census_file { LineSize }
 import ./checkpoint { Checkpoint }
 import ./fakes { final_tape, plainly_sorted }
 import ./folder
@@ -12,6 +12,7 @@ import ./own_fakes
 import ./own_goblin { Column }
 import ./polyphase { Drive, Tally }
 import ./roll_call
+import ./source { Given, Source }
 import ./strips
 
 with Fs, Disk, FileInfo, FileControl = FakeDisk.new()
@@ -134,7 +135,7 @@ test "nor do lies about a census of the user's own" (
   lines = own_fakes.awkward_lines(59, 1)
   file = own_fakes.census_of(lines)
   own_job = own_fakes.job_for(file, 12, :name)
-  with Source = take file, Hardware = folder.lock_to_sort("room").open() {
+  with Source = Given { file }, Hardware = folder.lock_to_sort("room").open() {
     var saved = run_for(Int(steps) + 2, own_job).saved else panic("a checkpoint has been saved")
     for forgery in forgeries.first_items(2) { forge(edit saved, forgery) }
     edit own = saved.ledger.job.own else panic("it's the user's own")

@@ -4,7 +4,6 @@ import ./any_census
 import ./any_goblin { AnyGoblin }
 import ./block { Header }
 import ./cards
-import ./census_file { Source }
 import ./checkpoint { Checkpoint, Slot }
 import ./hardware { Hardware }
 import ./inputs { Inputs }
@@ -12,6 +11,7 @@ import ./ledger { Job, Ledger, Reel, census_drive }
 import ./polyphase { Drive, Rank }
 import ./record { Record }
 import ./runs
+import ./source { Source }
 import ./tape
 
 // About how many checkpoints are saved while the whole census is written once.

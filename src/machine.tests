@@ -1,14 +1,16 @@
 import io
 import system { FakeDisk }
 import ./cards
+import ./census_file
 import ./discrepancy { Discrepancy }
 import ./fakes { FakeHardware, final_tape, packed, plainly_sorted }
 import ./goblin
 import ./hardware { Hardware }
+import ./inspection
 import ./own_fakes { awkward_lines, census_of, final_lines, job_for }
 import ./own_goblin { Column }
 import ./roll_call
-import ./inspection
+import ./source { Given }
 
 with Hardware = FakeHardware {}, Fs, Disk, FileInfo, FileControl = FakeDisk.new()
 
@@ -284,7 +286,7 @@ test "no forged blocks crash the sort, stall it or pass the roll call" (
 fn expect_own_sorted(lines: [Text], memory: ledger.Memory, order: Column, lifetimes: [Int]) {
   file = census_of(lines)
   job = job_for(file, memory, order)
-  with Source = take file {
+  with Source = Given { file } {
     for steps in lifetimes { _ = run_for(job, steps) }
     var machine = power_up(job)
     run_to_end(edit machine)
@@ -316,9 +318,10 @@ test "the file is needed just until a checkpoint has the whole census on tape" {
   lines = awkward_lines(each(0, 1, 13), 3)
   file = census_of(lines)
   job = job_for(file, 8, :name)
-  saved = (with Source = take file { run_for(job, each(2..40)).saved }) else panic("one is saved")
+  saved =
+    (with Source = Given { file } { run_for(job, each(2..40)).saved }) else panic("one is saved")
   if saved.ledger.stage is :counting and saved.ledger.reels[census_drive].end * 2 < lines.size {
-    expect run_for(job, longest_sort) fails census_file.NoFile {}
+    expect run_for(job, longest_sort) fails source.NeedsFile {}
   } else {
     expect final_lines(run_for(job, longest_sort).ledger) == own_fakes.plainly_sorted(lines, :name)
   }
@@ -330,7 +333,7 @@ test "no checkpoint has a goblin from a changed file, even one that's soon put b
   job = job_for(file, 8, :name)
   (first, handle) = (own_fakes.file_of(lines), io.open_to_write("census"))
   (changed_at, changed_for) = (each(0..36), each(1, 2, 5, longest_sort))
-  with Source = take file {
+  with Source = Given { file } {
     var machine = power_up(job), steps = 0
     while not machine.is_finished() {
       if steps == changed_at { handle.write_at(0, first.replace("00", "11")) }
@@ -356,7 +359,7 @@ test "no forged blocks crash the user's own sort, stall it or pass the roll call
   file = census_of(lines)
   job = job_for(file, 12, order)
   size = job.record_size()
-  with Source = take file {
+  with Source = Given { file } {
     saved = run_for(job, Int(steps) + 15).saved else panic("a checkpoint has been saved")
     blocks = unread_blocks(saved.ledger)
     for (choice, forgery) in forgeries.first_items(if blocks.is_empty() { 0 } else { 4 }) {
@@ -383,8 +386,8 @@ test "no forged blocks crash the user's own sort, stall it or pass the roll call
 test "a line with no name is reported at its block, despite a good checksum" {
   file = census_of(awkward_lines(59, 5))
   job = job_for(file, 12, :age)
-  saved =
-    (with Source = take file { run_for(job, each(45, 70, 110)).saved }) else panic("it's saved")
+  saved = (with Source = Given { file } { run_for(job, each(45, 70, 110)).saved })
+    else panic("it's saved")
   (drive, index) = each(unread_blocks(saved.ledger))
   forge(saved.ledger, drive, index, (edit records, edit _ends_run) => {
     name_size = records[8..].find_or_end('\t')

@@ -5,16 +5,17 @@ import ./animation
 import ./batch
 import ./cards
 import ./census
-import ./census_file { CensusFile, Source }
+import ./census_file { CensusFile }
 import ./folder
 import ./goblin
 import ./hardware { Hardware }
 import ./ledger { Job, Memory, OwnCensus }
 import ./listing
-import ./output { Output }
+import ./output
 import ./own_goblin { Column }
 import ./record
 import ./sorted_list
+import ./source { Given, Source }
 
 // Sorts a goblin census on four tape drives. ROOM is a folder for the tapes and checkpoints.
 type Command =
@@ -112,25 +113,18 @@ fn sort(room: Path, options: SortOptions) {
   if latest is some(saved) { cards.inspect(saved) }
   job = choose_job(options, file, locked.job())
   if file is none and job.own is not none {
-    saved = latest else fail census_file.NoFile {}
-    if saved.ledger.needs_file() { fail census_file.NoFile {} }
+    saved = latest else fail source.NeedsFile {}
+    if saved.ledger.needs_file() { fail source.NeedsFile {} }
     if destination is some(chosen) { chosen.refuse_possible_census(saved.ledger) }
   }
 
-  with Hardware = locked.open() {
+  with Hardware = locked.open(), Source = Given { file } {
     _ = cards.latest_checkpoint()  // This refuses written tapes that have no checkpoint.
-    match take file {
-      some(given) => with Source = take given { run_job(job, room, options, destination) }
-      none => run_job(job, room, options, destination)
+    if options.no_animation {
+      batch.sort(job, options.power_cuts, folder.open_tapes_to_sync(room), destination)
+    } else {
+      animation.sort(job, options.power_cuts, destination)
     }
-  }
-}
-
-fn run_job(job: Job, room: Path, options: SortOptions, destination: Output?) {
-  if options.no_animation {
-    batch.sort(job, options.power_cuts, folder.open_tapes_to_sync(room), destination)
-  } else {
-    animation.sort(job, options.power_cuts, destination)
   }
 }
 

@@ -1,11 +1,11 @@
 import system { FakeDisk }
-import ./census_file { Source }
 import ./fakes { FakeHardware }
+import ./goblin
 import ./hardware { Hardware }
 import ./ledger { Job, Ledger, Reel }
 import ./own_fakes { awkward_lines, census_of, job_for }
 import ./own_goblin { Column }
-import ./goblin
+import ./source { Given, Source }
 
 with Hardware = FakeHardware {}, Fs, Disk, FileInfo, FileControl = FakeDisk.new()
 
@@ -113,7 +113,7 @@ test "however large the sort, each number that's drawn is drawn whole" {
 fn watch(lines: [Text], order: Column, look: fn(Room)) -> Room {
   file = census_of(lines)
   own_job = job_for(file, 16, order)
-  with Source = take file {
+  with Source = Given { file } {
     var shown = room.enter(own_job, 2)
     while not shown.is_roll_called {
       shown.run_for(1s)
