@@ -1,12 +1,14 @@
 // Hardware in memory, and a plain sort. The hardware panics if a tape is read out of sequence, or
 // if anything that either card relies on is overwritten.
 import ./checkpoint { Slot }
+import ./folder { Folder }
 import ./goblin { Goblin }
-import ./hardware { Hardware, Synced }
+import ./hardware { Hardware }
 import ./ledger { Job, Ledger }
 import ./polyphase { Drive }
 import ./record { Record }
 import ./tape
+import ./tape_file { PieceSize }
 
 // `heads` has the block that each drive would read next. It's none after a power-up or a write,
 // which are the only times that a tape may be wound to another place.
@@ -76,4 +78,10 @@ pub fn final_tape(ledger: Ledger) -> List<Goblin> {
   }
 
   goblins
+}
+
+// Opens the real files of a room, for a test that has no rival to keep out.
+pub fn open_to_sort(path: Path, piece_size: PieceSize = tape_file.usual_piece_size) -> Folder {
+  (_, unopened) = folder.lock_to_sort(path)
+  unopened.open(piece_size)
 }

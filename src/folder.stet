@@ -14,13 +14,11 @@ const file_names = tape_names[..] + card_names
 // A card is about a hundred bytes, so a file that's larger than this is something else.
 const max_card_size = 1 << 20
 
-// `lock` is none for a peek.
-pub shared type Folder {
-  room: io.Folder,
-  tapes: List<TapeFile>,
-  cards: List<io.File>,
-  lock: io.Lock?,
-}
+// Keeps other commands out of the room at `path` until it's dropped. Readers may share a room.
+pub type RoomLock { path: Path, lock: io.Lock }
+
+// A room's open files. Whoever opens them has the room's lock, and keeps it while they're open.
+pub shared type Folder { room: io.Folder, tapes: List<TapeFile>, cards: List<io.File> }
 
 pub data InUse {}
 
@@ -44,28 +42,35 @@ pub CensusInRoom is Shown {
   }
 }
 
-// A room that's about to be sorted in. None of its files has been made or changed yet.
-pub type Locked { room: io.Folder, lock: io.Lock, cards: List<List<u8>> }
+fn lock_room(room: io.Folder, path: Path, is_shared: Bool) -> RoomLock {
+  lock = room.lock(wait: 0s, shared: is_shared) catch io.Error { reason: :busy, .. } {
+    fail InUse {}
+  }
 
-// Keeps everyone else out until the result is dropped, or the Folder that it opens.
-pub fn lock_to_sort(path: Path) -> Locked {
-  room = io.Folder.open_or_create(path)
-  lock = room.lock(wait: 0s) catch io.Error { reason: :busy, .. } { fail InUse {} }
-  cards = card_names.map(name => read_or_blank(room, name))
-  Locked { room, lock, cards }
+  RoomLock { path, lock }
 }
 
-pub fn Locked.latest(self) -> Checkpoint? { checkpoint.latest(@cards[0], @cards[1]) }
+// A room that's about to be sorted in. None of its files has been made or changed yet.
+pub type Unopened { room: io.Folder, cards: List<List<u8>> }
+
+pub fn lock_to_sort(path: Path) -> (RoomLock, Unopened) {
+  room = io.Folder.open_or_create(path)
+  lock = lock_room(room, path, is_shared: false)
+  cards = card_names.map(name => read_or_blank(room, name))
+  (lock, Unopened { room, cards })
+}
+
+pub fn Unopened.latest(self) -> Checkpoint? { checkpoint.latest(@cards[0], @cards[1]) }
 
 // The job that the room has begun. A job card only counts while every tape is blank.
-pub fn Locked.job(self) -> Job? {
+pub fn Unopened.job(self) -> Job? {
   if @latest() is some(saved) { return saved.ledger.job }
   job = try checkpoint.job_on(@cards[checkpoint.job_slot])
   if first_written(@room, tape_names) is none { job } else { none }
 }
 
 // Fails if the census is one of the room's files, by whatever name or link it was reached.
-pub fn Locked.refuse_own_file(self, census: system.Stat) {
+pub fn Unopened.refuse_own_file(self, census: system.Stat) {
   for name in file_names {
     if @room.stat(name) is some(stat) and stat.is_same_file(census) {
       fail CensusInRoom { file_name: name }
@@ -81,13 +86,13 @@ pub fn is_room_file(path: Path, room: Path) -> Bool {
 }
 
 // Creates whatever is missing.
-pub fn Locked.open(take self, piece_size: PieceSize = tape_file.usual_piece_size) -> Folder {
+pub fn Unopened.open(take self, piece_size: PieceSize = tape_file.usual_piece_size) -> Folder {
   if @job() is none { refuse_strange_files(@room) } else { renew_cards(@room, @cards) }
 
-  Locked { room, lock, .. } = take self
+  Unopened { room, .. } = take self
   tapes = tape_names.map(name => TapeFile.new(room.open_to_write(name), piece_size))
   cards = card_names.map(name => room.open_to_write(name))
-  Folder { room, tapes, cards, lock }
+  Folder { room, tapes, cards }
 }
 
 // After a failed sync, a card may read as whole though the disk doesn't have it, or as wiped though
@@ -118,20 +123,19 @@ fn first_written(room: io.Folder, names: [Str]) -> Text? {
 }
 
 // Returns none if nothing has been written in the room, which may not have all its files yet.
-pub fn open_to_read(path: Path) -> Folder? {
+pub fn lock_to_read(path: Path) -> RoomLock? {
   room = io.Folder.open_to_read(path) catch io.Error { reason: :missing, .. } { return none }
-  lock = room.lock(wait: 0s, shared: true) catch io.Error { reason: :busy, .. } { fail InUse {} }
+  lock = lock_room(room, path, is_shared: true)
   if first_written(room, file_names) is none { return none }
-  open_files_to_read(room, lock)
+  lock
 }
 
-// Opens a room to read, for a sort that has already locked it.
-pub fn peek(path: Path) -> Folder { open_files_to_read(io.Folder.open_to_read(path), none) }
-
-fn open_files_to_read(take room: io.Folder, take lock: io.Lock?) -> Folder {
+// Opens the files that the room has now, whether or not a sort has them open.
+pub fn RoomLock.open_to_read(self) -> Folder {
+  room = io.Folder.open_to_read(@path)
   cards = card_names.map(name => room.open(name))
   tapes = tape_names.map(name => TapeFile.new(room.open(name)))
-  Folder { room, tapes, cards, lock }
+  Folder { room, tapes, cards }
 }
 
 // Returns a second handle on each tape of a room that's open to sort.

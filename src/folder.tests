@@ -1,16 +1,12 @@
 import system { FakeDisk }
 import ./cards
-import ./fakes { final_tape, plainly_sorted }
+import ./fakes { final_tape, open_to_sort, plainly_sorted }
 import ./ledger { Job }
 import ./machine { Machine }
 
 with Fs, Disk, FileInfo, FileControl = FakeDisk.new()
 
 const job = Job { goblins: 9, memory: 4, seed: 1 }
-
-fn open_to_sort(path: Path, piece_size: PieceSize = tape_file.usual_piece_size) -> Folder {
-  lock_to_sort(path).open(piece_size)
-}
 
 // Runs the sort until the card with this serial number is half punched, or else to its end.
 fn run_until_punching(serial: Int) -> Machine {
@@ -175,5 +171,6 @@ test "whichever files a used room has lost, a reader is told of one" {
   lost = file_names.filter(_ => each(false, true)).map(name => "room/{name}")
   if lost.is_empty() or lost.size == file_names.size { return }
   for path in lost { _ = Fs.files.swap_remove(path) }
-  expect open_to_read("room") fails io.Error { reason: :missing, .. }
+  lock = lock_to_read("room") else panic("the room has been written in")
+  expect lock.open_to_read() fails io.Error { reason: :missing, .. }
 }

@@ -3,8 +3,7 @@
 import system { FakeDisk }
 import ./census_file { LineSize }
 import ./checkpoint { Checkpoint }
-import ./fakes { final_tape, plainly_sorted }
-import ./folder
+import ./fakes { final_tape, open_to_sort, plainly_sorted }
 import ./hardware { Hardware }
 import ./ledger { Job, Memory, Stage }
 import ./machine { Machine }
@@ -86,7 +85,7 @@ fn run_for(steps: Int, begun: Job = job) -> Machine {
 
 // Leaves a room with just its latest card, which has these forgeries.
 fn forge_room(steps: Int, forgeries: [Forgery]) {
-  with Hardware = folder.lock_to_sort("room").open() {
+  with Hardware = open_to_sort("room") {
     var saved = run_for(steps).saved else panic("a checkpoint has been saved")
     for forgery in forgeries { forge(edit saved, forgery) }
     Hardware.wipe_card(1 - saved.slot())
@@ -96,7 +95,7 @@ fn forge_room(steps: Int, forgeries: [Forgery]) {
 
 // Fails if the damage is reported.
 fn is_sorted_in_good_time() -> Bool {
-  with Hardware = folder.lock_to_sort("room").open() {
+  with Hardware = open_to_sort("room") {
     _ = strips.survey(machine.power_up(job).ledger)
     ended = run_for(longest_sort)
     if not ended.is_finished() { return ended.ledger.job.goblins > most_goblins }
@@ -135,7 +134,7 @@ test "nor do lies about a census of the user's own" (
   lines = own_fakes.awkward_lines(59, 1)
   file = own_fakes.census_of(lines)
   own_job = own_fakes.job_for(file, 12, :name)
-  with Source = Given { file }, Hardware = folder.lock_to_sort("room").open() {
+  with Source = Given { file }, Hardware = open_to_sort("room") {
     var saved = run_for(Int(steps) + 2, own_job).saved else panic("a checkpoint has been saved")
     for forgery in forgeries.first_items(2) { forge(edit saved, forgery) }
     edit own = saved.ledger.job.own else panic("it's the user's own")

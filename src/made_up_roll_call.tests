@@ -1,6 +1,7 @@
 import io
 import system { FakeDisk, FakeStdout }
 import ./fakes { FakeHardware, packed, plainly_sorted }
+import ./folder
 import ./goblin { Goblin }
 import ./hardware { Hardware }
 import ./output
@@ -81,7 +82,11 @@ test "a list stops just before a damaged block" {
   expect listed() == lines_of(goblins[..damaged * long_job.capacity()])
 }
 
-fn save(ledger: Ledger) { output.choose("sorted.tsv", "room", none).save(ledger) }
+fn save(ledger: Ledger) {
+  choice = output.choose("sorted.tsv", "room", none)
+  (lock, _) = folder.lock_to_sort("room")
+  choice.for_room(lock).save(ledger)
+}
 
 test "a saved list has every sheet" with Fs, Disk, FileInfo, FileControl = FakeDisk.new() {
   goblins = plainly_sorted(long_job)

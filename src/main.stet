@@ -106,19 +106,20 @@ fn choose_job(options: SortOptions, file: CensusFile?, begun: Job?) -> Job {
 fn sort(room: Path, options: SortOptions) {
   // These checks come first, so that a refusal leaves the room just as it was.
   file = if options.census is some(path) { census_file.open(path.path()) } else { none }
-  destination = options.output.map(name => output.choose(name.path(), room, file?.stat))
-  locked = folder.lock_to_sort(room)
-  if file is some(given) { locked.refuse_own_file(given.stat) }
-  latest = locked.latest()
+  choice = options.output.map(name => output.choose(name.path(), room, file?.stat))
+  (lock, unopened) = folder.lock_to_sort(room)
+  destination = choice.map(chosen => chosen.for_room(lock))
+  if file is some(given) { unopened.refuse_own_file(given.stat) }
+  latest = unopened.latest()
   if latest is some(saved) { cards.inspect(saved) }
-  job = choose_job(options, file, locked.job())
+  job = choose_job(options, file, unopened.job())
   if file is none and job.own is not none {
     saved = latest else fail source.NeedsFile {}
     if saved.ledger.needs_file() { fail source.NeedsFile {} }
     if destination is some(chosen) { chosen.refuse_possible_census(saved.ledger) }
   }
 
-  with Hardware = locked.open(), Source = Given { file } {
+  with Hardware = unopened.open(), Source = Given { file } {
     _ = cards.latest_checkpoint()  // This refuses written tapes that have no checkpoint.
     if options.no_animation {
       batch.sort(job, options.power_cuts, folder.open_tapes_to_sync(room), destination)
@@ -129,8 +130,8 @@ fn sort(room: Path, options: SortOptions) {
 }
 
 fn print_sorted(room: Path) {
-  opened = folder.open_to_read(room) else fail Refusal.unfinished
-  with Hardware = take opened {
+  lock = folder.lock_to_read(room) else fail Refusal.unfinished
+  with Hardware = lock.open_to_read() {
     saved = cards.latest_checkpoint() else fail Refusal.unfinished
     if saved.ledger.stage is not :finished { fail Refusal.unfinished }
     sorted_list.print(saved.ledger)

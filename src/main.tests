@@ -1,4 +1,5 @@
 // These tests run the real main on a simulated machine.
+import sim
 import tasks
 import extra/tui
 import ./checkpoint
@@ -174,7 +175,8 @@ Unhurried is Hardware {
 fn main_syncing_early() -> u8 {
   if Env.args()[0] != "sort" { return main() }
   {
-    with Hardware = folder.lock_to_sort("room").open(piece_size: 16) {
+    (_lock, unopened) = folder.lock_to_sort("room")
+    with Hardware = unopened.open(piece_size: 16) {
       with Hardware = Unhurried {} {
         job = Job { goblins: 18, memory: 4, seed: 1 }
         batch.sort(job, 0, folder.open_tapes_to_sync("room"), early_sync_size: 32)
@@ -200,6 +202,29 @@ test "two commands at once don't share a room" with scenarios {
     check_concurrent(small_sort, other, reads: ["list room"], busy: [
       "someone else is in this room",
     ])
+  })
+}
+
+test "a list keeps a sort out of the room until it has printed its last line" with scenarios {
+  with_tool(() => {
+    _ = run_command(small_sort)
+    whole = run_command("list room")
+
+    // A list's last file operation is a read of the final tape.
+    var last_sort: CommandResult? = none
+    for operation in 1..1000 {
+      (listed, sorted) = sim.pause_at_file_operation(
+        operation,
+        1m,
+        () => run_command("list room"),
+        _ => run_command(small_sort),
+      )
+
+      expect listed == whole
+      last_sort = sorted else break
+    }
+
+    expect last_sort == refused("someone else is in this room")
   })
 }
 

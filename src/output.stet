@@ -1,13 +1,16 @@
 // The file that `--output` names, in which the sorted census is saved.
 import file_changes
 import io
-import ./folder
+import ./folder { RoomLock }
 import ./hardware { Hardware }
 import ./ledger { Ledger }
 import ./sorted_list
 
 // A file that could be used when the sort began. `census` is the file that `--census` named.
-pub type Output { path: Path, room: Path, census: io.Stat? }
+pub type Choice { path: Path, room: Path, census: io.Stat? }
+
+// That file, for a sort that has locked its room.
+pub type Output { choice: Choice, room: read RoomLock }
 
 pub type Unusable =
   | not_file(path: Text)
@@ -33,16 +36,16 @@ pub Unusable is Shown {
 }
 
 // Fails if it can already be told that the file can't be used. It leaves every file as it was.
-pub fn choose(path: Path, room: Path, census: io.Stat?) -> Output {
+pub fn choose(path: Path, room: Path, census: io.Stat?) -> Choice {
   if not is_place_for_file(path, room) { fail Unusable.not_file(path.display()) }
-  output = Output { path, room, census }
-  output.refuse_protected()
+  choice = Choice { path, room, census }
+  choice.refuse_protected()
 
   // A save can't be tried in a room that hasn't been made yet.
   is_in_new_room =
     not io.exists(room) and path.name() is some(name) and io.is_within("{room}/{name}", path)
   if not is_in_new_room { rehearse(path) }
-  output
+  choice
 }
 
 // Whether it's a regular file, or a free name that could be one once the room has been made.
@@ -52,26 +55,11 @@ fn is_place_for_file(path: Path, room: Path) -> Bool {
   not is_folder_name and not io.is_within(room, path)
 }
 
-fn Output.refuse_protected(self) {
+fn Choice.refuse_protected(self) {
   if folder.is_room_file(@path, @room) { fail Unusable.room_file(@path.display()) }
   if @census is some(census) and io.stat(@path) is some(stat) and stat.is_same_file(census) {
     fail Unusable.census(@path.display())
   }
-}
-
-// With `--census` left out, any file may be the user's census, edited since. So a file's room only
-// replaces one that has nothing to lose. The room has to be locked, and is left as it is.
-pub fn Output.refuse_possible_census(self, ledger: Ledger) {
-  if ledger.job.own is none or @census is not none { return }
-  if io.stat(@path) is not some(stat) or stat.size == 0 { return }
-  is_list = {
-    ledger.stage is :finished
-      and with Hardware = folder.peek(@room) { sorted_list.is_in(@path, ledger) }
-  } catch e {
-    fail Unusable.unchecked(@path.display(), "{e}")
-  }
-
-  if not is_list { fail Unusable.taken(@path.display()) }
 }
 
 type Rehearsed {}
@@ -81,13 +69,31 @@ fn rehearse(path: Path) {
   file_changes.save_by_writer(path, (edit _draft) => fail Rehearsed {}) catch Rehearsed(_) {}
 }
 
+pub fn Choice.for_room(self, room: RoomLock) -> Output { Output { choice: self, room } }
+
+// With `--census` left out, any file may be the user's census, edited since. So a file's room only
+// replaces one that has nothing to lose. The room is left as it is.
+pub fn Output.refuse_possible_census(self, ledger: Ledger) {
+  path = @choice.path
+  if ledger.job.own is none or @choice.census is not none { return }
+  if io.stat(path) is not some(stat) or stat.size == 0 { return }
+  is_list = {
+    ledger.stage is :finished
+      and with Hardware = @room.open_to_read() { sorted_list.is_in(path, ledger) }
+  } catch e {
+    fail Unusable.unchecked(path.display(), "{e}")
+  }
+
+  if not is_list { fail Unusable.taken(path.display()) }
+}
+
 // The list is written beside the file, and only takes its place if the roll call passes.
 pub fn Output.save(self, finished: Ledger) {
   claim if succeeds { sorted_list.write(finished) returned _ }
 
   // The name may lead somewhere else by now, as room/TAPE-A does on a disk that ignores case.
-  @refuse_protected()
-  file_changes.save_by_writer(@path, (edit draft) => {
+  @choice.refuse_protected()
+  file_changes.save_by_writer(@choice.path, (edit draft) => {
     sorted_list.write(finished, edit draft)
 
     // The file may have been written since the sort began, so this comes as late as it can.

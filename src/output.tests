@@ -1,27 +1,32 @@
 import file_details { chmod, make_hard_link, make_symlink }
 import system { FakeDisk }
-import ./fakes { FakeHardware }
+import ./fakes { FakeHardware, open_to_sort }
 import ./hardware { Hardware }
 
 with Hardware = FakeHardware {}, Fs, Disk, FileInfo, FileControl = FakeDisk.new()
 
-fn make_room() { _ = folder.lock_to_sort("rooms/one").open() }
+fn make_room() { _ = open_to_sort("rooms/one") }
 
-fn chosen(name: Path) -> Output { choose(name, "rooms/one", io.stat("goblins.tsv")) }
+fn chosen(name: Path) -> Choice { choose(name, "rooms/one", io.stat("goblins.tsv")) }
 
 fn nobody() -> Ledger {
   Ledger { ..Ledger.new(ledger.Job { goblins: 0, memory: 4, seed: 1 }), stage: :finished }
 }
 
+fn save_nobody(choice: Choice) {
+  (lock, _) = folder.lock_to_sort("rooms/one")
+  choice.for_room(lock).save(nobody())
+}
+
 test "a file may be old, new, or in a room that isn't made yet, and choosing it changes nothing" {
   io.save("old.tsv", "last year's")
   names: List<Path> = ["old.tsv", "tape-a", "rooms/one/new.tsv", "/here/rooms//one/new.tsv"]
-  output = chosen(names[each(0..names.size)])
+  choice = chosen(names[each(0..names.size)])
   expect io.list_names(".") == ["old.tsv"] and io.read_text("old.tsv") == "last year's"
 
   make_room()
-  output.save(nobody())
-  expect io.read_text(output.path) == "name\tnumber\tclan\ttrade\tage\tteeth\tshinies\n"
+  save_nobody(choice)
+  expect io.read_text(choice.path) == "name\tnumber\tclan\ttrade\tage\tteeth\tshinies\n"
 }
 
 test "a file that can't be used is refused by name" {
@@ -68,7 +73,7 @@ test "so is a name that only leads to one by the time of the save" {
   (shouted, linked) = (chosen("rooms/one/TAPE-A"), chosen("link"))
   make_room()
   make_symlink("goblins.tsv", "link")
-  expect shouted.save(nobody()) fails Unusable.room_file(_)
-  expect linked.save(nobody()) fails Unusable.census(_)
+  expect save_nobody(shouted) fails Unusable.room_file(_)
+  expect save_nobody(linked) fails Unusable.census(_)
   expect io.read_text("rooms/one/tape-a") == "" and io.read_text("goblins.tsv") == "goblins"
 }

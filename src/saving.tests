@@ -342,6 +342,18 @@ test "nor over a file that's written while it works" with scenarios {
   })
 }
 
+test "nor over its own list, if the room loses a file while it works" with scenarios {
+  with_tool(() => {
+    sort_goblins(is_finished: true)
+    write_file("out.tsv", file_of(plainly_sorted(goblins, :name)))
+    visit = scenarios.start_command("sort room --output out.tsv", has_terminal: true)
+    scenarios.wait_for(1s, () => visit.terminal_output().contains("Power on"))
+    scenarios.remove_file("room/tape-b")
+    expect visit.wait_for_exit(10s) == 1
+    expect (visit.terminal_output() + visit.stderr()).contains("can't be checked")
+  })
+}
+
 test "nor over one that it can't check, because the room is damaged" with scenarios {
   (name, is_lost) = each(("tape-d", false), ("tape-d", true), ("tape-b", true))
   contents = each(file_of(plainly_sorted(goblins, :name)), old_list)
