@@ -38,14 +38,18 @@ pub fn latest_checkpoint() -> Checkpoint? {
   claim if succeeds { is_newest_read(result) }
 
   latest = checkpoint.latest(Hardware.read_card(0), Hardware.read_card(1))
-
-  // The first checkpoint is saved before any tape is written, so no power cut leads to this.
-  if latest is none and [0, 1, 2, 3].any(drive => not Hardware.is_blank(drive)) {
-    fail NoCheckpoint {}
+  match latest {
+    some(saved) => inspect(saved)
+    none => refuse_written_tapes()
   }
 
-  if latest is some(saved) { inspect(saved) }
   latest
+}
+
+// This is for a room with no checkpoint. The first is saved before any tape is written, so no power
+// cut leaves a room that it refuses.
+pub fn refuse_written_tapes() {
+  if [0, 1, 2, 3].any(drive => not Hardware.is_blank(drive)) { fail NoCheckpoint {} }
 }
 
 pub fn inspect(saved: Checkpoint) {

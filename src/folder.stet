@@ -50,23 +50,28 @@ fn lock_room(room: io.Folder, path: Path, is_shared: Bool) -> RoomLock {
   RoomLock { path, lock }
 }
 
-// A room that's about to be sorted in. None of its files has been made or changed yet.
-pub type Unopened { room: io.Folder, cards: List<List<u8>> }
+// A room that's about to be sorted in. None of its files has been made or changed yet. `latest` is
+// its newest whole checkpoint, and `job` is the one that it has begun.
+pub type Unopened {
+  room: io.Folder,
+  cards: List<List<u8>>,
+  pub readonly latest: Checkpoint?,
+  pub readonly job: Job?,
+}
 
 pub fn lock_to_sort(path: Path) -> (RoomLock, Unopened) {
   room = io.Folder.open_or_create(path)
   lock = lock_room(room, path, is_shared: false)
   cards = card_names.map(name => read_or_blank(room, name))
-  (lock, Unopened { room, cards })
+  latest = checkpoint.latest(cards[0], cards[1])
+  job = latest?.ledger.job else job_on_card(room, cards[checkpoint.job_slot])
+  (lock, Unopened { room, cards, latest, job })
 }
 
-pub fn Unopened.latest(self) -> Checkpoint? { checkpoint.latest(@cards[0], @cards[1]) }
-
-// The job that the room has begun. A job card only counts while every tape is blank.
-pub fn Unopened.job(self) -> Job? {
-  if @latest() is some(saved) { return saved.ledger.job }
-  job = try checkpoint.job_on(@cards[checkpoint.job_slot])
-  if first_written(@room, tape_names) is none { job } else { none }
+// A job card only counts while every tape is blank.
+fn job_on_card(room: io.Folder, card: [u8]) -> Job? {
+  job = try checkpoint.job_on(card)
+  if first_written(room, tape_names) is none { job } else { none }
 }
 
 // Fails if the census is one of the room's files, by whatever name or link it was reached.
@@ -87,7 +92,7 @@ pub fn is_room_file(path: Path, room: Path) -> Bool {
 
 // Creates whatever is missing.
 pub fn Unopened.open(take self, piece_size: PieceSize = tape_file.usual_piece_size) -> Folder {
-  if @job() is none { refuse_strange_files(@room) } else { renew_cards(@room, @cards) }
+  if @job is none { refuse_strange_files(@room) } else { renew_cards(@room, @cards) }
 
   Unopened { room, .. } = take self
   tapes = tape_names.map(name => TapeFile.new(room.open_to_write(name), piece_size))

@@ -1,19 +1,19 @@
 // The command line of the Goblin Census Tape Room.
 import cli
 import io
+import ./admission
 import ./animation
 import ./batch
 import ./cards
 import ./census
-import ./census_file { CensusFile }
+import ./census_file
 import ./folder
 import ./goblin
 import ./hardware { Hardware }
-import ./ledger { Job, Memory, OwnCensus }
 import ./listing
 import ./output
-import ./own_goblin { Column }
 import ./record
+import ./sort_options { SortOptions }
 import ./sorted_list
 import ./source { Given, Source }
 
@@ -23,21 +23,6 @@ type Command =
   | list(room: cli.File)               // print the sorted census
   | census(CensusOptions)              // print a census, unsorted
 
-// An option that's left out is taken from the room's job, if it has one.
-data SortOptions {
-  goblins: Size?,  // how many goblins to make up (default 240, or a million with no animation)
-  memory: Memory?,  // how many fit in working memory (default 16, or 2000 with no animation)
-  seed: u64?,  // which census to make up (default 1)
-  census: cli.File?,  // sort the goblins in this file, which has the form that `census` prints
-  order: Column?,  // sort the file by this column first (default name)
-  output: cli.File?,  // once the sort has finished, save what `list` prints in this file
-  power_cuts: Size = 0,  // let a gremlin throw the switch up to N times
-  no_animation: Bool,  // sort at full speed, and print a line for each phase
-}
-  where census is none or (goblins is none and seed is none),
-    "--census can't be used with --goblins or --seed",
-    order is none or census is not none, "--by needs --census"
-
 data CensusOptions {
   goblins: Size = 240,  // how many goblins to make up
   seed: u64 = 1,        // which census to make up
@@ -45,82 +30,29 @@ data CensusOptions {
 
 Command is cli.Cli
 
-SortOptions is cli.Cli {
-  goblins as "-n --goblins N",
-  memory as "--memory N",
-  seed as "--seed N",
-  census as "--census FILE",
-  order as "--by COLUMN",
-  output as "--output FILE",
-  power_cuts as "--power-cuts N"
-}
-
 CensusOptions is cli.Cli { goblins as "-n --goblins N", seed as "--seed N" }
 
-const watchable_job = Job { goblins: 240, memory: 16, seed: 1 }
-const full_size_job = Job { goblins: 1_000_000, memory: 2000, seed: 1 }
+type Unfinished {}
 
-type Refusal = other_job(Job) | unfinished
-
-Refusal is Shown {
-  fn text(self) -> LogLine {
-    match self {
-      :other_job(job) if job.own is some(own) => {
-        "this room has another sort: a file's, with --by {own.order} --memory {job.memory}"
-      }
-      :other_job(job) => {
-        "this room has another sort: --goblins {job.goblins} --memory {job.memory} --seed {job.seed}"
-      }
-      :unfinished => "there's no finished sort in this room"
-    }
-  }
+Unfinished is Shown {
+  fn text(self) -> LogLine { "there's no finished sort in this room" }
 }
 
-// A room that has begun one job is never given another, which would overwrite its tapes.
-fn choose_job(options: SortOptions, file: CensusFile?, begun: Job?) -> Job {
-  claim if succeeds and begun is some(other) { result == other }
-
-  // A file is only sorted in a room that's for those very bytes, and never as made-up goblins.
-  claim if succeeds and file is some(given) { result.own?.contents == given.contents }
-
-  usual = begun else (if options.no_animation { full_size_job } else { watchable_job })
-  own: OwnCensus? = if file is some(given) {
-    OwnCensus { contents: given.contents, order: options.order else usual.own?.order else :name }
-  } else if options.goblins is none and options.seed is none {
-    usual.own
-  } else {
-    none
-  }
-
-  job = Job {
-    goblins: file?.goblins else options.goblins else usual.goblins,
-    memory: options.memory else usual.memory,
-    seed: options.seed else usual.seed,
-    own,
-  }
-
-  if begun is some(other) and other != job { fail Refusal.other_job(other) }
-  job
-}
-
+// A room is opened in three stages, so that a refusal changes as little as it can.
 fn sort(room: Path, options: SortOptions) {
-  // These checks come first, so that a refusal leaves the room just as it was.
+  // 1. The user's files are checked before the room's folder is made.
   file = if options.census is some(path) { census_file.open(path.path()) } else { none }
   choice = options.output.map(name => output.choose(name.path(), room, file?.stat))
+
+  // 2. The room is locked, and the sort is checked against it, before any of its files is touched.
   (lock, unopened) = folder.lock_to_sort(room)
   destination = choice.map(chosen => chosen.for_room(lock))
-  if file is some(given) { unopened.refuse_own_file(given.stat) }
-  latest = unopened.latest()
-  if latest is some(saved) { cards.inspect(saved) }
-  job = choose_job(options, file, unopened.job())
-  if file is none and job.own is not none {
-    saved = latest else fail source.NeedsFile {}
-    if saved.ledger.needs_file() { fail source.NeedsFile {} }
-    if destination is some(chosen) { chosen.refuse_possible_census(saved.ledger) }
-  }
+  job = admission.admit(unopened, options, file, destination)
+  has_checkpoint = unopened.latest is not none
 
+  // 3. Its files are made and opened. One that can't be is reported before a lost checkpoint is.
   with Hardware = unopened.open(), Source = Given { file } {
-    _ = cards.latest_checkpoint()  // This refuses written tapes that have no checkpoint.
+    if not has_checkpoint { cards.refuse_written_tapes() }
     if options.no_animation {
       batch.sort(job, options.power_cuts, folder.open_tapes_to_sync(room), destination)
     } else {
@@ -130,10 +62,10 @@ fn sort(room: Path, options: SortOptions) {
 }
 
 fn print_sorted(room: Path) {
-  lock = folder.lock_to_read(room) else fail Refusal.unfinished
+  lock = folder.lock_to_read(room) else fail Unfinished {}
   with Hardware = lock.open_to_read() {
-    saved = cards.latest_checkpoint() else fail Refusal.unfinished
-    if saved.ledger.stage is not :finished { fail Refusal.unfinished }
+    saved = cards.latest_checkpoint() else fail Unfinished {}
+    if saved.ledger.stage is not :finished { fail Unfinished {} }
     sorted_list.print(saved.ledger)
   }
 }

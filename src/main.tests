@@ -3,6 +3,7 @@ import sim
 import tasks
 import extra/tui
 import ./checkpoint
+import ./ledger { Job }
 import server/scenarios {
   HostProcess, main_host, start_command, CommandResult, check_all_or_nothing, check_concurrent,
   read_file, read_file_bytes, run_command, write_file,

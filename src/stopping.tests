@@ -110,5 +110,8 @@ test "a job card doesn't stand in for the checkpoint that written tapes have los
     write_file("room/checkpoint-2", "soup stain")
     expect run_command(sort).stderr
       == "tape-room: the tapes have been written, but neither checkpoint can be read\n"
+
+    // That comes before the want of a terminal.
+    expect run_command("sort room") == run_command(sort)
   })
 }
