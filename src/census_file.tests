@@ -1,9 +1,12 @@
+import sha256
 import system { FakeDisk }
+import ./goblin
 import ./own_fakes { awkward_lines, file_of }
 import ./source { Given, Source }
 
 with Fs, Disk, FileInfo, FileControl = FakeDisk.new()
 
+const byte_order_mark = "\u{feff}"
 const heading = goblin.heading.trim_end()
 const snag = "Snag\t10\tBogwater\tlurker\t30\t12\t5"
 const longest = "Gr{"u".repeat(174)}b\t3\tRatchet\ttinker\t1\t7\t1"

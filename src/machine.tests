@@ -1,7 +1,7 @@
 import io
 import system { FakeDisk }
 import ./cards
-import ./census_file
+import ./census_changes
 import ./discrepancy { Discrepancy }
 import ./fakes { FakeHardware, final_tape, packed, plainly_sorted }
 import ./goblin
@@ -338,7 +338,7 @@ test "no checkpoint has a goblin from a changed file, even one that's soon put b
     while not machine.is_finished() {
       if steps == changed_at { handle.write_at(0, first.replace("00", "11")) }
       if steps == changed_at + changed_for { handle.write_at(0, first) }
-      _ = machine.step() catch census_file.Changed(_) { break }
+      _ = machine.step() catch census_changes.Changed(_) { break }
       steps += 1
     }
 

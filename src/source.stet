@@ -1,15 +1,15 @@
 // Where the machine gets the user's own goblins from, as it writes them on tape.
 import io
-import ./census_file { CensusFile, Changed }
+import ./census_changes { Changed }
+import ./census_file { CensusFile }
 import ./own_record { OwnRecordSize }
 
 pub port Source {
-  // Returns the records of `count` goblins, from place `first` on.
+  // These do what CensusFile's methods of the same names do.
   records(first: Size, count: Size, size: OwnRecordSize) -> List<u8>
     fails io.Error | Changed | NeedsFile
     guarded claim if succeeds { result.size == count * size }
 
-  // Fails unless the goblins that were last given for each place are those that the file first had.
   confirm() fails io.Error | Changed | NeedsFile
 }
 
