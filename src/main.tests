@@ -1,18 +1,12 @@
 // These tests run the real main on a simulated machine.
 import sim
 import tasks
-import extra/tui
 import ./checkpoint
 import ./ledger { Job }
+import ./scenes { press, refused, screen, with_tool }
 import server/scenarios {
-  HostProcess, main_host, start_command, CommandResult, check_all_or_nothing, check_concurrent,
-  read_file, read_file_bytes, run_command, write_file,
-}
-
-fn with_tool(scene: fn()) { scenarios.run(main, autostart: false, scene) }
-
-fn refused(message: Str) -> CommandResult {
-  CommandResult { exit_code: 1, stderr: "tape-room: {message}\n" }
+  main_host, start_command, CommandResult, check_all_or_nothing, check_concurrent, read_file,
+  read_file_bytes, run_command, write_file,
 }
 
 const small_sort = "sort room --no-animation -n 9 --memory 4"
@@ -89,10 +83,6 @@ test "there's no list until a sort has finished" with scenarios {
   })
 }
 
-fn remove_file(path: Str) {
-  main_host().edit_disk(disk => _ = disk.files.swap_remove(path))
-}
-
 test "a finished room that has lost its previous card isn't called unfinished" with scenarios {
   with_tool(() => {
     _ = run_command(small_sort)
@@ -100,7 +90,7 @@ test "a finished room that has lost its previous card isn't called unfinished" w
     previous = cards.min_by(
       card => checkpoint.from_card(read_file_bytes(card) else [])?.serial else 0
     ) else panic("there are two")
-    remove_file(previous)
+    scenarios.remove_file(previous)
     expect run_command("list room") == refused("\"{previous}\": no such file or folder")
   })
 }
@@ -229,23 +219,6 @@ test "a list keeps a sort out of the room until it has printed its last line" wi
   })
 }
 
-fn screen(visit: HostProcess) -> Text {
-  var pane = tui.Pane.new(80, 24, 0)
-  _ = pane.push(visit.terminal_output().bytes)
-  pane.frame(0).text()
-}
-
-// Types the keys, and waits for the screen to show the text.
-fn press(visit: HostProcess, keys: Str, expected: Str) {
-  visit.type_text(keys)
-  for _ in 0..20 {
-    scenarios.wait(500ms)
-    if screen(visit).contains(expected) { return }
-  }
-
-  expect screen(visit).contains(expected)
-}
-
 test "a visitor throws the switch, tears a checkpoint, leaves and comes back" with scenarios {
   with_tool(() => {
     visit = start_command("sort room -n 12 --memory 4", has_terminal: true)
@@ -362,7 +335,7 @@ test "a room that has another sort isn't touched, even to make a file that it ha
     with scenarios {
   with_tool(() => {
     _ = run_command(small_sort)
-    remove_file("room/tape-a")
+    scenarios.remove_file("room/tape-a")
     expect run_command("sort room --no-animation -n 10").exit_code == 1
     expect read_file_bytes("room/tape-a") is none
   })

@@ -8,14 +8,8 @@ import server/scenarios {
 }
 import ./checkpoint
 import ./goblin { heading }
-import ./main
 import ./own_fakes { file_of, plainly_sorted }
-
-fn with_tool(scene: fn()) { scenarios.run(main.main, autostart: false, scene) }
-
-fn refused(message: Str) -> CommandResult {
-  CommandResult { exit_code: 1, stderr: "tape-room: {message}\n" }
-}
+import ./scenes { refused, snapshot, with_tool }
 
 // The heading and these lines, with a tab for each bar.
 fn census(lines: Str) -> Text { "{heading}{lines.replace("|", "\t")}\n" }
@@ -170,8 +164,6 @@ test "what `census` prints sorts just as the made-up goblins do, power cuts and 
 
 const room_files = ["tape-a", "tape-b", "tape-c", "tape-d", "checkpoint-1", "checkpoint-2"]
 
-fn room_contents() -> List<List<u8>?> { room_files[..].map(name => read_file_bytes("room/{name}")) }
-
 test "a room keeps its census and its order, wherever it's stopped" with scenarios {
   changes = each(0..=50) * 4
   with_tool(() => {
@@ -184,8 +176,9 @@ test "a room keeps its census and its order, wherever it's stopped" with scenari
     main_host().edit_disk(disk => disk.failing_changes = [])
     if changes == 200 { expect stopped.exit_code == 0 }  // So no stage was left out.
 
-    before = room_contents()
-    saved = checkpoint.latest(before[4] else [], before[5] else []) else return
+    before = snapshot()
+    cards = [1, 2].map(card => read_file_bytes("room/checkpoint-{card}") else [])
+    saved = checkpoint.latest(cards[0], cards[1]) else return
     for other in [
       "--census other.tsv",
       "--census same.tsv --by name",
@@ -197,11 +190,11 @@ test "a room keeps its census and its order, wherever it's stopped" with scenari
         == refused("this room has another sort: a file's, with --by age --memory 8")
     }
 
-    expect room_contents() == before
+    expect snapshot() == before
     if saved.ledger.stage is :counting and saved.ledger.reels[3].end < 7 {
       expect run_command(sort)
         == refused("the census isn't all on tape yet, so resuming needs --census again")
-      expect room_contents() == before
+      expect snapshot() == before
       expect run_command("{sort} --census same.tsv").exit_code == 0
     }
 

@@ -11,20 +11,7 @@ import ./checkpoint
 import ./goblin { heading }
 import ./main
 import ./own_fakes { file_of, plainly_sorted }
-
-fn with_tool(scene: fn()) { scenarios.run(main.main, autostart: false, scene) }
-
-fn refused(message: Str) -> CommandResult {
-  CommandResult { exit_code: 1, stderr: "tape-room: {message}\n" }
-}
-
-fn printed(lines: Str) -> CommandResult { CommandResult { stdout: "{lines}\n" } }
-
-fn all_files() -> Map<Text, List<u8>> {
-  var files = Map<Text, List<u8>>()
-  main_host().edit_disk(disk => files = disk.files)
-  files
-}
+import ./scenes { printed, refused, snapshot, with_tool }
 
 const sort = "sort room --no-animation"
 const small_sort = "{sort} -n 9 --memory 4"
@@ -112,7 +99,7 @@ test "the option adds one line and one file, and the room doesn't remember it" w
     usual = run_command("sort plain {options}").stdout
     expect run_command("sort room {options} --output sorted.tsv") == printed(usual + line)
     expect read_file("sorted.tsv") == run_command("list plain").stdout
-    expect all_files().size == 6 + 6 + 1
+    expect snapshot().files.size == 6 + 6 + 1
 
     write_file("sorted.tsv", old_list)
     expect run_command(sort) == run_command("sort plain --no-animation")
@@ -127,10 +114,10 @@ test "a file that can't be used is refused before a room is made or changed" wit
     write_file("goblins.tsv", file_of(goblins))
     if has_room {
       _ = run_command("{sort} --census goblins.tsv")
-      main_host().edit_disk(disk => _ = disk.files.swap_remove("room/tape-b"))
+      scenarios.remove_file("room/tape-b")
     }
 
-    before = all_files()
+    before = snapshot()
     for (path, message) in [
       ("nowhere/sorted.tsv", `"nowhere/sorted.tsv": no such file or folder`),
       ("room", `"room": the output has to be a regular file`),
@@ -140,7 +127,7 @@ test "a file that can't be used is refused before a room is made or changed" wit
       expect run_command("{command} --output {path}") == refused(message)
     }
 
-    expect all_files() == before
+    expect snapshot() == before
     main_host().edit_disk(disk => expect disk.is_folder("room") == has_room)
   })
 }
@@ -154,9 +141,9 @@ test "the user's file isn't changed by a sort that resumes without naming it" wi
     expect run_command("{sort} --output sorted.tsv").exit_code == 0
     expect read_file("sorted.tsv") == sorted
 
-    before = all_files()
+    before = snapshot().files
     result = run_command("{sort} --output goblins.tsv")
-    expect all_files() == before
+    expect snapshot().files == before
     if original == sorted {
       expect result.exit_code == 0
     } else {
@@ -173,7 +160,7 @@ test "a save that fails leaves the room finished, the file as it was, and no oth
     expect failed.exit_code == 1
       and failed.stderr == "tape-room: \"sorted.tsv\": the disk is full\n"
     expect failed.stdout.ends_with("each exactly once.\n")
-    expect read_file("sorted.tsv") == old_list and all_files().size == 6 + 1
+    expect read_file("sorted.tsv") == old_list and snapshot().files.size == 6 + 1
 
     listed = run_command("list room").stdout
     main_host().edit_disk(disk => disk.free_bytes = 100_000)
@@ -298,17 +285,6 @@ fn sort_goblins(is_finished: Bool) {
   write_file(latest, "")
 }
 
-// Each file's bytes, and what shows whether it has been written or made again.
-fn disk_state() -> (Map<Text, List<u8>>, List<io.Stat?>) {
-  files = all_files()
-  (
-    files,
-    main_host().run_function(() => {
-      files.keys().map(name => io.stat(system.any_path(name)) catch _ { none })
-    }),
-  )
-}
-
 test "without --census, a file's room saves over nothing but an empty file or its own list" (
   change: Edit,
   is_finished: Bool,
@@ -318,13 +294,13 @@ test "without --census, a file's room saves over nothing but an empty file or it
   with_tool(() => {
     sort_goblins(is_finished)
     write_file("out.tsv", contents)
-    before = disk_state()
+    before = snapshot()
     result = run_command("{sort} --output out.tsv")
     if contents.is_empty() or (is_finished and contents == list.bytes) {
       expect result.exit_code == 0 and read_file("out.tsv") == list
     } else {
       expect result == already_there("out.tsv")
-      expect disk_state() == before
+      expect snapshot() == before
     }
   })
 }
@@ -361,9 +337,9 @@ test "nor over one that it can't check, because the room is damaged" with scenar
     sort_goblins(is_finished: true)
     write_file("out.tsv", contents)
     if is_lost { scenarios.remove_file("room/{name}") } else { write_file("room/{name}", "moths") }
-    before = disk_state()
+    before = snapshot()
     result = run_command("{sort} --output out.tsv")
-    expect result.exit_code == 1 and result.stdout == "" and disk_state() == before
+    expect result.exit_code == 1 and result.stdout == "" and snapshot() == before
     expect result.stderr.starts_with(`tape-room: "out.tsv": it's already there`)
     expect result.stderr.ends_with("so give --census or another name\n")
     if contents != old_list {
@@ -401,11 +377,11 @@ fn passing_files_of(command: Str) -> List<Text> {
       operation,
       1m,
       () => run_command(command),
-      _ => all_files().keys(),
+      _ => snapshot().files.keys(),
     )
 
     // The fake disk has a zero in place of the name of a file that's open but removed.
-    found = seen else return names.keys().filter(name => not all_files().has(name))
+    found = seen else return names.keys().filter(name => not snapshot().files.has(name))
     names.extend(found.filter(name => not name.has(0)))
   }
 

@@ -1,10 +1,10 @@
 // These tests run the real main on a simulated machine, and stop a sort as it begins.
 import server/scenarios { CommandResult, main_host, run_command, start_command, write_file }
-import ./main
 import ./own_fakes { awkward_lines, file_of }
+import ./scenes { refused, with_tool }
 
-fn with_tool(scene: fn()) {
-  scenarios.run(main.main, autostart: false, () => {
+fn with_censuses(scene: fn()) {
+  with_tool(() => {
     write_file("goblins.tsv", file_of(awkward_lines(3, 1)))
     write_file("nobody.tsv", file_of([]))
     write_file("other.tsv", file_of(awkward_lines(3, 2)))
@@ -24,20 +24,13 @@ const sort = "sort room --no-animation"
 // The room refuses every other job, and finishes this one without being told it again.
 fn expect_job_kept(job: Begun) {
   for other in ["-n 4", "--census other.tsv", "{job.census} --memory 8"] {
-    expect run_command("{sort} {other}") == CommandResult {
-      exit_code: 1,
-      stderr: "tape-room: this room has another sort: {job.description}\n",
-    }
+    expect run_command("{sort} {other}") == refused("this room has another sort: {job.description}")
   }
 
   unaided = run_command(sort)
   if unaided.exit_code != 0 {
     expect job is not :made_up
-      and unaided == CommandResult {
-        exit_code: 1,
-        stderr: "tape-room: the census isn't all on tape yet, so resuming needs --census again\n",
-      }
-
+      and unaided == refused("the census isn't all on tape yet, so resuming needs --census again")
     expect run_command("{sort} {job.census}").exit_code == 0
   }
 
@@ -67,7 +60,7 @@ test "a room that has been shown keeps its job, however soon and often it's stop
     with scenarios {
   (job, time, stop) = (each(Begun.all), each(0ms, 500ms, 1s), each(Stop.all))
   is_stopped_again = each(false, true)
-  with_tool(() => {
+  with_censuses(() => {
     visit_briefly("{job.census} {job.options}", time, stop)
     if is_stopped_again { visit_briefly(job.census, time, stop) }
     expect_job_kept(job)
@@ -77,7 +70,7 @@ test "a room that has been shown keeps its job, however soon and often it's stop
 test "so does one that has said \"Power on\", whatever fails before or after" with scenarios {
   set_time_limit(240s)
   job = each(Begun.all)
-  with_tool(() => {
+  with_censuses(() => {
     var stopped = CommandResult {}
     simulate(() => stopped = run_command("{sort} {job.census} {job.options}"))
     main_host().power_loss()
@@ -86,7 +79,7 @@ test "so does one that has said \"Power on\", whatever fails before or after" wi
 }
 
 test "an animation that's refused for want of a terminal leaves the room free" with scenarios {
-  with_tool(() => {
+  with_censuses(() => {
     visit = match each(0..3) {
       0 => start_command("sort room")
       1 => start_command("sort room", has_piped_output: true, has_terminal: true)
@@ -99,17 +92,17 @@ test "an animation that's refused for want of a terminal leaves the room free" w
 }
 
 test "a job card doesn't stand in for the checkpoint that written tapes have lost" with scenarios {
-  with_tool(() => {
+  with_censuses(() => {
     visit_briefly("-n 240", 0ms, :quit)
     write_file("room/tape-d", "goblins")
     scenarios.remove_file("room/checkpoint-2")
-    expect run_command(sort).stderr
-      == "tape-room: this folder isn't a whole room, and a sort would overwrite tape-d\n"
+    expect run_command(sort)
+      == refused("this folder isn't a whole room, and a sort would overwrite tape-d")
     expect scenarios.read_file("room/checkpoint-2") is none
 
     write_file("room/checkpoint-2", "soup stain")
-    expect run_command(sort).stderr
-      == "tape-room: the tapes have been written, but neither checkpoint can be read\n"
+    expect run_command(sort)
+      == refused("the tapes have been written, but neither checkpoint can be read")
 
     // That comes before the want of a terminal.
     expect run_command("sort room") == run_command(sort)
