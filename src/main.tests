@@ -3,7 +3,7 @@ import sim
 import tasks
 import ./checkpoint
 import ./ledger { Job }
-import ./scenes { press, refused, screen, with_tool }
+import ./scenes { press, refused, with_tool }
 import server/scenarios {
   main_host, start_command, CommandResult, check_all_or_nothing, check_concurrent, read_file,
   read_file_bytes, run_command, write_file,
@@ -250,52 +250,6 @@ test "a breakdown ends the animation, and is reported" with scenarios {
   })
 }
 
-test "the animation saves as soon as it has finished, and not before" with scenarios {
-  source = each("-n 12", "--census goblins.tsv")
-  with_tool(() => {
-    write_file("goblins.tsv", run_command("census -n 12").stdout)
-    visit = start_command("sort room {source} --memory 4 --output first.tsv", has_terminal: true)
-    press(visit, "", "No. 1 latest")
-    visit.type_text("q")
-    expect visit.wait_for_exit(1s) == 0 and not visit.terminal_output().contains("Saved")
-
-    return_visit = start_command("sort room {source} --output sorted.tsv", has_terminal: true)
-    press(return_visit, "++++", "Saved 12 goblins.")
-    expect screen(return_visit).contains("Roll call: 12 goblins")
-    saved = read_file("sorted.tsv")
-    return_visit.type_text("q")
-    expect return_visit.wait_for_exit(1s) == 0
-    expect return_visit.terminal_output().lines().last() == "Saved 12 goblins."
-    expect saved == run_command("list room").stdout and read_file("first.tsv") is none
-  })
-}
-
-test "it saves a finished room's census once, whatever the switch does next" with scenarios {
-  with_tool(() => {
-    _ = run_command(small_sort)
-    visit = start_command("sort room --output sorted.tsv", has_terminal: true)
-    press(visit, "", "The sorted census is on D. Saved 9 goblins.")
-    write_file("sorted.tsv", "edited")
-    press(visit, " ", "The power is off. Saved 9 goblins.")
-    press(visit, " ", "Roll call: 9 goblins")
-    visit.type_text("q")
-    expect visit.wait_for_exit(1s) == 0 and read_file("sorted.tsv") == "edited"
-  })
-}
-
-test "a save that fails ends the animation, and leaves the room finished" with scenarios {
-  with_tool(() => {
-    visit = start_command("sort room -n 12 --memory 4 --output sorted.tsv", has_terminal: true)
-    press(visit, "", "No. 1 latest")
-    write_file("sorted.tsv/in-a-folder", "")
-    visit.type_text("++++")
-    expect visit.wait_for_exit(10s) == 1
-    said = visit.terminal_output() + visit.stderr()
-    expect said.contains(`tape-room: "sorted.tsv"`) and not said.contains("Saved")
-    expect run_command("list room").stdout.lines().size == 13
-  })
-}
-
 test "the animation says so if there's no terminal" with scenarios {
   with_tool(() => {
     expect run_command("sort room")
@@ -338,24 +292,5 @@ test "a room that has another sort isn't touched, even to make a file that it ha
     scenarios.remove_file("room/tape-a")
     expect run_command("sort room --no-animation -n 10").exit_code == 1
     expect read_file_bytes("room/tape-a") is none
-  })
-}
-
-test "a file's sort that's stopped before its first checkpoint doesn't forget the file"
-    with scenarios {
-  with_tool(() => {
-    census = run_command("census -n 9").stdout
-    write_file("g.tsv", census)
-    visit = start_command("sort room --census g.tsv", has_terminal: true)
-    scenarios.wait(200ms)
-    expect screen(visit).contains("Power on: 9 goblins")
-    visit.type_text(" q")
-    expect visit.wait_for_exit(1s) == 0
-
-    expect run_command("sort room --no-animation -n 5 --output g.tsv")
-      == refused("this room has another sort: a file's, with --by name --memory 16")
-    expect run_command("sort room --no-animation --output g.tsv")
-      == refused("the census isn't all on tape yet, so resuming needs --census again")
-    expect read_file("g.tsv") == census
   })
 }

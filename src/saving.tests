@@ -5,13 +5,13 @@ import sim
 import system
 import server/scenarios {
   CommandResult, check_all_or_nothing, check_concurrent, main_host, read_file, run_command,
-  write_file,
+  start_command, write_file,
 }
 import ./checkpoint
 import ./goblin { heading }
 import ./main
 import ./own_fakes { file_of, plainly_sorted }
-import ./scenes { printed, refused, snapshot, with_tool }
+import ./scenes { press, printed, refused, screen, snapshot, with_tool }
 
 const sort = "sort room --no-animation"
 const small_sort = "{sort} -n 9 --memory 4"
@@ -192,6 +192,52 @@ test "however a sort is stopped, the file is as it was or whole" with scenarios 
   })
 }
 
+test "the animation saves as soon as it has finished, and not before" with scenarios {
+  source = each("-n 12", "--census goblins.tsv")
+  with_tool(() => {
+    write_file("goblins.tsv", run_command("census -n 12").stdout)
+    visit = start_command("sort room {source} --memory 4 --output first.tsv", has_terminal: true)
+    press(visit, "", "No. 1 latest")
+    visit.type_text("q")
+    expect visit.wait_for_exit(1s) == 0 and not visit.terminal_output().contains("Saved")
+
+    return_visit = start_command("sort room {source} --output sorted.tsv", has_terminal: true)
+    press(return_visit, "++++", "Saved 12 goblins.")
+    expect screen(return_visit).contains("Roll call: 12 goblins")
+    saved = read_file("sorted.tsv")
+    return_visit.type_text("q")
+    expect return_visit.wait_for_exit(1s) == 0
+    expect return_visit.terminal_output().lines().last() == "Saved 12 goblins."
+    expect saved == run_command("list room").stdout and read_file("first.tsv") is none
+  })
+}
+
+test "it saves a finished room's census once, whatever the switch does next" with scenarios {
+  with_tool(() => {
+    _ = run_command(small_sort)
+    visit = start_command("sort room --output sorted.tsv", has_terminal: true)
+    press(visit, "", "The sorted census is on D. Saved 9 goblins.")
+    write_file("sorted.tsv", "edited")
+    press(visit, " ", "The power is off. Saved 9 goblins.")
+    press(visit, " ", "Roll call: 9 goblins")
+    visit.type_text("q")
+    expect visit.wait_for_exit(1s) == 0 and read_file("sorted.tsv") == "edited"
+  })
+}
+
+test "a save that fails ends the animation, and leaves the room finished" with scenarios {
+  with_tool(() => {
+    visit = start_command("sort room -n 12 --memory 4 --output sorted.tsv", has_terminal: true)
+    press(visit, "", "No. 1 latest")
+    write_file("sorted.tsv/in-a-folder", "")
+    visit.type_text("++++")
+    expect visit.wait_for_exit(10s) == 1
+    said = visit.terminal_output() + visit.stderr()
+    expect said.contains(`tape-room: "sorted.tsv"`) and not said.contains("Saved")
+    expect run_command("list room").stdout.lines().size == 13
+  })
+}
+
 // The tool, and a command that prints the saved file.
 fn main_with_cat() -> u8 {
   if Env.args()[0] != "cat" { return main.main() }
@@ -310,7 +356,7 @@ test "nor over a file that's written while it works" with scenarios {
   with_tool(() => {
     sort_goblins(is_finished: true)
     if each(false, true) { write_file("out.tsv", each("", list)) }
-    visit = scenarios.start_command("sort room --output out.tsv", has_terminal: true)
+    visit = start_command("sort room --output out.tsv", has_terminal: true)
     scenarios.wait_for(1s, () => visit.terminal_output().contains("Power on"))
     write_file("out.tsv", list.replace("Nib", "Nub"))
     expect visit.wait_for_exit(10s) == 1
@@ -322,7 +368,7 @@ test "nor over its own list, if the room loses a file while it works" with scena
   with_tool(() => {
     sort_goblins(is_finished: true)
     write_file("out.tsv", file_of(plainly_sorted(goblins, :name)))
-    visit = scenarios.start_command("sort room --output out.tsv", has_terminal: true)
+    visit = start_command("sort room --output out.tsv", has_terminal: true)
     scenarios.wait_for(1s, () => visit.terminal_output().contains("Power on"))
     scenarios.remove_file("room/tape-b")
     expect visit.wait_for_exit(10s) == 1

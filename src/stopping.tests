@@ -1,7 +1,9 @@
 // These tests run the real main on a simulated machine, and stop a sort as it begins.
-import server/scenarios { CommandResult, main_host, run_command, start_command, write_file }
+import server/scenarios {
+  CommandResult, main_host, read_file, run_command, start_command, write_file,
+}
 import ./own_fakes { awkward_lines, file_of }
-import ./scenes { refused, with_tool }
+import ./scenes { refused, screen, with_tool }
 
 fn with_censuses(scene: fn()) {
   with_tool(() => {
@@ -78,6 +80,25 @@ test "so does one that has said \"Power on\", whatever fails before or after" wi
   })
 }
 
+test "a file's sort that's stopped before its first checkpoint doesn't forget the file"
+    with scenarios {
+  with_tool(() => {
+    census = run_command("census -n 9").stdout
+    write_file("g.tsv", census)
+    visit = start_command("sort room --census g.tsv", has_terminal: true)
+    scenarios.wait(200ms)
+    expect screen(visit).contains("Power on: 9 goblins")
+    visit.type_text(" q")
+    expect visit.wait_for_exit(1s) == 0
+
+    expect run_command("{sort} -n 5 --output g.tsv")
+      == refused("this room has another sort: a file's, with --by name --memory 16")
+    expect run_command("{sort} --output g.tsv")
+      == refused("the census isn't all on tape yet, so resuming needs --census again")
+    expect read_file("g.tsv") == census
+  })
+}
+
 test "an animation that's refused for want of a terminal leaves the room free" with scenarios {
   with_censuses(() => {
     visit = match each(0..3) {
@@ -98,7 +119,7 @@ test "a job card doesn't stand in for the checkpoint that written tapes have los
     scenarios.remove_file("room/checkpoint-2")
     expect run_command(sort)
       == refused("this folder isn't a whole room, and a sort would overwrite tape-d")
-    expect scenarios.read_file("room/checkpoint-2") is none
+    expect read_file("room/checkpoint-2") is none
 
     write_file("room/checkpoint-2", "soup stain")
     expect run_command(sort)
