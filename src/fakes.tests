@@ -1,10 +1,11 @@
-// Hardware in memory, and a plain sort. The hardware panics if a tape is read out of sequence, or
-// if anything that either card relies on is overwritten.
+// Hardware in memory, a plain sort, and ways to run the machine. The hardware panics if a tape is
+// read out of sequence, or if anything that either card relies on is overwritten.
 import ./checkpoint { Slot }
 import ./folder { Folder }
 import ./goblin { Goblin }
 import ./hardware { Hardware }
 import ./ledger { Job, Ledger }
+import ./machine { Machine }
 import ./polyphase { Drive }
 import ./record { Record }
 import ./tape
@@ -58,6 +59,16 @@ pub FakeHardware is Hardware {
   fn sync_card(self, _slot: Slot) -> Hardware.sync_card { :ok(:synced) }
 
   fn wipe_card(edit self, slot: Slot) { @cards[slot].clear() }
+}
+
+// Powers up, and cuts the power after this many steps, or at the end. Returns what was lost.
+pub fn run_for(job: Job, steps: Int) -> Machine {
+  var running = machine.power_up(job)
+  for _ in 0..steps {
+    if not running.is_finished() { _ = running.step() }
+  }
+
+  running
 }
 
 pub fn packed(one: Goblin) -> Record { record.pack(one) else panic("the goblin can be packed") }

@@ -1,6 +1,6 @@
 import system { FakeDisk }
 import ./cards
-import ./fakes { final_tape, open_to_sort, plainly_sorted }
+import ./fakes { final_tape, open_to_sort, plainly_sorted, run_for }
 import ./ledger { Job }
 import ./machine { Machine }
 
@@ -90,17 +90,10 @@ fn run_briefly(run: Run) {
 
   with Hardware = open_to_sort("room", piece_size: 1024) {
     if run.can_wipe {
-      take_steps(run.steps)
+      _ = run_for(paged_job, run.steps)
     } else {
-      with Hardware = Unwiped {} { take_steps(run.steps) }
+      with Hardware = Unwiped {} { _ = run_for(paged_job, run.steps) }
     }
-  }
-}
-
-fn take_steps(steps: Int) {
-  var running = machine.power_up(paged_job)
-  for _ in 0..steps {
-    if not running.is_finished() { _ = running.step() }
   }
 }
 

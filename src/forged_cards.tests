@@ -3,10 +3,10 @@
 import system { FakeDisk }
 import ./census_file { LineSize }
 import ./checkpoint { Checkpoint }
-import ./fakes { final_tape, open_to_sort, plainly_sorted }
+import ./fakes { final_tape, open_to_sort, plainly_sorted, run_for }
 import ./hardware { Hardware }
 import ./ledger { Job, Memory, Stage }
-import ./machine { Machine }
+import ./machine
 import ./own_fakes
 import ./own_goblin { Column }
 import ./polyphase { Drive, Tally }
@@ -74,19 +74,10 @@ fn forge(edit saved: Checkpoint, forgery: Forgery) {
   }
 }
 
-fn run_for(steps: Int, begun: Job = job) -> Machine {
-  var running = machine.power_up(begun)
-  for _ in 0..steps {
-    if not running.is_finished() { _ = running.step() }
-  }
-
-  running
-}
-
 // Leaves a room with just its latest card, which has these forgeries.
 fn forge_room(steps: Int, forgeries: [Forgery]) {
   with Hardware = open_to_sort("room") {
-    var saved = run_for(steps).saved else panic("a checkpoint has been saved")
+    var saved = run_for(job, steps).saved else panic("a checkpoint has been saved")
     for forgery in forgeries { forge(edit saved, forgery) }
     Hardware.wipe_card(1 - saved.slot())
     Hardware.punch_card(saved.slot(), 0, saved.card())
@@ -97,7 +88,7 @@ fn forge_room(steps: Int, forgeries: [Forgery]) {
 fn is_sorted_in_good_time() -> Bool {
   with Hardware = open_to_sort("room") {
     _ = strips.survey(machine.power_up(job).ledger)
-    ended = run_for(longest_sort)
+    ended = run_for(job, longest_sort)
     if not ended.is_finished() { return ended.ledger.job.goblins > most_goblins }
     _ = roll_call.call(ended.ledger)
     final_tape(ended.ledger) == plainly_sorted(ended.ledger.job)
@@ -135,7 +126,7 @@ test "nor do lies about a census of the user's own" (
   file = own_fakes.census_of(lines)
   own_job = own_fakes.job_for(file, 12, :name)
   with Source = Given { file }, Hardware = open_to_sort("room") {
-    var saved = run_for(Int(steps) + 2, own_job).saved else panic("a checkpoint has been saved")
+    var saved = run_for(own_job, Int(steps) + 2).saved else panic("a checkpoint has been saved")
     for forgery in forgeries.first_items(2) { forge(edit saved, forgery) }
     edit own = saved.ledger.job.own else panic("it's the user's own")
     own.order = order
@@ -144,7 +135,7 @@ test "nor do lies about a census of the user's own" (
     Hardware.punch_card(saved.slot(), 0, saved.card())
 
     _ = strips.survey(machine.power_up(own_job).ledger).heights(3, 7) catch _ { return }
-    ended = run_for(longest_sort) catch _ { return }
+    ended = run_for(job, longest_sort) catch _ { return }
     expect ended.is_finished()
     _ = roll_call.call(ended.ledger) catch _ { return }
     expect own_fakes.final_lines(ended.ledger) == own_fakes.plainly_sorted(lines, order)

@@ -3,7 +3,7 @@ import system { FakeDisk }
 import ./cards
 import ./census_changes
 import ./discrepancy { Discrepancy }
-import ./fakes { FakeHardware, final_tape, packed, plainly_sorted }
+import ./fakes { FakeHardware, final_tape, packed, plainly_sorted, run_for }
 import ./goblin
 import ./hardware { Hardware }
 import ./inspection
@@ -51,16 +51,6 @@ test "a damaged block stops the sort" {
   while machine.ledger.stage is not :merging { _ = machine.step() }
   Hardware.tapes[1][2][20] ^= 1
   expect run_to_end(edit machine) fails tape.Damaged { drive: 1, index: 2 }
-}
-
-// Powers up, and cuts the power after this many steps, or at the end. Returns what was lost.
-fn run_for(job: Job, steps: Int) -> Machine {
-  var machine = power_up(job)
-  for _ in 0..steps {
-    if not machine.is_finished() { _ = machine.step() }
-  }
-
-  machine
 }
 
 fn expect_sorted_in_the_end(job: Job) {

@@ -7,6 +7,8 @@ import signal
 import subprocess
 import time
 
+from killing import kill_until_done
+
 program = os.environ["PROGRAM"]
 sort = [program, "sort", "--no-animation", "--goblins", "1000000"]
 
@@ -22,16 +24,10 @@ peak_kb = resource.getrusage(resource.RUSAGE_CHILDREN).ru_maxrss
 assert duration < 60, duration
 assert peak_kb < 24_000, peak_kb
 
-# Kill the program over and over. Each run gets a little longer, so even a slow machine finishes.
-kills = 0
-while True:
-    try:
-        timeout = duration / 40 * (1 + kills / 10)
-        subprocess.run(sort + ["killed"], check=True, stdout=subprocess.DEVNULL, timeout=timeout)
-        break
-    except subprocess.TimeoutExpired:
-        kills += 1
-assert kills > 0
+kills = kill_until_done(
+    lambda timeout: subprocess.run(sort + ["killed"], check=True, stdout=subprocess.DEVNULL, timeout=timeout),
+    timeout_after=lambda kills: duration / 40 * (1 + kills / 10),
+)
 
 report = subprocess.check_output(sort + ["cut", "--power-cuts", "100"])
 assert report.count(b"Power cut") == 100

@@ -7,6 +7,8 @@ import shutil
 import subprocess
 import time
 
+from killing import kill_until_done
+
 program = os.environ["PROGRAM"]
 
 
@@ -52,16 +54,10 @@ assert peak_kb < 24_000, peak_kb
 expect_listed("million", "million.tsv", 6)
 shutil.rmtree("million")
 
-# Kill the program over and over. Each run gets a little longer, so even a slow machine finishes.
-kills = 0
-while True:
-    try:
-        timeout = duration / 400 * (1 + kills / 10)
-        sort("killed", "--census", "some.tsv", "--by", "age", check=True, timeout=timeout)
-        break
-    except subprocess.TimeoutExpired:
-        kills += 1
-assert kills > 0
+kills = kill_until_done(
+    lambda timeout: sort("killed", "--census", "some.tsv", "--by", "age", check=True, timeout=timeout),
+    timeout_after=lambda kills: duration / 400 * (1 + kills / 10),
+)
 expect_listed("killed", "some.tsv", 4)
 
 # Each kind of thing is called what it is. A pipe that nobody writes to mustn't hold the sort up.

@@ -7,6 +7,8 @@ import shutil
 import subprocess
 import time
 
+from killing import kill_until_done
+
 program = os.environ["PROGRAM"]
 os.mkdir("saving")
 os.chdir("saving")
@@ -27,6 +29,15 @@ def are_same(first, second):
     return filecmp.cmp(first, second, shallow=False)
 
 
+def save_over_old(timeout):
+    shutil.copy("old.tsv", "killed/sorted.tsv")
+    sort("made-up", "--output", "killed/sorted.tsv", check=True, timeout=timeout)
+
+
+def expect_old_or_whole():
+    assert are_same("killed/sorted.tsv", "old.tsv") or are_same("killed/sorted.tsv", "listed.tsv")
+
+
 print_to("goblins.tsv", "census", "-n", "1000000")
 for room, source in [("own", ["--census", "goblins.tsv", "--by", "age"]), ("made-up", [])]:
     report = sort(room, *source, "--output", f"{room}/sorted.tsv", check=True).stdout
@@ -36,23 +47,12 @@ for room, source in [("own", ["--census", "goblins.tsv", "--by", "age"]), ("made
 peak_kb = resource.getrusage(resource.RUSAGE_CHILDREN).ru_maxrss
 assert peak_kb < 24_000, peak_kb
 
-# Kill the program over and over. Each run gets a little longer, so even a slow machine finishes.
 print_to("old.tsv", "census")
 os.mkdir("killed")
 start = time.monotonic()
 sort("made-up", "--output", "killed/sorted.tsv", check=True)
 duration = time.monotonic() - start
-kills = 0
-while True:
-    shutil.copy("old.tsv", "killed/sorted.tsv")
-    try:
-        timeout = duration / 40 * 1.1**kills
-        sort("made-up", "--output", "killed/sorted.tsv", check=True, timeout=timeout)
-        break
-    except subprocess.TimeoutExpired:
-        kills += 1
-        assert are_same("killed/sorted.tsv", "old.tsv") or are_same("killed/sorted.tsv", "listed.tsv")
-assert kills > 0
+kills = kill_until_done(save_over_old, lambda kills: duration / 40 * 1.1**kills, expect_old_or_whole)
 assert are_same("killed/sorted.tsv", "listed.tsv") and os.listdir("killed") == ["sorted.tsv"]
 
 # A pipe that nobody reads mustn't hold the sort up.
