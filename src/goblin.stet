@@ -38,9 +38,6 @@ pub data Goblin {
   shinies: u32,
 }
 
-// The size of a goblin on a tape that the first release wrote.
-pub const record_size = 32
-
 // The order of the census is by name, and then by number.
 pub inline fn Goblin.precedes(self, other: Goblin) -> Bool {
   if @name_start != other.name_start { return @name_start < other.name_start }
@@ -60,35 +57,6 @@ pub const heading = "name\tnumber\tclan\ttrade\tage\tteeth\tshinies\n"
 // One line of a listing, under `heading`.
 pub fn Goblin.line(self) -> Text {
   "{@name()}\t{@number}\t{@clan.title}\t{@trade.title}\t{@age}\t{@teeth}\t{@shinies}\n"
-}
-
-pub inline fn Goblin.store(self, edit record: [u8]) {
-  require record.size == record_size
-
-  record.store_be64(0, @name_start)
-  record.store_be64(8, @name_end)
-  record.store_le64(16, @number)
-  record[24] = u8(Int(@clan))
-  record[25] = u8(Int(@trade))
-  record[26] = @age
-  record[27] = @teeth
-  record.store_le32(28, @shinies)
-}
-
-// Returns none if the record names a clan or a trade that doesn't exist.
-pub inline fn load(record: [u8]) -> Goblin? {
-  require record.size == record_size
-
-  Goblin {
-    name_start: record.load_be64(0),
-    name_end: record.load_be64(8),
-    number: record.load_le64(16),
-    clan: try Clan.all.get(record[24]),
-    trade: try Trade.all.get(record[25]),
-    age: record[26],
-    teeth: record[27],
-    shinies: record.load_le32(28),
-  }
 }
 
 // Makes up the goblin with this number. It depends on nothing but the arguments, so a census that

@@ -1,15 +1,3 @@
-test "a record reads back as the goblin that was stored" (goblin: Goblin) {
-  var record = [u8(0); record_size]
-  goblin.store(edit record)
-  expect load(record) == goblin
-}
-
-test "a record with an unknown clan or trade is refused" {
-  var record = [u8(0); record_size]
-  record[each(24, 25)] = 8
-  expect load(record) is none
-}
-
 test "goblins are ordered by name, and then by number" (seed: u64) {
   goblins = List.filled_by(40, i => made_up(seed, u64(i)))
   for one in goblins {

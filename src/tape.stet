@@ -4,7 +4,7 @@
 // so its goblins are packed as they're read, and unpacked as they're written.
 import ./any_goblin { AnyGoblin }
 import ./block { Header, Shape }
-import ./goblin
+import ./first_release
 import ./hardware { Hardware }
 import ./ledger { Job, Ledger }
 import ./polyphase { Drive, letter }
@@ -43,15 +43,18 @@ fn read_shaped(
   block.decode(ledger.label(drive, index), shape, bytes) else fail Damaged { drive, index }
 }
 
-fn unpacked_shape(job: Job) -> Shape { Shape { ..job.shape(), record_size: goblin.record_size } }
+fn unpacked_shape(job: Job) -> Shape {
+  Shape { ..job.shape(), record_size: first_release.record_size }
+}
 
 fn read_unpacked(ledger: Ledger, drive: Drive, index: Size, edit bytes: [u8]) -> Header {
   (shape, width) = (unpacked_shape(ledger.job), ledger.job.made_up_width())
   var unpacked = List.filled(shape.size(), u8(0))
   header = read_shaped(ledger, shape, drive, index, edit unpacked)
-  records = header.records(unpacked, goblin.record_size)
+  records = header.records(unpacked, first_release.record_size)
   for place in 0..header.count {
-    one = goblin.load(records.chunk(place, goblin.record_size)) else fail Damaged { drive, index }
+    one = first_release.load(records.chunk(place, first_release.record_size))
+      else fail Damaged { drive, index }
     packed = record.pack(one) else fail Damaged { drive, index }
     if not packed.fits(width) { fail Damaged { drive, index } }
     packed.store(edit bytes[block.header_size..], width, place)
@@ -95,11 +98,10 @@ pub fn append(edit ledger: Ledger, drive: Drive, records: [u8], ends_run: Bool) 
 
 fn unpack(records: [u8], job: Job) -> List<u8> {
   count = records.size / job.made_up_width()
-  var bytes = List.filled(count * goblin.record_size, u8(0))
+  var bytes = List.filled(count * first_release.record_size, u8(0))
   for place in 0..count {
-    record.load(records, job.made_up_width(), place)
-      .goblin()
-      .store(edit bytes.chunk(place, goblin.record_size))
+    one = record.load(records, job.made_up_width(), place).goblin()
+    first_release.store(one, edit bytes.chunk(place, first_release.record_size))
   }
 
   bytes

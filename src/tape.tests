@@ -1,4 +1,5 @@
 import ./fakes { FakeHardware, packed }
+import ./goblin
 import ./ledger { Reel }
 
 with Hardware = FakeHardware {}
@@ -8,8 +9,8 @@ const job = Job { goblins: 5, memory: 8, seed: 1 }
 fn first_release_ledger() -> Ledger { Ledger { ..Ledger.new(job), reels: [Reel {}; 4] } }
 
 fn first_release_block(one: goblin.Goblin) -> List<u8> {
-  var bytes = [u8(0); goblin.record_size]
-  one.store(edit bytes)
+  var bytes = [u8(0); first_release.record_size]
+  first_release.store(one, edit bytes)
   block.encode(first_release_ledger().label(0, 0), unpacked_shape(job), bytes, true)
 }
 
