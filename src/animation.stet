@@ -11,28 +11,33 @@ import ./view
 
 const frame_time = 33ms
 
-// A failure of the machine's, which is reported once the terminal has been put back.
-pub data Breakdown { message: LogLine }
+pub data NeedsTerminal {}
 
-pub Breakdown is Shown {
-  fn text(self) -> LogLine { @message }
+pub NeedsTerminal is Shown {
+  fn text(self) -> LogLine { "the animation needs a terminal, so try --no-animation" }
 }
 
-const no_terminal = Breakdown { message: "the animation needs a terminal, so try --no-animation" }
+// Whatever failed while the room was on the screen, in the sort, its roll call or its save. It's
+// held until the terminal has been put back.
+pub data HeldFailure { message: LogLine }
+
+pub HeldFailure is Shown {
+  fn text(self) -> LogLine { @message }
+}
 
 pub fn sort(job: Job, power_cuts: Size, destination: Output?) {
   claim before room.enter(entered, _) { cards.keep_job(entered) returned _ }
 
   // This comes first, so that a room which can't be shown isn't given the job.
-  if not (Terminal.is_terminal(:input) and Terminal.is_terminal(:output)) { fail no_terminal }
+  if not (Terminal.is_terminal(:input) and Terminal.is_terminal(:output)) { fail NeedsTerminal {} }
   cards.keep_job(job)
-  var visited = room.enter(job, power_cuts), breakdown: Breakdown? = none
+  var visited = room.enter(job, power_cuts), held: HeldFailure? = none
   options = ui.Options { uses_mouse: false }
   (_, received) = terminal.full_screen(5s, screen => with ScreenIo = screen.io() {
     ui.run_without_undo(options, (edit provider) => with ui.View = edit provider {
-      if breakdown is none {
+      if held is none {
         operate(edit visited, destination) catch e {
-          breakdown = Breakdown { message: "{e}" }
+          held = HeldFailure { message: "{e}" }
           ui.quit()
         }
       }
@@ -40,7 +45,7 @@ pub fn sort(job: Job, power_cuts: Size, destination: Output?) {
       ui.canvas((edit frame) => view.draw(visited, edit frame))
     })
   }) catch terminal.NoTerminal(_) {
-    fail no_terminal
+    fail NeedsTerminal {}
   }
 
   // This takes effect when main returns.
@@ -49,7 +54,7 @@ pub fn sort(job: Job, power_cuts: Size, destination: Output?) {
     return
   }
 
-  if breakdown is some(failure) { fail failure }
+  if held is some(failure) { fail failure }
   Console.print(if visited.is_roll_called { report.roll_called(job) } else { report.left_early })
   if visited.is_census_saved { Console.print(report.census_saved(job)) }
 }

@@ -1,4 +1,5 @@
-// Does what merge.stet does, straight from the bytes of the records, and with no branch on them.
+// The inner loop of a merge of made-up goblins. It does what merge.stet does, straight from the
+// bytes of the records, and with no branch on them.
 //
 // It first counts how many records each input gives. It then merges those from both ends at once,
 // since the processor can work on one end while it waits for a load at the other.

@@ -14,7 +14,8 @@ pub type Memory = Int
 // A census from the user's file, and the column that it's sorted by first.
 pub data OwnCensus { contents: Contents, order: Column }
 
-// The goblins are made up from the seed, unless they're the user's own.
+// The goblins are made up from `seed`, unless they're the user's own. Either way, the seed also
+// decides when the gremlin strikes, and that's all that a file's job uses it for.
 pub data Job { goblins: Size, memory: Memory, seed: u64, own: OwnCensus? = none }
 
 pub fn Job.capacity(self) -> Capacity { @memory / 4 }

@@ -1,4 +1,6 @@
-// The inner loop of a merge phase.
+// The plain merge of made-up goblins, and the spec of a merge, which fast_merge is proved to meet.
+// `merge_buffers` itself only runs for a census of 2^32 goblins or more, whose numbers are too wide
+// for the fast merge.
 import ./record { Record }
 
 // Moves goblins from the fronts of three sorted buffers to `output`, in order, and returns how many
