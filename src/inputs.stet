@@ -33,10 +33,17 @@ spec fn Blocks.is_for(self, job: Job) -> Bool {
   }
 }
 
-fn Blocks.count(self, rank: Rank) -> Size {
+spec fn Blocks.count(self, rank: Rank) -> Int {
   match self {
     :made_up(inputs) => inputs.count(rank)
     :own(inputs) => inputs.count(rank)
+  }
+}
+
+fn Blocks.is_empty(self, rank: Rank) -> Bool {
+  match self {
+    :made_up(inputs) => inputs.is_empty(rank)
+    :own(inputs) => inputs.is_empty(rank)
   }
 }
 
@@ -138,7 +145,7 @@ pub fn Inputs.merge(edit self, edit output: List<u8>) -> [Size; 3] {
   }
 
   for rank in 0..3 {
-    if @blocks.count(rank) == 0 { @headers[rank] = none }
+    if @blocks.is_empty(rank) { @headers[rank] = none }
   }
 
   taken

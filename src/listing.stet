@@ -8,9 +8,9 @@ import ./names
 import ./record { Record, Width, all_in }
 
 // One of the user's own goblins is listed as it was written, with an LF for whatever ending it had.
-pub fn add_own_line<E>(line: [u8], add: fn([u8]) fails E) {
-  add(line)
-  add("\n")
+pub fn add_own_line(line: [u8], edit lines: List<u8>) {
+  lines.extend(line)
+  lines.push('\n')
 }
 
 // A record's line: its fields, with tabs between them.

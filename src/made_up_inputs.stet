@@ -42,7 +42,9 @@ pub spec fn MadeUpInputs.goblins(self, rank: Rank) -> [Record] {
   @spans[rank].goblins(@bytes, @job.made_up_width())
 }
 
-pub fn MadeUpInputs.count(self, rank: Rank) -> Size { @spans[rank].count }
+pub spec fn MadeUpInputs.count(self, rank: Rank) -> Int { @spans[rank].count }
+
+pub fn MadeUpInputs.is_empty(self, rank: Rank) -> Bool { @spans[rank].count == 0 }
 
 pub fn MadeUpInputs.waiting(self, rank: Rank) -> [u8] {
   @spans[rank].records(@bytes, @job.made_up_width())
@@ -95,7 +97,7 @@ proof fn others_are_intact(
   }
 }
 
-pub fn MadeUpInputs.merge(edit self, room: Size, edit output: List<u8>) -> [Size; 3] {
+pub inline fn MadeUpInputs.merge(edit self, room: Size, edit output: List<u8>) -> [Size; 3] {
   spec was = [(old self).goblins(0), (old self).goblins(1), (old self).goblins(2)]
 
   width = @job.made_up_width()

@@ -19,7 +19,9 @@ pub fn OwnInputs.new(record_size: OwnRecordSize, order: Column) -> OwnInputs {
   OwnInputs { record_size, order }
 }
 
-pub fn OwnInputs.count(self, rank: Rank) -> Size { @records[rank].size / @record_size }
+pub spec fn OwnInputs.count(self, rank: Rank) -> Int { @records[rank].size / @record_size }
+
+pub fn OwnInputs.is_empty(self, rank: Rank) -> Bool { @records[rank].is_empty() }
 
 pub fn OwnInputs.waiting(self, rank: Rank) -> [u8] { @records[rank] }
 
@@ -39,7 +41,7 @@ pub fn OwnInputs.read(edit self, ledger: Ledger, rank: Rank) -> Header {
   header
 }
 
-pub fn OwnInputs.merge(edit self, room: Size, edit output: List<u8>) -> [Size; 3] {
+pub inline fn OwnInputs.merge(edit self, room: Size, edit output: List<u8>) -> [Size; 3] {
   size = @record_size
   taken = own_record.merge([@records[0], @records[1], @records[2]], size, @order, room, edit output)
   drop_merged(taken[0], size, edit @records[0])

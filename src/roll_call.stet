@@ -31,18 +31,20 @@ pub fn call_aloud<E>(
   _ = call_either(ledger, is_listed: true, print: print, after_printing: after_printing)
 }
 
-// Without `is_listed`, made-up goblins aren't turned into lines, which saves time.
+// Without `is_listed`, no lines are made.
 fn call_either<E>(
   ledger: Ledger,
   is_listed: Bool,
   print: nonblocking fn([u8]) fails E,
   after_printing: fn() fails E,
 ) -> (AnyGoblin, AnyGoblin)? {
-  match ledger.job.own {
-    none => made_up_roll_call.call(ledger, is_listed, print, after_printing)
-    some(own) => own_roll_call.call(ledger, own, line => {
-      listing.add_own_line(line, print)
-      after_printing()
-    })
-  }
+  own = ledger.job.own else return made_up_roll_call.call(ledger, is_listed, print, after_printing)
+  var listed = List<u8>()
+  own_roll_call.call(ledger, own, line => {
+    if not is_listed { return }
+    listed.clear()
+    listing.add_own_line(line, edit listed)
+    print(listed)
+    after_printing()
+  })
 }

@@ -41,11 +41,15 @@ pub fn is_in(path: Path, finished: Ledger) -> Bool {
 fn spell_out_unchecked<E>(finished: Ledger, add: fn([u8]) fails E) {
   add(goblin.heading)
   drive = finished.final_drive()
+  var lines = List<u8>()
   for index in 0..finished.reels[drive].end {
+    lines.clear()
     for found in tape.read_goblins(finished, drive, index) {
       :own(_, line) = found else panic("the census is the user's own")
-      listing.add_own_line(line, add)
+      listing.add_own_line(line, edit lines)
     }
+
+    add(lines)
   }
 }
 
