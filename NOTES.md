@@ -21,8 +21,8 @@ None.
 ## Other rules
 ### Sorting
 - Made-up goblins are sorted by name, and namesakes by their census number.
-- Working memory is four blocks. It doesn't count the block that's passing a head, or the scratch space
-  for sorting one run.
+- Working memory is four blocks. It doesn't count the block that's passing a head, the scratch space for
+  sorting one run, the buffers for files and the roll call, or the goblins that the bar charts show.
 - A checkpoint is saved about six times for each census's worth of blocks written, even in the middle
   of a run. There's also one on each side of a change of phase, so neither card relies on a tape by
   the time it's reused.
