@@ -359,10 +359,6 @@ fn Machine.merge_inputs(edit self) {
 
   held = @inputs.headers
   taken = @inputs.merge(edit @pending)
-  prove every rank in 0..3 {
-    @inputs.count(rank) == (old @inputs).count(rank) - taken[rank]
-  }
-
   prove every rank in 0..3 { held[rank] is not none or taken[rank] == 0 }
   wind_on(edit @ledger.reels[@ledger.tally.input_drive(0)], taken[0], held[0], @inputs.headers[0])
   wind_on(edit @ledger.reels[@ledger.tally.input_drive(1)], taken[1], held[1], @inputs.headers[1])

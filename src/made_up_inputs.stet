@@ -92,8 +92,6 @@ proof fn others_are_intact(
 
   claim every other in 0..3 {
     spans[other].goblins(now, job.made_up_width()) == spans[other].goblins(was, job.made_up_width())
-  } by {
-    prove job.capacity() * job.made_up_width() <= 1024 * 14
   }
 }
 

@@ -54,6 +54,5 @@ fn drop_merged(taken: Size, size: OwnRecordSize, edit records: List<u8>) {
   proved require records.size % size == 0, taken * size <= records.size
   claim records.size % size == 0 and records.size / size == (old records).size / size - taken
 
-  proof own_record.whole_records(records.size / size - taken, size)
   records.remove_range(0, taken * size)
 }
