@@ -49,7 +49,8 @@ disagree are refused as "another sort". A sort that's killed before then may lea
 other buffers don't grow with the census. A million made-up goblins take about a tenth of a second, and
 ten million about a second, in 4 MB of memory.
 
-`sort --help` lists the options. The exit code is 2 for a wrong command line, and 1 for other failures.
+`sort --help` lists the options. The exit code is 2 for a wrong command line, and 1 for other failures,
+apart from the first known limit below.
 
 ## Watching a sort
 Leave out `--no-animation`, in a terminal of at least 80 by 24:
@@ -144,8 +145,8 @@ For both kinds of census:
 - The counts of runs are always in generalised Fibonacci proportions, and the last phase leaves one run.
 - Sorting a run loses and repeats no goblin.
 - Between steps, working memory never holds more goblins than `--memory`. NOTES.md says what counts.
-- The sort reads each tape in sequence from where it resumed, and only rewinds one that it has read to
-  its end.
+- The sort reads each tape in sequence from where it resumed. It only rewinds one that it has read to
+  its end, which is checked each time.
 
 For made-up goblins:
 - If the roll call passes, the goblins that it checked are the census, in order, each exactly once.
@@ -164,9 +165,9 @@ For your own census:
 - **That a sort passes its roll call, however often the power fails, isn't proved from end to end.** Tests
   compare it with a plain sort after a power cut at every step of a small sort, after repeated cuts, and
   after killing the built program again and again as it sorts a million.
-- For made-up goblins, it's only tested that the roll call checks the whole tape, and that `list` prints
-  just those who passed. The proofs order names by a number that stands for each, and a test tries every
-  name to show that those numbers sort as names do.
+- That the roll call checks the whole tape, and that `list` prints just those who passed, is only tested.
+- The proofs order made-up names by a number that stands for each. A test tries every name to show that
+  those numbers sort as names do.
 - For your own census, checking and hashing the file, noticing changes, the order, the merge and what
   the roll call catches are only tested. So is that your file is never changed.
 - That each block and card reaches the right place in the right file is only tested. Tests kill the
